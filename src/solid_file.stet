@@ -1,0 +1,98 @@
+// Reads the file in which a guide draws solids. Each has a name, and then its layers side by side,
+// with the bottom one first:
+//
+//     solid Steps
+//     ###  ##.  #..
+//     ###  ##.  #..
+import ./solid { Place, Solid, max_cubes, min_cubes }
+
+pub table Problem | message: Str {
+  no_solids       | "there are no solids: begin one with a line such as `solid Cube`"
+  no_heading      | "a drawing needs a line such as `solid Cube` above it"
+  no_name         | "a solid needs a name, as in `solid Cube`"
+  repeated_name   | "an earlier solid has the same name"
+  unknown_symbol  | "draw a cube as # and a gap as a period"
+  uneven_rows     | "every row of a solid needs the same number of layers, all of one width"
+  split_drawing   | "draw a solid's layers side by side, with no blank line between its rows"
+  too_few_cubes   | "a solid needs at least 2 cubes"
+  too_many_cubes  | "a solid can have at most 64 cubes"
+}
+
+pub data Mistake { line_number: Int, problem: Problem }
+
+// A solid whose rows are still being read.
+type Drawing {
+  name: Text,
+  heading_line: Int,
+  places: List<Place> = [],
+  row_count: Size = 0,
+  layer_count: Size = 0,
+  width: Size = 0,
+  has_ended: Bool = false,
+}
+
+pub fn parse(text: Str) -> List<Solid> {
+  var solids = List<Solid>(), current: Drawing? = none
+  for index, whole_line in text.trim_prefix("\u{feff}").lines() {
+    line_number = index + 1
+    line = whole_line.trim()
+    if line.starts_with("//") { continue }
+
+    if line.words().first() == "solid" {
+      if current is some(drawing) { solids.push(drawing.finish()) }
+      name = line.trim_prefix("solid").trim()
+      if name.is_empty() { fail Mistake { line_number, problem: :no_name } }
+      if solids.any(earlier => earlier.name == name) {
+        fail Mistake { line_number, problem: :repeated_name }
+      }
+
+      current = Drawing { name, heading_line: line_number }
+    } else if edit current is some(drawing) {
+      drawing.add_line(line) catch problem { fail Mistake { line_number, problem } }
+    } else if not line.is_empty() {
+      fail Mistake { line_number, problem: :no_heading }
+    }
+  }
+
+  last = current else fail Mistake { line_number: 1, problem: :no_solids }
+  solids.push(last.finish())
+  solids
+}
+
+fn Drawing.add_line(edit self, line: Str) {
+  layers = line.words().list()
+  if layers.is_empty() {
+    @has_ended = @row_count > 0
+    return
+  }
+
+  if layers.any(layer => layer.bytes.any(symbol => symbol is not '#' | '.')) {
+    fail Problem.unknown_symbol
+  }
+
+  // Someone who draws layers one below another would otherwise get a flat solid, with no warning.
+  if @has_ended { fail Problem.split_drawing }
+
+  if @row_count == 0 { (@layer_count, @width) = (layers.size, layers[0].size) }
+  if layers.size != @layer_count or layers.any(layer => layer.size != @width) {
+    fail Problem.uneven_rows
+  }
+
+  for layer, symbols in layers {
+    for column, symbol in symbols.bytes {
+      if symbol != '#' { continue }
+      if @places.size == max_cubes { fail Problem.too_many_cubes }
+      @places.push(Place { layer, row: @row_count, column })
+    }
+  }
+
+  @row_count += 1
+}
+
+fn Drawing.finish(self) -> Solid {
+  if @places.size < min_cubes {
+    fail Mistake { line_number: @heading_line, problem: :too_few_cubes }
+  }
+
+  Solid { name: @name, places: @places.sorted_by(place => (place.layer, place.row, place.column)) }
+}

@@ -1,0 +1,44 @@
+fn place(layer: Size, row: Size, column: Size) -> Place { Place { layer, row, column } }
+
+test "layers are read from left to right, and solids in order" {
+  solids = parse("// Two shapes\n\nsolid Low  step\n\n##  #.\n.#  ..\n\nsolid Rod\n  ###\n")
+  expect solids.map(solid => solid.name) == ["Low  step", "Rod"]
+  expect solids[0].places == [place(0, 0, 0), place(0, 0, 1), place(0, 1, 1), place(1, 0, 0)]
+  expect solids[1].places == [place(0, 0, 0), place(0, 0, 1), place(0, 0, 2)]
+}
+
+test "a file from a Windows editor reads the same" {
+  expect parse("\u{feff}solid A\r\n##\t#.\r\n") == parse("solid A\n## #.")
+}
+
+test "a solid has from 2 to 64 cubes" {
+  expect parse("solid A\n##")[0].size() == 2
+  expect parse("solid A\n" + "########\n".repeat(8))[0].size() == 64
+  expect parse("\nsolid A\n.#") fails Mistake { line_number: 2, problem: :too_few_cubes }
+  expect parse("solid A\nsolid B\n##") fails Mistake { line_number: 1, problem: :too_few_cubes }
+  expect parse("solid A\n" + "#####\n".repeat(13)) fails Mistake {
+    line_number: 14,
+    problem: :too_many_cubes,
+  }
+}
+
+test "a mistake is reported with its line" {
+  expect parse("// nothing\n") fails Mistake { line_number: 1, problem: :no_solids }
+  expect parse("\n##") fails Mistake { line_number: 2, problem: :no_heading }
+  expect parse("solid \n##") fails Mistake { line_number: 1, problem: :no_name }
+  expect parse("solid A\n##\nsolid A\n##") fails Mistake { line_number: 3, problem: :repeated_name }
+  expect parse("solid A\n#x") fails Mistake { line_number: 2, problem: :unknown_symbol }
+  expect parse("solid A\n## ##\n##") fails Mistake { line_number: 3, problem: :uneven_rows }
+  expect parse("solid A\n## #") fails Mistake { line_number: 2, problem: :uneven_rows }
+  expect parse("solid A\n##\n\n##") fails Mistake { line_number: 4, problem: :split_drawing }
+}
+
+test "a damaged file is read or refused, without a panic" (position: u8, new_byte: u8?) {
+  var input = copy "// Shapes\nsolid A\n## #.\n## ..\n\nsolid B\n###\n".bytes
+  index = Int(position) % input.size
+  if new_byte is some(byte) { input[index] = byte } else { input.truncate(index) }
+  _ = parse(input.utf8_lossy()) catch mistake {
+    expect 1 <= mistake.line_number <= 8
+    return
+  }
+}
