@@ -11,7 +11,7 @@ pub data Solid { name: Text, places: List<Place> }
 
 pub fn Solid.size(self) -> Int { @places.size }
 
-fn has_no_repeats(places: [Place]) -> Bool {
+pub fn has_no_repeats(places: [Place]) -> Bool {
   every i in 0..places.size {
     every j in 0..i { places[i] != places[j] }
   }

@@ -1,0 +1,25 @@
+// Solids and chains for the other tests.
+import ./chain { Chain, Joint }
+import ./solid { Place, Solid }
+import ./solid_file
+
+pub fn drawn(drawing: Str) -> Solid {
+  solids = solid_file.parse("solid Sample\n{drawing}") catch e { panic("{e.problem.message}") }
+  solids[0]
+}
+
+pub fn block(layers: Size, rows: Size, columns: Size) -> Solid {
+  drawn(("{"#".repeat(columns)} ".repeat(layers) + "\n").repeat(rows))
+}
+
+// Takes S for a straight cube and E for an elbow, and leaves out the two ends.
+pub fn spelled(letters: Str) -> Chain {
+  Chain { joints: letters.bytes.map(letter => if letter == 'S' { Joint.straight } else { :elbow }) }
+}
+
+// Takes three digits for each place: its layer, row and column.
+pub fn places(digits: Str) -> List<Place> {
+  digits.words().map(word => {
+    Place { layer: word[0] - '0', row: word[1] - '0', column: word[2] - '0' }
+  })
+}
