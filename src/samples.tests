@@ -1,5 +1,7 @@
 // Solids and chains for the other tests.
+import random
 import ./chain { Chain, Joint }
+import ./model
 import ./solid { Place, Solid }
 import ./solid_file
 
@@ -22,4 +24,15 @@ pub fn places(digits: Str) -> List<Place> {
   digits.words().map(word => {
     Place { layer: word[0] - '0', row: word[1] - '0', column: word[2] - '0' }
   })
+}
+
+// Grows a solid a cube at a time, inside a box with the given side, so that it's in one piece.
+pub fn grown(seed: u64, size: Int, side: Int) -> Solid {
+  var rng = random.new(seed), cubes: List<Place> = [Place { layer: 1, row: 1, column: 1 }]
+  while cubes.size < size {
+    place = Place { layer: rng.below(side), row: rng.below(side), column: rng.below(side) }
+    if not cubes.has(place) and cubes.any(cube => model.touch(cube, place)) { cubes.push(place) }
+  }
+
+  Solid { name: "Grown", places: cubes }
 }
