@@ -1,4 +1,5 @@
 // A slow and plain version of the searches. It works on coordinates, and calls none of their code.
+import ./chain { Chain, Joint }
 import ./solid { Place, Solid }
 
 pub fn touch(a: Place, b: Place) -> Bool {
@@ -32,4 +33,96 @@ pub fn is_plainly_lost(solid: Solid, path: [Place]) -> Bool {
     or not is_one_piece(free)
     or dead_ends.size > 1
     or dead_ends.any(place => color(place) != last_color)
+}
+
+type Point = (Int, Int, Int)
+
+fn step(from: Place, to: Place) -> Point {
+  (to.layer - from.layer, to.row - from.row, to.column - from.column)
+}
+
+fn joint_at(path: [Place], i: Int) -> Joint {
+  if step(path[i - 1], path[i]) == step(path[i], path[i + 1]) { :straight } else { :elbow }
+}
+
+pub fn chain_along(path: [Place]) -> Chain {
+  Chain { joints: List.filled_by(path.size - 2, i => joint_at(path, i + 1)) }
+}
+
+fn extensions(solid: Solid, path: [Place]) -> List<List<Place>> {
+  solid.places
+    .filter(place => not path.has(place) and (path.is_empty() or touch(path[path.size - 1], place)))
+    .map(place => path + [place])
+}
+
+// Returns every path through the whole solid that begins with this one, with no pruning.
+pub fn whole_paths(solid: Solid, path: [Place] = []) -> List<List<Place>> {
+  if path.size == solid.places.size { return [copy path] }
+  extensions(solid, path).flat_map(longer => whole_paths(solid, longer))
+}
+
+// Two whole paths are rotated or mirrored copies just when their cubes are the same distances
+// apart.
+fn shape(path: [Place]) -> List<Int> { path.flat_map(a => path.map(b => distance_squared(a, b))) }
+
+fn distance_squared(a: Place, b: Place) -> Int {
+  (layers, rows, columns) = step(a, b)
+  layers * layers + rows * rows + columns * columns
+}
+
+// Counts the whole paths that are left when copies and reversals count once.
+pub fn count_different(paths: [List<Place>]) -> Int {
+  Set.of(paths.map(path => [shape(path), shape(path.reversed())].sorted())).size
+}
+
+// Returns each way to move the solid onto itself that keeps all of its distances, as the places to
+// which its places go. It tries every place for each cube in turn.
+pub fn motions(solid: Solid, moved: [Place] = []) -> List<List<Place>> {
+  next = solid.places.get(moved.size) else return [copy moved]
+  solid.places
+    .filter(place => every i in 0..moved.size {
+      distance_squared(moved[i], place) == distance_squared(solid.places[i], next)
+    })
+    .flat_map(place => motions(solid, moved + [place]))
+}
+
+// Adds each wrong turn that follows this path, a cube at a time, and tells whether a folding does.
+fn find_wrong_turns(
+  solid: Solid,
+  chain: Chain,
+  path: [Place],
+  edit wrong: List<List<Place>>,
+) -> Bool {
+  if path.size == solid.places.size { return true }
+
+  ends_a_turn = path.size == 1 or (path.size > 1 and chain.joints[path.size - 2] is :elbow)
+  var has_folding = false
+  if not (ends_a_turn and is_plainly_lost(solid, path)) {
+    for longer in extensions(solid, path) {
+      if longer.size > 2 and joint_at(longer, path.size - 1) != chain.joints[path.size - 2] {
+        continue
+      }
+
+      if find_wrong_turns(solid, chain, longer, edit wrong) { has_folding = true }
+    }
+  }
+
+  if ends_a_turn and not has_folding { wrong.push(copy path) }
+  has_folding
+}
+
+// Counts the wrong turns from both ends, with all of a turn's copies as one.
+pub fn count_wrong_turns(solid: Solid, chain: Chain) -> Int {
+  all_motions = motions(solid)
+  var different = Set<(Chain, List<Int>)>()
+  for held in [chain, Chain { joints: chain.joints.reversed() }] {
+    var wrong = List<List<Place>>()
+    _ = find_wrong_turns(solid, held, [], edit wrong)
+    for path in wrong {
+      copies = all_motions.map(moved => path.filter_map(place => moved.find(place)))
+      different.add((held, copies.sorted()[0]))
+    }
+  }
+
+  different.size
 }

@@ -1,0 +1,65 @@
+import ./model
+import ./samples { block, drawn, grown, spelled }
+import ./solid { Solid }
+
+const plenty = 1_000_000_000
+
+type SmallCount = Int where 2 <= it <= 11
+
+fn rating_of(solid: Solid, letters: Str, max_turns: Size = plenty) -> Rating? {
+  Rater.new(Board.new(solid)).rate(spelled(letters), max_turns)
+}
+
+test "small cases that were counted by hand" {
+  expect rating_of(block(1, 1, 2), "") == Rating { foldings: 1, wrong_turns: 0 }
+
+  // The only wrong turn is to start in the middle.
+  expect rating_of(block(1, 1, 3), "S") == Rating { foldings: 1, wrong_turns: 1 }
+  expect rating_of(block(1, 1, 3), "E") == Rating { foldings: 0, wrong_turns: 3 }
+  expect rating_of(block(2, 2, 2), "EEEEEE")?.foldings == 3
+}
+
+test "the snake cube that toy shops sell has one folding" {
+  expect rating_of(block(3, 3, 3), "SESESESEEEESESEEESEESEEES")?.foldings == 1
+}
+
+test "a run can be as long as the word" {
+  expect rating_of(block(1, 1, 64), "S".repeat(62)) == Rating { foldings: 1, wrong_turns: 31 }
+}
+
+test "a search that's cut short gives no rating, and never a partial one" {
+  full = rating_of(block(2, 2, 3), "SEEEEESEEE")
+  ratings = List.filled_by(200, max_turns => rating_of(block(2, 2, 3), "SEEEEESEEE", max_turns))
+  expect ratings[0] is none and ratings[199] is not none
+  expect ratings.all(rating => rating is none or rating == full)
+}
+
+// Compares both counts with the model's, for every chain that fills the solid.
+fn expect_ratings_as_in_model(solid: Solid) {
+  rater = Rater.new(Board.new(solid))
+  for chain, paths in model.whole_paths(solid).group_by(path => model.chain_along(path)) {
+    expect rater.rate(chain, plenty) == Rating {
+      foldings: model.count_different(paths),
+      wrong_turns: model.count_wrong_turns(solid, chain),
+    }
+  }
+}
+
+test "ratings agree with the model on irregular solids" (seed: u64, size: SmallCount) {
+  expect_ratings_as_in_model(grown(seed, size, 3))
+}
+
+test "ratings agree with the model on symmetric solids" {
+  expect_ratings_as_in_model(
+    each(
+      block(2, 2, 2),
+      block(2, 2, 3),
+      block(1, 4, 4),
+      block(1, 3, 5),
+      drawn("###\n#.#\n###"),
+      drawn("## #.\n## ##"),
+      drawn("### .#.\n### .#."),
+      drawn("### #.#\n### #.#"),
+    )
+  )
+}
