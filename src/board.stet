@@ -61,6 +61,11 @@ pub inline fn Board.neighbor(self, cell: Cell, direction: Direction) -> Cell? {
   @neighbors[cell][direction]
 }
 
+// Returns the cell that a line from one cell through its neighbor comes to next.
+pub fn Board.straight_on(self, from: Cell, through: Cell) -> Cell? {
+  @neighbor(through, @neighbors[from].find(through) else panic("the cells aren't neighbors"))
+}
+
 // Returns every cell that touches one of these.
 pub inline fn Board.around(self, cells: Cells) -> Cells {
   var found: Cells = 0
