@@ -1,0 +1,88 @@
+// Collects and rates many chains for one solid, on all cores.
+import parallel
+import random
+import ./board { Board }
+import ./chain_search
+import ./folding { Folding }
+import ./puzzle { Puzzle }
+import ./rating { Rater }
+import ./solid { Solid }
+
+// Working in batches keeps a long survey from holding all of its foldings at once.
+const batch_size = 4096
+
+pub data Settings {
+  tries: Size,    // how many times to look for a chain
+  effort: Size,   // the most partial paths to spend on finding one chain, or on rating one
+  easiest: Size,  // the least difficulty that's wanted
+  seed: Int,
+}
+
+// Only the first three mean that the solid can't be filled.
+pub table Obstacle | message: Str {
+  in_pieces        | "no chain can fill it, since its cubes aren't all joined face to face"
+  unbalanced       | "no chain can fill it, since on a chessboard's colors it has too many cubes of one"
+  no_path          | "no chain can fill it, since every path through it gets stuck"
+  none_found       | "no chain was found, but one may exist: try a larger --effort"
+  none_rated       | "every chain that was found took too long to rate: try a larger --effort"
+  all_too_easy     | "every chain that was rated is easier than --easiest"
+}
+
+pub data Survey {
+  solid_name: Text,
+  found: Size = 0,  // how many different chains, counting one that's turned end for end once
+  rated: Size = 0,  // how many of those could be rated with the effort allowed
+  puzzles: List<Puzzle> = [],  // one for each difficulty, from the easiest
+}
+
+pub fn run(solid: Solid, settings: Settings) -> Survey {
+  board = Board.new(solid)
+  if not board.is_one_piece() { fail Obstacle.in_pieces }
+  if board.starts_by_parity() == 0 { fail Obstacle.unbalanced }
+
+  rater = Rater.new(board)
+  var survey = Survey { solid_name: solid.name }
+  var seen_runs = Set<List<Int>>(), seen_difficulties = Set<Int>()
+  for first in 0..settings.tries by batch_size {
+    var fresh = List<Folding>()
+    for folding in find_batch(board, settings, first) {
+      if seen_runs.add(min(folding.chain.runs(), folding.chain.reversed().runs())) {
+        fresh.push(folding)
+      }
+    }
+
+    survey.found += fresh.size
+    for puzzle in rate_batch(rater, fresh, settings.effort) {
+      survey.rated += 1
+      if puzzle.difficulty() >= settings.easiest and seen_difficulties.add(puzzle.difficulty()) {
+        survey.puzzles.push(puzzle)
+      }
+    }
+  }
+
+  if survey.found == 0 { fail Obstacle.none_found }
+  if survey.rated == 0 { fail Obstacle.none_rated }
+  if survey.puzzles.is_empty() { fail Obstacle.all_too_easy }
+  survey.puzzles.sort_by(puzzle => puzzle.difficulty())
+  survey
+}
+
+// Each try has a generator of its own, so the result doesn't depend on the number of cores.
+fn find_batch(board: Board, settings: Settings, first: Size) -> List<Folding> {
+  foldings = parallel.filled_by(min(batch_size, settings.tries - first), i => {
+    match chain_search.find(board, random.stream(settings.seed, first + i), settings.effort) {
+      :found(folding) => some(folding)
+      :gave_up => none
+      :impossible => fail Obstacle.no_path
+    }
+  })
+
+  foldings.filter_map(folding => folding)
+}
+
+fn rate_batch(rater: Rater, foldings: [Folding], effort: Size) -> List<Puzzle> {
+  parallel
+    .map(foldings, folding => rater.rate(folding.chain, effort)
+      .map(rating => Puzzle { folding, rating }))
+    .filter_map(puzzle => puzzle)
+}

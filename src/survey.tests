@@ -1,0 +1,49 @@
+import ./model
+import ./samples { block, drawn }
+
+const usual = Settings { tries: 300, effort: 100_000, easiest: 0, seed: 1 }
+
+fn difficulties(survey: Survey) -> List<Size> { survey.puzzles.map(puzzle => puzzle.difficulty()) }
+
+test "difficulty is wrong turns for each folding, rounded up" {
+  folding = run(block(1, 1, 2), usual).puzzles[0].folding
+  expect Puzzle { folding, rating: rating.Rating { foldings: 3, wrong_turns: 9 } }.difficulty() == 3
+  expect Puzzle { folding, rating: rating.Rating { foldings: 3, wrong_turns: 10 } }.difficulty()
+    == 4
+}
+
+test "over several batches, a small solid's chains are each found once and rated as in the model" {
+  solid = block(1, 3, 4)
+  var chain_count = 0, expected = Set<Size>()
+  for chain, paths in model.whole_paths(solid).group_by(path => model.chain_along(path)) {
+    if chain.runs() > chain.runs().reversed() { continue }
+    chain_count += 1
+    expected.add(model.count_wrong_turns(solid, chain).ceil_div(model.count_different(paths)))
+  }
+
+  survey = run(solid, Settings { ..usual, tries: batch_size + 10 })
+  expect survey.found == chain_count and survey.rated == chain_count
+  expect difficulties(survey) == expected.keys().sorted()
+}
+
+test "a seed repeats its survey, and another gives a different one" {
+  cube = block(3, 3, 3)
+  few = Settings { ..usual, tries: 20 }
+  expect run(cube, few) == run(cube, few)
+  expect run(cube, few) != run(cube, Settings { ..few, seed: 2 })
+}
+
+test "chains below the easiest that's wanted are left out" {
+  all = difficulties(run(block(2, 2, 3), usual))
+  expect difficulties(run(block(2, 2, 3), Settings { ..usual, easiest: all[3] })) == all[3..]
+}
+
+test "a solid with no puzzle fails with the reason" {
+  expect run(drawn("##.##"), usual) fails :in_pieces
+  expect run(drawn("###\n.#."), usual) fails :unbalanced
+  expect run(drawn("####\n.##."), usual).found == 1
+  expect run(drawn(".#..\n####\n..#."), usual) fails :no_path
+  expect run(block(3, 3, 3), Settings { ..usual, effort: 20 }) fails :none_found
+  expect run(block(3, 3, 3), Settings { ..usual, effort: 30 }) fails :none_rated
+  expect run(block(2, 2, 2), Settings { ..usual, easiest: 1000 }) fails :all_too_easy
+}
