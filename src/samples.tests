@@ -1,7 +1,10 @@
 // Solids and chains for the other tests.
 import random
 import ./chain { Chain, Joint }
+import ./folding { Folding }
 import ./model
+import ./puzzle { Puzzle }
+import ./rating { Rating }
 import ./solid { Place, Solid }
 import ./solid_file
 
@@ -35,4 +38,13 @@ pub fn grown(seed: u64, size: Int, side: Int) -> Solid {
   }
 
   Solid { name: "Grown", places: cubes }
+}
+
+// Makes a puzzle of two cubes, with a rating that's made up.
+pub fn puzzle_of(solid_name: Str, difficulty: Size) -> Puzzle {
+  solid = Solid { name: solid_name, places: places("000 001") }
+  Puzzle {
+    folding: Folding.along(solid, solid.places) else panic("two cubes make a chain"),
+    rating: Rating { foldings: 1, wrong_turns: difficulty },
+  }
 }

@@ -1,0 +1,124 @@
+// Picks a series of puzzles that goes from easy to hard in small steps.
+import ./puzzle { Puzzle }
+
+pub data Goal {
+  length: Size,  // There are more puzzles than this if small steps need more to reach every solid.
+  max_step: Size,  // A small step makes the difficulty at most this many percent greater.
+}
+
+// How many step sizes to try, from none at all up to the largest that's small.
+const step_sizes = 100
+
+// Returns how many percent harder `to` is, rounded up. A difficulty of 0 counts as 1 here, since
+// any step up from nothing would be endless.
+pub fn step_between(from: Puzzle, to: Puzzle) -> Int {
+  (100 * max(to.difficulty(), 1)).ceil_div(max(from.difficulty(), 1)) - 100
+}
+
+pub fn arrange(puzzles: [Puzzle], goal: Goal) -> List<Puzzle> {
+  // No puzzle is easier than one before it, none is made up, and every solid has one.
+  claim is_rising(result)
+  claim every puzzle in result { puzzles.has(puzzle) }
+  claim has_every_solid(result, puzzles)
+
+  sorted = puzzles.sorted_by(puzzle => puzzle.difficulty())
+  var best = climb(sorted, goal.length, goal.max_step)
+
+  // A few chains are often far easier than all the rest, so it may be better to start above them.
+  for start in 0..min(goal.length, sorted.size) {
+    invariant has_every_solid(best, sorted)
+
+    if start > 0 and step_between(sorted[start - 1], sorted[start]) <= goal.max_step { continue }
+    rest = sorted[start..]
+    if not solid_names(rest).has_all(solid_names(sorted)) { break }
+    prove has_every_solid(rest, sorted)
+
+    for size in 0..step_sizes + 1 {
+      invariant has_every_solid(best, sorted)
+
+      series = climb(rest, goal.length, goal.max_step * size / step_sizes)
+      proof solids_carry_over(series, rest, sorted)
+      if faults(series, goal) < faults(best, goal) { best = series }
+    }
+  }
+
+  best
+}
+
+// Goes up from the easiest puzzle by the longest steps of at most `max_step`, or by the shortest
+// where there's no such step. It stops at each solid's easiest puzzle on the way.
+fn climb(sorted: [Puzzle], length: Size, max_step: Int) -> List<Puzzle> {
+  claim if is_rising(sorted) { is_rising(result) }
+  claim every puzzle in result { sorted.has(puzzle) }
+  claim has_every_solid(result, sorted)
+
+  var series = List<Puzzle>(), solids_to_come = solid_names(sorted)
+  for at, puzzle in sorted {
+    invariant every i in 0..sorted.size {
+      has_solid(series, sorted[i].solid_name())
+        or (i >= at and solids_to_come.has(sorted[i].solid_name()))
+    }
+
+    if series.size >= length and solids_to_come.is_empty() { break }
+
+    if solids_to_come.swap_remove(puzzle.solid_name()) {
+      series.push(puzzle)
+    } else if series.last() is some(last) and puzzle.difficulty() > last.difficulty() {
+      is_next_as_good = sorted.get(at + 1) is some(next)
+        and (step_between(last, next) <= max_step or next.difficulty() == puzzle.difficulty())
+      if not is_next_as_good { series.push(puzzle) }
+    }
+  }
+
+  series
+}
+
+fn solid_names(puzzles: [Puzzle]) -> Set<Text> {
+  claim every puzzle in puzzles { result.has(puzzle.solid_name()) }
+  claim every name in result { has_solid(puzzles, name) }
+
+  Set.of(puzzles.map(puzzle => puzzle.folding.solid.name))
+}
+
+fn faults(series: [Puzzle], goal: Goal) -> Faults {
+  steps = List.filled_by(series.size - 1, i => step_between(series[i], series[i + 1]))
+  Faults {
+    missing_puzzles: max(goal.length - series.size, 0),
+    big_steps: steps.count(step => step > goal.max_step),
+    first_difficulty: series[0].difficulty(),
+    length: series.size,
+    lack_of_reach: -series[series.size - 1].difficulty(),
+    longest_small_step: steps.filter(step => step <= goal.max_step).max() else 0,
+  }
+}
+
+// These are compared in order, so each only breaks a tie in those above it.
+data Faults {
+  missing_puzzles: Int,
+  big_steps: Int,
+  first_difficulty: Int,
+  length: Int,
+  lack_of_reach: Int,
+  longest_small_step: Int,
+}
+
+Faults is Ordered
+
+spec fn is_rising(series: [Puzzle]) -> Bool {
+  every i in 0..series.size {
+    every j in 0..i { series[j].difficulty() <= series[i].difficulty() }
+  }
+}
+
+spec fn has_every_solid(series: [Puzzle], puzzles: [Puzzle]) -> Bool {
+  every puzzle in puzzles { has_solid(series, puzzle.solid_name()) }
+}
+
+spec fn has_solid(series: [Puzzle], name: Str) -> Bool {
+  any puzzle in series { puzzle.solid_name() == name }
+}
+
+proof fn solids_carry_over(a: [Puzzle], b: [Puzzle], c: [Puzzle]) {
+  require has_every_solid(a, b), has_every_solid(b, c)
+  claim has_every_solid(a, c)
+}
