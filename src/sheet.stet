@@ -1,0 +1,81 @@
+// The sheet that a guide makes one puzzle from.
+import printf
+import unicode
+import ./chain { Chain }
+import ./layers
+import ./puzzle { Puzzle }
+
+pub const clearance_warning = """
+  Clearance while folding hasn't been checked and should be tried by hand:
+  cubes that fit in the finished solid may block each other on the way there.
+  """
+
+const cubes_per_line = 5
+
+pub table Drilling | title: Str | instructions: Str {
+  end              | "End"      | "Drill right through, and widen one opening to hide a knot."
+  straight         | "Straight" | "Drill right through, from one face to the opposite one."
+  elbow            | "Elbow"    | "Drill to the center from two faces that share an edge."
+}
+
+// Returns how to drill each cube, in the order in which they're threaded.
+pub fn drillings(chain: Chain) -> List<Drilling> {
+  claim result.size == chain.cube_count() and result[0] is :end and result[result.size - 1] is :end
+  claim every i in 0..chain.joints.size {
+    result[i + 1] == if chain.joints[i] is :straight { Drilling.straight } else { :elbow }
+  }
+
+  inner = chain.joints.map(joint => match joint {
+    :straight => Drilling.straight
+    :elbow => :elbow
+  })
+
+  [Drilling.end] + inner + [Drilling.end]
+}
+
+pub fn write(puzzle: Puzzle, number: Int, out_of: Int) -> Text {
+  claim result.ends_with("{clearance_warning}\n")
+
+  cubes = drillings(puzzle.folding.chain)
+  body = """
+    PUZZLE {number} OF {out_of}: {printf.replace_control_chars(puzzle.solid_name())}
+    Difficulty {puzzle.difficulty().with_commas()}, from {counts(puzzle)}.
+
+    DRILLING LIST
+    {drilling_list(cubes)}
+    THREADING LIST
+    Thread the cubes in this order. The cord is {cubes.size} cubes long, plus two knots.
+    {threading_list(cubes)}
+    LAYER DRAWINGS
+    {layers.key}
+
+    {layers.draw(puzzle.folding)}
+    """
+  "{body}\n{clearance_warning}\n"
+}
+
+fn counts(puzzle: Puzzle) -> Text {
+  "{counted(puzzle.rating.wrong_turns, "wrong turn")} and {counted(puzzle.rating.foldings, "folding")}"
+}
+
+pub fn counted(count: Int, noun: Str) -> Text {
+  "{count.with_commas()} {noun}{if count == 1 { "" } else { "s" }}"
+}
+
+pub fn drilling_list(cubes: [Drilling]) -> Text {
+  rows = Drilling.all.map(kind => {
+    row: List<Text> = [
+      kind.title,
+      cubes.count(cube => cube == kind).with_commas(),
+      kind.instructions,
+    ]
+    row
+  })
+
+  unicode.format_table(rows, [:left, :right])
+}
+
+fn threading_list(cubes: [Drilling]) -> Text {
+  entries = List.filled_by(cubes.size, i => "{"{i + 1}".pad_start(2)} {cubes[i].name}".pad_end(15))
+  entries.chunks(cubes_per_line).map(line => "{line.join("").trim_end()}\n").join("")
+}
