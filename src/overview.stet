@@ -1,0 +1,93 @@
+// The first sheet, which gives the order of the series and whatever the guide should know about it.
+import printf
+import unicode
+import unicode/wrapping
+import ./puzzle { Puzzle }
+import ./series { Goal, step_between }
+import ./sheet { clearance_warning, counted }
+import ./survey { Obstacle, Survey }
+
+const page_width = 80.0
+
+pub data LeftOut { solid_name: Text, obstacle: Obstacle }
+
+pub fn LeftOut.message(self) -> Text { "{@solid_name} is left out: {@obstacle.message}" }
+
+pub fn write(puzzles: [Puzzle], goal: Goal, surveys: [Survey], left_out: [LeftOut]) -> Text {
+  claim result.ends_with("{clearance_warning}\n")
+
+  notes = left_out.map(solid => "{solid.message()}.")
+    + shortcomings(puzzles, goal)
+    + surveys.map(survey => coverage(survey))
+  body = """
+    FOLDING CHAINS OF CUBES, FROM EASY TO HARD
+
+    {order_table(puzzles)}
+    A wrong turn fits in the solid, but leads to no folding. Difficulty is the wrong
+    turns for each folding. Rotated, mirrored and end-for-end copies count once.
+
+    DRILLING LIST FOR THE WHOLE SERIES
+    {sheet.drilling_list(puzzles.flat_map(puzzle => sheet.drillings(puzzle.folding.chain)))}
+    NOTES
+    {notes.map(note => bullet(note)).join("")}
+    """
+  "{body}\n{clearance_warning}\n"
+}
+
+fn order_table(puzzles: [Puzzle]) -> Text {
+  var rows: List<List<Text>> = [
+    ["No.", "Solid", "Cubes", "Wrong turns", "Foldings", "Difficulty", "Step"],
+  ]
+  for at, puzzle in puzzles {
+    var row: List<Text> = [
+      "{at + 1}",
+      puzzle.solid_name(),
+      "{puzzle.folding.chain.cube_count()}",
+      puzzle.rating.wrong_turns.with_commas(),
+      puzzle.rating.foldings.with_commas(),
+      puzzle.difficulty().with_commas(),
+    ]
+    if at > 0 {
+      row.push("+{step_between(puzzles[at - 1], puzzle).with_commas()}%")
+    }
+
+    rows.push(row)
+  }
+
+  unicode.format_table(rows, [:right, :left, :right, :right, :right, :right, :right])
+}
+
+// Says where the series isn't what was asked for.
+fn shortcomings(puzzles: [Puzzle], goal: Goal) -> List<Text> {
+  var notes = List<Text>()
+  if puzzles.size < goal.length {
+    notes.push(
+      "The series has only {counted(puzzles.size, "puzzle")} of the {goal.length} asked for, since no more difficulties were found."
+    )
+  }
+
+  for at in 1..puzzles.size {
+    if step_between(puzzles[at - 1], puzzles[at]) > goal.max_step {
+      notes.push(
+        "Puzzle {at + 1} is a big step, of over {goal.max_step}%. No chain was found to go before it, but more --tries or another solid may give one."
+      )
+    }
+  }
+
+  notes
+}
+
+fn coverage(survey: Survey) -> Text {
+  found = "{survey.solid_name}: {counted(survey.found, "chain")} found"
+  if survey.rated == survey.found { return "{found} and rated." }
+  "{found}, and {survey.rated.with_commas()} rated. The rest need a larger --effort."
+}
+
+fn bullet(note: Str) -> Text {
+  lines = wrapping.at_spaces(
+    printf.replace_control_chars(note),
+    page_width - 2.0,
+    word => F64(word.char_count()),
+  )
+  "- {lines.join("\n  ")}\n"
+}
