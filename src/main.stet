@@ -1,17 +1,34 @@
-// cubechains [FILE]
+// cubechains [OPTIONS] [FILE]
 //
-// Reads drawings of solids, and lists them.
+// Reads drawings of solids, and prints the sheets for a series of chains that fold into them.
 import cli
 import io
 import system
+import ./overview { LeftOut }
+import ./series { Goal }
+import ./sheet
 import ./solid { Solid }
 import ./solid_file
+import ./survey { Settings, Survey }
 
 // Designs chains of wooden cubes that fold into the solids drawn in FILE, or on standard input.
-data Options { file: cli.File? }
+data Options {
+  file: cli.File?,
+  puzzles: Count = 8,  // how many puzzles; more are added if small steps need them to reach a solid
+  step: Count = 100,  // how many percent harder a puzzle may be than the one before
+  easiest: Size = 0,  // the least difficulty to use, in wrong turns for each folding
+  tries: Count = 1000,  // how many times to look for a chain in each solid
+  effort: Count = 1_000_000,  // the most partial paths to search in finding or rating one chain
+  seed: Int = 1,  // another number gives other chains
+}
 
-Options is cli.Cli { file as "FILE" }
+Options is cli.Cli {
+  file as "FILE", puzzles as "-n --puzzles", step as "--step PERCENT"
+}
 
+type Count = Int where 1 <= it <= Size.largest(), "has to be at least 1, and at most 2^56"
+
+const solid_left_out: u8 = 1
 const bad_input: u8 = 2
 const lost_output: u8 = 3
 
@@ -25,6 +42,30 @@ fn read_solids(file: cli.File?) -> List<Solid> {
   }
 }
 
+// A solid that has no puzzle doesn't stop the others.
+fn survey_all(solids: [Solid], settings: Settings) -> (List<Survey>, List<LeftOut>) {
+  var surveys = List<Survey>(), left_out = List<LeftOut>()
+  for solid in solids {
+    surveys.push(survey.run(solid, settings) catch obstacle {
+      left_out.push(LeftOut { solid_name: solid.name, obstacle })
+      continue
+    })
+  }
+
+  (surveys, left_out)
+}
+
+// A form feed starts each sheet on a new page.
+fn write_sheets(surveys: [Survey], left_out: [LeftOut], goal: Goal) -> Text {
+  puzzles = series.arrange(surveys.flat_map(each_survey => each_survey.puzzles), goal)
+  var text = overview.write(puzzles, goal, surveys, left_out)
+  for at, puzzle in puzzles {
+    text.add("\n\u{c}{sheet.write(puzzle, at + 1, puzzles.size)}")
+  }
+
+  text
+}
+
 // Prints the message on standard error, with any control characters escaped, and returns the code.
 fn report(exit_code: u8, message: Str) -> u8 {
   io.report(exit_code, "cubechains: {system.unquoted_line(message)}")
@@ -33,10 +74,23 @@ fn report(exit_code: u8, message: Str) -> u8 {
 fn main() -> u8 {
   options = cli.read<Options>("cubechains") catch e { return cli.report(e) }
   solids = read_solids(options.file) catch e { return report(bad_input, e.message) }
-  output = solids.map(solid => "{solid.name}: {solid.size()} cubes\n").join("")
-  io.with_stdout(add => add(output)) catch e {
+  settings = Settings {
+    tries: options.tries,
+    effort: options.effort,
+    easiest: options.easiest,
+    seed: options.seed,
+  }
+
+  (surveys, left_out) = survey_all(solids, settings)
+
+  var exit_code: u8 = 0
+  for solid in left_out { exit_code = report(solid_left_out, solid.message()) }
+  if surveys.is_empty() { return exit_code }
+
+  sheets = write_sheets(surveys, left_out, Goal { length: options.puzzles, max_step: options.step })
+  io.with_stdout(add => add(sheets)) catch e {
     return report(lost_output, "the output is incomplete: {e.text()}")
   }
 
-  0
+  exit_code
 }

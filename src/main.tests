@@ -1,23 +1,64 @@
 // These tests run the real main on a simulated machine.
-import server/scenarios { CommandResult, run_command }
+import server/scenarios { CommandResult, run_command, start_command }
+
+const brick = "solid Brick\n### ###\n### ###\n"
+const steps = "solid Steps\n### ##. #..\n### ##. #..\n"
+const tee = "solid Tee\n###\n.#.\n"
+
+const tee_message = "Tee is left out: no chain can fill it, since on a chessboard's colors it has too many cubes of one"
 
 fn with_tool(scene: fn()) {
-  scenarios.run(
-    main,
-    autostart: false,
-    files: [("block", "solid Block\n### ###\n### ###\n")],
-    scene,
-  )
+  scenarios.run(main, autostart: false, files: [("shelf", brick + steps)], scene)
 }
 
 fn refusal(message: Str) -> CommandResult {
   CommandResult { exit_code: 2, stderr: "cubechains: {message}\n" }
 }
 
-test "it reads a file or standard input" with scenarios {
+// Returns the solid and difficulty on each puzzle's sheet, and checks that the overview agrees.
+fn series_in(output: Str) -> List<(Text, Int)> {
+  sheets = output.split(0x0c).list()
+  expect sheets.all(page => page.contains("hasn't been checked and should be tried by hand"))
+
+  List.filled_by(sheets.size - 1, i => {
+    row = sheets[0].lines()[3 + i].words().list()
+    expect sheets[i + 1].starts_with(
+      "PUZZLE {row[0]} OF {sheets.size - 1}: {row[1]}\nDifficulty {row[5]},"
+    )
+    (Text(row[1]), row[5].to_int() else panic("no difficulty"))
+  })
+}
+
+test "it prints an overview, and then a sheet for each puzzle from easy to hard" with scenarios {
   with_tool(() => {
-    expect run_command("block") == CommandResult { stdout: "Block: 12 cubes\n" }
-    expect run_command("", input: "solid Rod\n###") == CommandResult { stdout: "Rod: 3 cubes\n" }
+    result = run_command("shelf --tries 200")
+    expect result.exit_code == 0 and result.stderr == ""
+    printed = series_in(result.stdout)
+    expect printed.size == 8 and printed.map(puzzle => puzzle.1).is_sorted()
+    expect Set.of(printed.map(puzzle => puzzle.0)).keys().sorted() == ["Brick", "Steps"]
+    expect run_command("--tries 200", input: brick + steps) == result
+  })
+}
+
+test "the options shape the series" with scenarios {
+  with_tool(() => {
+    printed = series_in(run_command("-n 3 --easiest 20 --step 30", input: brick).stdout)
+    expect printed.size == 3 and printed[0].1 >= 20
+    expect every i in 1..3 { 100 * printed[i].1 <= 130 * printed[i - 1].1 }
+    expect run_command("--tries 1", input: brick).stdout.contains("Brick: 1 chain found")
+    expect run_command("--effort 3", input: brick).stderr.contains("one may exist")
+    expect run_command("shelf --tries 5 --seed 2") != run_command("shelf --tries 5")
+  })
+}
+
+test "a solid that can't be filled is named, and the others go ahead" with scenarios {
+  with_tool(() => {
+    expect run_command("", input: tee)
+      == CommandResult { exit_code: 1, stderr: "cubechains: {tee_message}\n" }
+
+    result = run_command("--tries 50", input: tee + brick)
+    expect result.exit_code == 1 and result.stderr == "cubechains: {tee_message}\n"
+    expect result.stdout.contains("- Tee is left out") and result.stdout.contains(": Brick\n")
   })
 }
 
@@ -26,5 +67,26 @@ test "bad input is refused, and nothing is printed" with scenarios {
     expect run_command("x") == refusal("\"x\": no such file or folder")
     expect run_command("", input: "solid A\n#o")
       == refusal("line 2: draw a cube as # and a gap as a period")
+    expect run_command(
+      "shelf {each("-n 0", "--step 0", "--tries 0", "--effort 0", "--easiest -1")}"
+    ).exit_code == 2
+  })
+}
+
+test "the largest options don't overflow" with scenarios {
+  most = Size.largest()
+  with_tool(() => {
+    result = run_command(
+      "shelf --tries 20 -n {most} --step {most} --effort {most} --seed {Int.min_value()}"
+    )
+    expect result.exit_code == 0
+  })
+}
+
+test "a reader that goes away ends the tool with 141" with scenarios {
+  with_tool(() => {
+    process = start_command("shelf --tries 5")
+    process.close_output()
+    expect process.wait_for_exit(1m) == 141
   })
 }

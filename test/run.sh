@@ -20,7 +20,7 @@ expect_text() {
 
 printf 'solid Block\n### ###\n### ###\n' > block
 expect_exit 0 "$PROGRAM" block
-expect_text out 'Block: 12 cubes'
+expect_text out 'PUZZLE 8 OF 8: Block'
 
 expect_exit 2 "$PROGRAM" missing
 expect_text err 'no such file or folder'

@@ -1,0 +1,19 @@
+solid Staircase
+####  ###.  ##..  #...
+####  ###.  ##..  #...
+####  ###.  ##..  #...
+####  ###.  ##..  #...
+
+solid Pyramid
+######  ......  ......
+######  .####.  ......
+######  .####.  ..##..
+######  .####.  ..##..
+######  .####.  ......
+######  ......  ......
+
+solid Big cube
+####  ####  ####  ####
+####  ####  ####  ####
+####  ####  ####  ####
+####  ####  ####  ####
