@@ -63,3 +63,43 @@ test "ratings agree with the model on symmetric solids" {
     )
   )
 }
+
+// Collects the chain along each whole path that begins with this one, facing its lesser way.
+fn collect_chains(cube: Board, edit path: List<Cell>, free: Cells, edit chains: Set<Chain>) {
+  head = path[path.size - 1]
+  if free == 0 {
+    chain = model.chain_along(path.map(cell => cube.solid.places[cell]))
+    chains.add(if chain.runs() <= chain.reversed().runs() { chain } else { chain.reversed() })
+    return
+  }
+
+  for direction in 0..direction_count {
+    next = cube.neighbor(head, direction) else continue
+    left = free & ~only(next)
+    if left == free or not cube.is_open(left, next, only(next), cube.ends_by_parity(path[0])) {
+      continue
+    }
+
+    path.push(next)
+    collect_chains(cube, edit path, left, edit chains)
+    _ = path.pop()
+  }
+}
+
+// These counts are well known, from Jaap Scherphuis's analysis of the snake cube.
+test "the 3 by 3 by 3 cube has 11,487 chains and 51,704 foldings, and 3,658 chains fold one way" {
+  set_time_limit(120s)
+  cube = Board.new(block(3, 3, 3))
+
+  // Every path is a copy of one that starts in one of these ways, at a corner or a face's center.
+  var chains = Set<Chain>()
+  for (first, second) in [(0, 1), (4, 1), (4, 13)] {
+    var path: List<Cell> = [first, second]
+    collect_chains(cube, edit path, cube.all & ~only(first) & ~only(second), edit chains)
+  }
+
+  rater = Rater.new(cube)
+  foldings = chains.filter_map(chain => rater.rate(chain, plenty)?.foldings)
+  expect (foldings.size, foldings.sum(), foldings.count(count => count == 1))
+    == (11_487, 51_704, 3658)
+}
