@@ -13,7 +13,7 @@ pub const key = """
   After a cube marked ^ it goes up a layer, and after one marked v it goes down.
   """
 
-// Puts as many layers side by side as fit on a page.
+// Puts the layers side by side, and shares them evenly among bands if they don't fit across a page.
 pub fn draw(folding: Folding) -> Text {
   path = against_origin(folding.path)
   size = Place {
@@ -24,8 +24,11 @@ pub fn draw(folding: Folding) -> Text {
 
   width = max(cube_width * size.column - 2, title(size.layer - 1).size)
   panels = List.filled_by(size.layer, layer => draw_layer(path, size, layer))
+  most_abreast = max((page_width + gutter.size) / (width + gutter.size), 1)
+  band_count = panels.size.ceil_div(most_abreast)
+
   var bands = List<Text>()
-  for band in panels.chunks(max((page_width + gutter.size) / (width + gutter.size), 1)) {
+  for band in panels.chunks(panels.size.ceil_div(band_count)) {
     lines =
       List.filled_by(band[0].size, i => band.map(panel => panel[i].pad_end(width)).join(gutter))
     bands.push(lines.map(line => "{line.trim_end()}\n").join(""))

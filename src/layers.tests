@@ -37,3 +37,11 @@ test "a layer that's wider than the page is drawn whole" {
   rod = block(1, 1, 64)
   expect drawing_of(rod, rod.places).ends_with("62---63---64\n")
 }
+
+test "four layers that don't fit across the page go two and two" {
+  solid = drawn("#### ...# #### #...")
+  lines = drawing_of(solid, places("000 001 002 003 103 203 202 201 200 300"))
+    .lines()
+    .map(line => Text(line))
+  expect lines[0] == "Layer 1               Layer 2" and lines[3] == "Layer 3               Layer 4"
+}
