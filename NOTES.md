@@ -15,3 +15,22 @@
 4. No puzzle in a series is easier than the one before it, and I'm told of any step that isn't small.
 5. I'm never told that a solid can't be filled when it can, and no solid is dropped in silence.
 6. Every sheet says that clearance while folding hasn't been checked and should be tried by hand.
+
+## Other rules
+- Counting stops after a turn that splits the empty space, or leaves a dead end that the last cube
+  can't fill: a second one, or one of the wrong chessboard color. That turn is one wrong turn, and
+  so is a start on the wrong color. Stronger pruning would therefore change every difficulty.
+- A solid comes into the series with its easiest chain. Only such a first puzzle can be just as hard
+  as the one before it.
+- The series starts with the easiest chain, but may pass over a few to avoid a big step. It climbs
+  as far as small steps allow, and takes smaller ones if that would run out of chains.
+- A step is only big when no rated chain lies in between, and the overview then says so. It also
+  says so if there are fewer puzzles than were asked for. Neither changes the exit code.
+- Steps are rounded up to a whole percent, and a difficulty of 0 counts as 1 in working one out.
+- A solid with no usable chain is named, with the reason, on standard error and in the overview, and
+  the others go ahead. If no solid is left, there are no sheets.
+- A search that runs out of effort says that a chain may exist, and never that there's none.
+- Solids need different names. A solid's layers all have the same width, and a blank line between
+  its rows is refused, since the layers may have been drawn one below another.
+- A sheet draws one folding, even if the chain has more. A layer of more than 16 columns is drawn
+  whole, though it's wider than a page of 80 characters.
