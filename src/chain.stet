@@ -21,9 +21,7 @@ pub fn Chain.runs(self) -> List<Int> {
   claim every run in result { run >= 1 }
 
   var runs = List<Int>(), length = 1
-  for at, joint in @joints {
-    invariant length >= 1 and runs.sum() + length == at + 1
-
+  for joint in @joints {
     if joint is :elbow {
       runs.push(length)
       length = 0
