@@ -52,7 +52,7 @@ fn between(text: Str, from: Str, to: Str) -> Text {
 // Finds each numbered cube in the drawings, by where it stands under its layer's title.
 fn read_path(drawings: Str) -> List<Place> {
   var cubes = List<(Int, Place)>(), layer = 0
-  for band in drawings.trim().split_text("\n\n") {
+  for band in drawings.trim().replace("\n\nLayer", "\u{c}Layer").split(0x0c) {
     lines = band.lines()
     lefts = List.filled_by(lines[0].size, i => i).filter(i => lines[0][i] == 'L')
     for line_index in 1..lines.size by 2 {
@@ -105,6 +105,10 @@ fn expect_sheet_makes(solid: Solid, seed: u64) {
 
 test "the printed lists and drawings make an irregular solid" (seed: u64, size: CubeCount) {
   expect_sheet_makes(grown(seed, size, if size <= 27 { 3 } else { 4 }), seed)
+}
+
+test "a drawing can have two rows with no cord between them" {
+  expect_sheet_makes(grown(20, 29, 4), 20)
 }
 
 test "the printed lists and drawings make a large block" {
