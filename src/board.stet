@@ -4,7 +4,6 @@
 // 64 places, so the gaps get no bits, and neighbors aren't always the same number of bits apart.
 // Pairs of neighbors are grouped by that number, and one shift handles a whole group. A block has
 // just three groups.
-import arrays
 import ./solid { Place, Solid, max_cubes }
 
 pub type Cell = Int where 0 <= it < max_cubes
@@ -32,8 +31,7 @@ pub inline fn only(cell: Cell) -> Cells { u64(1) << cell }
 pub inline fn has(cells: Cells, cell: Cell) -> Bool { (cells >> cell) & 1 == 1 }
 
 pub fn Board.new(solid: Solid) -> Board {
-  neighbors =
-    solid.places.map(place => arrays.map(offsets, offset => cell_beside(solid, place, offset)))
+  neighbors = solid.places.map(place => cells_beside(solid, place))
   var all: Cells = 0, dark: Cells = 0, lower_by_distance = [Cells(0); max_cubes]
   for cell, place in solid.places {
     all |= only(cell)
@@ -51,10 +49,14 @@ pub fn Board.new(solid: Solid) -> Board {
   Board { solid, all, dark, links, neighbors }
 }
 
-fn cell_beside(solid: Solid, place: Place, offset: (Int, Int, Int)) -> Cell? {
-  Cell(try solid.places.find_where(other => {
-    (other.layer - place.layer, other.row - place.row, other.column - place.column) == offset
-  }))
+fn cells_beside(solid: Solid, place: Place) -> [Cell?; direction_count] {
+  var cells: [Cell?; direction_count] = [none; direction_count]
+  for cell, other in solid.places {
+    offset = (other.layer - place.layer, other.row - place.row, other.column - place.column)
+    if offsets.find(offset) is some(direction) { cells[direction] = cell }
+  }
+
+  cells
 }
 
 pub inline fn Board.neighbor(self, cell: Cell, direction: Direction) -> Cell? {
