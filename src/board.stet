@@ -21,7 +21,7 @@ data Links { lower: Cells, distance: Cell }
 pub type Board {
   pub readonly solid: Solid,
   pub readonly all: Cells,
-  dark: Cells,  // The cells are colored like a chessboard.
+  pub readonly dark: Cells,  // The cells are colored like a chessboard.
   links: List<Links>,
   neighbors: List<[Cell?; direction_count]>,
 }
