@@ -92,8 +92,11 @@ pub fn Board.starts_by_parity(self) -> Cells {
 }
 
 // Returns the cells of the color on which a chain that starts here has to end.
-pub fn Board.ends_by_parity(self, start: Cell) -> Cells {
-  if has(@dark, start) == (@solid.size() % 2 == 1) { @dark } else { @all & ~@dark }
+pub fn Board.ends_by_parity(self, start: Cell) -> Cells { @ends_after(start, @solid.size() - 1) }
+
+// Returns the cells of the color that a path comes to, this many cubes after `head`.
+pub fn Board.ends_after(self, head: Cell, cubes: Int) -> Cells {
+  if has(@dark, head) == (cubes % 2 == 0) { @dark } else { @all & ~@dark }
 }
 
 // Tells whether a path may still be finished after its first cube is put at `start`.

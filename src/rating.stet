@@ -3,107 +3,133 @@
 // A turn is a choice of where to put the first cube, or of which way to lay the next run, among the
 // ways that it fits. A turn is wrong if no folding follows from it. The search goes on past a wrong
 // turn until the board shows that it's lost, much as a careful folder would.
-import ./board { Board, Cell, Cells, direction_count, only }
+//
+// Of the paths that are copies of each other, only the one whose corners come first by rank is
+// followed. That matters for just the few paths that are still symmetric, so this module follows
+// those, and leaves everything after them to the explorer. It then retraces the foldings.
+import ./board { Board, Cell, Cells, direction_count, has, only }
 import ./chain { Chain }
+import ./explorer { Explorer, Position, Turn, Workspace }
+import ./runs { Runs, head_of, stance_of }
 import ./solid { max_cubes }
 import ./symmetry { Symmetry }
 
 // Both counts take rotated, mirrored and end-for-end copies as one.
 pub data Rating { foldings: Size, wrong_turns: Size }
 
-// The cells that a run fills in each direction from some cell, and where it stops.
-data Rays { filled: [Cells; direction_count], stops: [u8; direction_count] }
-
-// No run can fill this, since the cell that it starts from is never free.
-const off_the_board = u64.max_value()
-
 // Bit i stands for the solid's symmetry i.
 type Symmetries = u64
 
 // The tables for one solid, which all of its chains share.
-pub type Rater { board: Board, rays_by_length: List<[Rays; max_cubes]>, symmetries: List<Symmetry> }
+pub type Rater {
+  explorer: read Explorer,
+  by_length: List<Runs>,  // from runs of one cube, up to the shortest that don't fit anywhere
+  symmetries: List<Symmetry>,
+}
 
-pub fn Rater.new(board: Board) -> Rater {
-  size = board.solid.size()
-  no_rays = Rays { filled: [off_the_board; direction_count], stops: [0; direction_count] }
-  var rays_by_length = List.filled(size, [no_rays; max_cubes])
-  for from in 0..size {
-    for direction in 0..direction_count {
-      var filled: Cells = 0, stop: Cell = from
-      while board.neighbor(stop, direction) is some(next) {
-        stop = next
-        filled |= only(stop)
-        edit rays = rays_by_length[filled.count_ones()][from]
-        rays.filled[direction] = filled
-        rays.stops[direction] = u8(stop)
-      }
-    }
+pub fn Rater.new(explorer: Explorer) -> Rater {
+  var by_length = List<Runs>()
+  loop {
+    by_length.push(Runs.new(explorer.board, by_length.size + 1))
+    if by_length[by_length.size - 1].stops.all(stops => stops == 0) { break }
   }
 
-  Rater { board, rays_by_length, symmetries: symmetry.all_of(board.solid) }
+  Rater { explorer, by_length, symmetries: symmetry.all_of(explorer.board.solid) }
 }
 
 // Returns none if it would take more than `max_turns` turns to try everything.
-pub fn Rater.rate(self, chain: Chain, max_turns: Size) -> Rating? {
-  require chain.cube_count() == @board.solid.size()
+pub fn Rater.rate(self, edit space: Workspace, chain: Chain, max_turns: Size) -> Rating? {
+  require chain.cube_count() == @explorer.board.solid.size()
 
-  var forward = Search.new(self, chain, max_turns)
-  from_first = try forward.run()
-  if chain.is_same_both_ways() { return from_first }
+  from_first = try @count_from_first_cube(edit space, chain, max_turns)
+  if chain.is_same_both_ways() { return from_first.rating() }
 
   // A child may pick the chain up by either end, and one end can be far harder than the other.
-  var backward = Search.new(self, chain.reversed(), forward.turns_left)
-  from_last = try backward.run()
+  from_last = try @count_from_first_cube(edit space, chain.reversed(), max_turns - from_first.turns)
   if from_last.foldings != from_first.foldings {
     panic("a chain's two ends gave different foldings")
   }
 
-  Rating { ..from_first, wrong_turns: from_first.wrong_turns + from_last.wrong_turns }
+  Rating { ..from_first.rating(), wrong_turns: from_first.wrong_turns() + from_last.wrong_turns() }
 }
 
-// A search from one end of a chain. Of the paths that are copies of each other, it only follows the
-// one whose corners come first in numerical order.
+data Counts { turns: Size = 0, right_turns: Size = 0, foldings: Size = 0 }
+
+fn Counts.wrong_turns(self) -> Size { @turns - @right_turns }
+
+fn Counts.rating(self) -> Rating { Rating { foldings: @foldings, wrong_turns: @wrong_turns() } }
+
+fn Rater.count_from_first_cube(
+  self,
+  edit space: Workspace,
+  chain: Chain,
+  max_turns: Size,
+) -> Counts? {
+  runs = chain.runs().map(length => @runs_of(length))
+  is_same_both_ways = chain.is_same_both_ways()
+
+  var opening = Search { rater: self, runs, is_same_both_ways, max_turns }
+  var first_turns = List<Turn>()
+  opening.run(turn => {
+    first_turns.push(turn)
+    false
+  })
+
+  symmetric_turns = opening.counts.turns - first_turns.size
+  findings = try @explorer.explore(edit space, runs, first_turns, max_turns - symmetric_turns)
+
+  // This takes only turns that have been counted, so it can't run out.
+  var retracing = Search { rater: self, runs, is_same_both_ways, max_turns }
+  retracing.run(turn => findings.promising.has(Position {
+    head: head_of(turn.stance),
+    free: turn.free,
+  }))
+
+  Counts { ..retracing.counts, turns: symmetric_turns + findings.turns }
+}
+
+fn Rater.runs_of(self, length: Int) -> read Runs { @by_length[min(length, @by_length.size) - 1] }
+
+// A search from one end of a chain, a path at a time.
 type Search {
   rater: read Rater,
-  runs: List<Int>,
+  runs: [read Runs],
   is_same_both_ways: Bool,
-  turns_left: Int,
+  max_turns: Size,
   ends: Cells = 0,                              // where the last cube can be, given the first
   corners: [Cell; max_cubes] = [0; max_cubes],  // the first cube, and then the last of each run
-  foldings: Size = 0,
-  wrong_turns: Size = 0,
+  counts: Counts = Counts {},
 }
 
-fn Search.new(rater: Rater, chain: Chain, max_turns: Int) -> Search {
-  Search {
-    rater,
-    runs: chain.runs(),
-    is_same_both_ways: chain.is_same_both_ways(),
-    turns_left: max_turns,
-  }
-}
-
-fn Search.run(edit self) -> Rating? {
-  board = @rater.board
+// A turn that leaves the path with no symmetry is only followed if `is_wanted` says so.
+fn Search.run(edit self, is_wanted: fn(Turn) -> Bool) {
+  board = @rater.explorer.board
   every_symmetry = (u64(1) << @rater.symmetries.size) - 1
   for start in 0..board.solid.size() {
     symmetries = @rater.symmetries_left(every_symmetry, start) else continue
-    @turns_left -= 1
+    @counts.turns += 1
     @corners[0] = start
     @ends = board.ends_by_parity(start)
-    is_right = board.is_open_start(start) and @lay_run(0, board.all & ~only(start), 0, symmetries)
-    if not is_right { @wrong_turns += 1 }
+    if board.is_open_start(start)
+        and @lay_run(0, board.all & ~only(start), 0, symmetries, is_wanted) {
+      @counts.right_turns += 1
+    }
   }
-
-  if @turns_left < 0 { none } else { Rating { foldings: @foldings, wrong_turns: @wrong_turns } }
 }
 
 // Tries each way to lay the run with this index, and tells whether any led to a folding. `barred`
 // has a bit for the direction of the run before, which an elbow can't keep to. `symmetries` are
 // those that leave the path so far where it is.
-fn Search.lay_run(edit self, index: Int, free: Cells, barred: u32, symmetries: Symmetries) -> Bool {
+fn Search.lay_run(
+  edit self,
+  index: Int,
+  free: Cells,
+  barred: u32,
+  symmetries: Symmetries,
+  is_wanted: fn(Turn) -> Bool,
+) -> Bool {
   rater = @rater
-  rays = rater.rays_by_length[@runs[index]][@corners[index]]
+  rays = @runs[index].rays[@corners[index]]
 
   // Which ways fit is hard to predict, so they're collected without a branch.
   var ways: u32 = 0
@@ -114,37 +140,43 @@ fn Search.lay_run(edit self, index: Int, free: Cells, barred: u32, symmetries: S
   ways &= ~barred
 
   var has_folding = false
-  while ways != 0 and @turns_left >= 0 {
+  while ways != 0 and @counts.turns <= @max_turns {
     direction = ways.trailing_zeros()
     ways &= ways - 1
     head = Cell(rays.stops[direction])
     left = if symmetries == 0 { 0 } else { rater.symmetries_left(symmetries, head) else continue }
 
-    @turns_left -= 1
+    @counts.turns += 1
     @corners[index + 1] = head
     laid = rays.filled[direction]
     still_free = free & ~laid
-    if still_free == 0 {
-      if not @is_end_for_end_copy() { @foldings += 1 }
-      has_folding = true
-    } else if rater.board.is_open(still_free, head, laid, @ends)
-        and @lay_run(index + 1, still_free, 1 << direction, left) {
-      has_folding = true
+    is_followed = if left == 0 {
+      is_wanted(Turn { run: index, stance: stance_of(head, direction), free: still_free })
     } else {
-      @wrong_turns += 1
+      rater.explorer.board.is_open(still_free, head, laid, @ends)
     }
+
+    if not is_followed { continue }
+    if still_free == 0 {
+      if not @is_end_for_end_copy() { @counts.foldings += 1 }
+    } else if not @lay_run(index + 1, still_free, 1 << direction, left, is_wanted) {
+      continue
+    }
+
+    @counts.right_turns += 1
+    has_folding = true
   }
 
   has_folding
 }
 
 // Returns those of the symmetries that leave the cell where it is, or none if one moves it to a
-// lower cell, since the search follows that copy instead.
+// cell of lower rank, since the search follows that copy instead.
 fn Rater.symmetries_left(self, symmetries: Symmetries, cell: Cell) -> Symmetries? {
   var left: Symmetries = 0
   for i, symmetry in @symmetries {
     if (symmetries >> i) & 1 == 0 { continue }
-    if symmetry[cell] < cell { return none }
+    if @rank(symmetry[cell]) < @rank(cell) { return none }
     if symmetry[cell] == cell { left |= u64(1) << i }
   }
 
@@ -156,8 +188,17 @@ fn Rater.symmetries_left(self, symmetries: Symmetries, cell: Cell) -> Symmetries
 fn Search.is_end_for_end_copy(self) -> Bool {
   if not @is_same_both_ways { return false }
 
-  forward = @corners[..@runs.size + 1]
-  backward = forward.reversed()
-  backward[..] < forward
-    or @rater.symmetries.any(symmetry => backward.map(cell => symmetry[cell])[..] < forward)
+  corners = @corners[..@runs.size + 1]
+  forward = corners.map(cell => @rater.rank(cell))
+  backward = corners.reversed()
+  forward.reversed() < forward
+    or @rater.symmetries.any(
+      symmetry => backward.map(cell => @rater.rank(symmetry[cell])) < forward
+    )
+}
+
+// Dark cells come first. In most symmetric solids, all of the paths that are followed then start on
+// that color, so the explorer's levels have half as many heads, each with twice as many paths.
+fn Rater.rank(self, cell: Cell) -> Int {
+  if has(@explorer.board.dark, cell) { cell } else { max_cubes + cell }
 }

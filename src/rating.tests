@@ -1,4 +1,9 @@
+import random
+import ./chain { Joint }
+import ./chain_search
+import ./explorer { Sizes }
 import ./model
+import ./plain_rating
 import ./samples { block, drawn, grown, spelled }
 import ./solid { Solid }
 
@@ -7,7 +12,9 @@ const plenty = 1_000_000_000
 type SmallCount = Int where 2 <= it <= 11
 
 fn rating_of(solid: Solid, letters: Str, max_turns: Size = plenty) -> Rating? {
-  Rater.new(Board.new(solid)).rate(spelled(letters), max_turns)
+  explorer = Explorer.new(Board.new(solid))
+  var space = Workspace.new()
+  Rater.new(explorer).rate(edit space, spelled(letters), max_turns)
 }
 
 test "small cases that were counted by hand" {
@@ -36,9 +43,11 @@ test "a search that's cut short gives no rating, and never a partial one" {
 
 // Compares both counts with the model's, for every chain that fills the solid.
 fn expect_ratings_as_in_model(solid: Solid) {
-  rater = Rater.new(Board.new(solid))
+  explorer = Explorer.new(Board.new(solid))
+  rater = Rater.new(explorer)
+  var space = Workspace.new()
   for chain, paths in model.whole_paths(solid).group_by(path => model.chain_along(path)) {
-    expect rater.rate(chain, plenty) == Rating {
+    expect rater.rate(edit space, chain, plenty) == Rating {
       foldings: model.count_different(paths),
       wrong_turns: model.count_wrong_turns(solid, chain),
     }
@@ -62,6 +71,78 @@ test "ratings agree with the model on symmetric solids" {
       drawn("### #.#\n### #.#"),
     )
   )
+}
+
+test "a run that's too long for the solid fits nowhere" {
+  expect rating_of(block(1, 2, 3), "SSSS") == Rating { foldings: 0, wrong_turns: 2 }
+}
+
+// Small parts and a sieve for every level take a small search down the paths of a large one.
+const all_sizes = [Sizes {}, Sizes { part: 1, sifted: 1000 }, Sizes { part: 40, sifted: 1 }]
+
+// The two raters have to agree on the counts, and on the very turn at which the effort runs out.
+fn expect_rating_as_plain(solid: Solid, chain: Chain, sizes: Sizes, max_turns: Size) {
+  board = Board.new(solid)
+  explorer = Explorer.new(board, sizes)
+  rater = Rater.new(explorer)
+  var space = Workspace.new()
+  (expected, turns) = plain_rating.Rater.new(board).rate(chain, max_turns) else {
+    expect rater.rate(edit space, chain, max_turns) is none
+    return
+  }
+
+  expect rater.rate(edit space, chain, turns - 1) is none
+  expect rater.rate(edit space, chain, turns) == expected
+}
+
+fn expect_found_chain_rated_as_plain(solid: Solid, seed: u64, sizes: Sizes, max_turns: Size) {
+  if chain_search.find(Board.new(solid), random.new(seed), 2000) is :found(folding) {
+    expect_rating_as_plain(solid, folding.chain, sizes, max_turns)
+  }
+}
+
+type CubeCount = Int where 2 <= it <= 64
+type Choice = Int where 0 <= it < 3
+
+test "ratings agree with the plain rater's on irregular solids" (
+  seed: u64,
+  size: CubeCount,
+  choice: Choice,
+) {
+  solid = grown(seed, size, if size <= 27 { 3 } else { 4 })
+  expect_found_chain_rated_as_plain(solid, seed, all_sizes[choice], 3000)
+}
+
+test "ratings agree with the plain rater's on any chain, even one that's the same both ways" (
+  is_straight: [Bool; 16],
+  is_mirrored: Bool,
+  choice: Choice,
+) {
+  joints = List.filled_by(16, i => {
+    if is_straight[if is_mirrored { min(i, 15 - i) } else { i }] and i % 3 != 1 {
+      Joint.straight
+    } else {
+      :elbow
+    }
+  })
+
+  expect_rating_as_plain(block(2, 3, 3), Chain { joints }, all_sizes[choice], plenty)
+}
+
+test "ratings agree with the plain rater's on large symmetric solids" {
+  set_time_limit(120s)
+  solid = each(
+    block(3, 3, 4),
+    block(4, 4, 4),
+    block(1, 6, 7),
+    block(2, 2, 8),
+    drawn("#### ###. ##.. #...\n".repeat(4)),
+    drawn("##..## ##..## ###### ######\n".repeat(3)),
+
+    // Paths stay in the mirror plane for a long time here, and then leave it.
+    drawn("..... ##### .....\n".repeat(3) + "##... ##### ##...\n".repeat(2)),
+  )
+  expect_found_chain_rated_as_plain(solid, each(1, 2, 3), all_sizes[each(0, 2)], 30_000)
 }
 
 // Collects the chain along each whole path that begins with this one, facing its lesser way.
@@ -98,8 +179,10 @@ test "the 3 by 3 by 3 cube has 11,487 chains and 51,704 foldings, and 3,658 chai
     collect_chains(cube, edit path, cube.all & ~only(first) & ~only(second), edit chains)
   }
 
-  rater = Rater.new(cube)
-  foldings = chains.filter_map(chain => rater.rate(chain, plenty)?.foldings)
+  explorer = Explorer.new(cube)
+  rater = Rater.new(explorer)
+  var space = Workspace.new()
+  foldings = chains.filter_map(chain => rater.rate(edit space, chain, plenty)?.foldings)
   expect (foldings.size, foldings.sum(), foldings.count(count => count == 1))
     == (11_487, 51_704, 3658)
 }

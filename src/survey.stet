@@ -3,6 +3,7 @@ import parallel
 import random
 import ./board { Board }
 import ./chain_search
+import ./explorer { Explorer, Workspace }
 import ./folding { Folding }
 import ./puzzle { Puzzle }
 import ./rating { Rater }
@@ -10,6 +11,9 @@ import ./solid { Solid }
 
 // Working in batches keeps a long survey from holding all of its foldings at once.
 const batch_size = 4096
+
+// More chains would save little in setting up, and share the work less evenly among the cores.
+const chains_per_workspace = 8
 
 pub data Settings {
   tries: Size,    // how many times to look for a chain
@@ -40,7 +44,8 @@ pub fn run(solid: Solid, settings: Settings) -> Survey {
   if not board.is_one_piece() { fail Obstacle.in_pieces }
   if board.starts_by_parity() == 0 { fail Obstacle.unbalanced }
 
-  rater = Rater.new(board)
+  explorer = Explorer.new(board)
+  rater = Rater.new(explorer)
   var survey = Survey { solid_name: solid.name }
   var seen_runs = Set<List<Int>>(), seen_difficulties = Set<Int>()
   for first in 0..settings.tries by batch_size {
@@ -82,7 +87,15 @@ fn find_batch(board: Board, settings: Settings, first: Size) -> List<Folding> {
 
 fn rate_batch(rater: Rater, foldings: [Folding], effort: Size) -> List<Puzzle> {
   parallel
-    .map(foldings, folding => rater.rate(folding.chain, effort)
-      .map(rating => Puzzle { folding, rating }))
-    .filter_map(puzzle => puzzle)
+    .map(foldings.chunks(chains_per_workspace).list(), few => {
+      var space = Workspace.new(), puzzles = List<Puzzle>()
+      for folding in few {
+        if rater.rate(edit space, folding.chain, effort) is some(rating) {
+          puzzles.push(Puzzle { folding, rating })
+        }
+      }
+
+      puzzles
+    })
+    .flatten()
 }
