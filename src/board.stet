@@ -24,6 +24,7 @@ pub type Board {
   pub readonly dark: Cells,  // The cells are colored like a chessboard.
   links: List<Links>,
   neighbors: List<[Cell?; direction_count]>,
+  besides: [Cells; max_cubes],
 }
 
 pub inline fn only(cell: Cell) -> Cells { u64(1) << cell }
@@ -33,11 +34,14 @@ pub inline fn has(cells: Cells, cell: Cell) -> Bool { (cells >> cell) & 1 == 1 }
 pub fn Board.new(solid: Solid) -> Board {
   neighbors = solid.places.map(place => cells_beside(solid, place))
   var all: Cells = 0, dark: Cells = 0, lower_by_distance = [Cells(0); max_cubes]
+  var besides = [Cells(0); max_cubes]
   for cell, place in solid.places {
     all |= only(cell)
     if (place.layer + place.row + place.column) % 2 == 0 { dark |= only(cell) }
     for neighbor in neighbors[cell] {
-      if neighbor is some(other) and other > cell { lower_by_distance[other - cell] |= only(cell) }
+      other = neighbor else continue
+      besides[cell] |= only(other)
+      if other > cell { lower_by_distance[other - cell] |= only(cell) }
     }
   }
 
@@ -46,7 +50,7 @@ pub fn Board.new(solid: Solid) -> Board {
     if lower != 0 { links.push(Links { lower, distance }) }
   }
 
-  Board { solid, all, dark, links, neighbors }
+  Board { solid, all, dark, links, neighbors, besides }
 }
 
 fn cells_beside(solid: Solid, place: Place) -> [Cell?; direction_count] {
@@ -62,6 +66,9 @@ fn cells_beside(solid: Solid, place: Place) -> [Cell?; direction_count] {
 pub inline fn Board.neighbor(self, cell: Cell, direction: Direction) -> Cell? {
   @neighbors[cell][direction]
 }
+
+// Returns every cell that touches this one.
+pub inline fn Board.beside(self, cell: Cell) -> Cells { @besides[cell] }
 
 // Returns the cell that a line from one cell through its neighbor comes to next.
 pub fn Board.straight_on(self, from: Cell, through: Cell) -> Cell? {

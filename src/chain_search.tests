@@ -1,11 +1,15 @@
+import ./explorer { Sizes }
 import ./model
+import ./plain_search
 import ./samples { block, drawn, grown }
 import ./solid { Solid }
 
 type SmallCount = Int where 2 <= it <= 13
 
 fn outcome_for(solid: Solid, seed: u64, max_steps: Size = 1_000_000) -> Outcome {
-  find(Board.new(solid), random.new(seed), max_steps)
+  explorer = Explorer.new(Board.new(solid))
+  var space = Workspace.new()
+  Finder.new(explorer).find(edit space, random.new(seed), max_steps)
 }
 
 test "a solid is called impossible just when the model finds no path" (
@@ -45,4 +49,50 @@ test "different seeds find every chain of a small solid" {
   }
 
   expect chains.is_empty()
+}
+
+// Looking ahead often takes a short search down the paths of a long one.
+const all_habits = [
+  Habits {},
+  Habits { steps_between_looks: 1 },
+  Habits { steps_between_looks: 7, patience: 3 },
+]
+
+// The two searches have to agree on the path, and on the very step at which the effort runs out.
+fn expect_outcome_as_plain(solid: Solid, seed: u64, habits: Habits, max_steps: Size) {
+  board = Board.new(solid)
+  explorer = Explorer.new(board, Sizes { part: 600 })
+  finder = Finder.new(explorer, habits)
+  var space = Workspace.new()
+  (expected, steps) = plain_search.find(board, random.new(seed), max_steps)
+  expect finder.find(edit space, random.new(seed), steps) == expected
+  expect finder.find(edit space, random.new(seed), max_steps) == expected
+  if steps > 0 {
+    expect finder.find(edit space, random.new(seed), steps - 1) is :gave_up
+  }
+}
+
+type CubeCount = Int where 2 <= it <= 64
+type Choice = Int where 0 <= it < 3
+
+test "the search agrees with the plain one on irregular solids" (
+  seed: u64,
+  size: CubeCount,
+  choice: Choice,
+) {
+  solid = grown(seed, size, if size <= 27 { 3 } else { 4 })
+  expect_outcome_as_plain(solid, seed, all_habits[choice], 3000)
+}
+
+test "the search agrees with the plain one on large solids, where it often gets lost" {
+  set_time_limit(120s)
+  solid = each(
+    block(4, 4, 4),
+    block(1, 8, 8),
+    drawn("##..## ##..## ###### ######\n".repeat(3)),
+    drawn(
+      "###.###.###\n###########\n###.###.###\n....###....\n.....#.....\n....###....\n....###...."
+    ),
+  )
+  expect_outcome_as_plain(solid, u64(each(1..9)), all_habits[each(0..3)], 20_000)
 }

@@ -1,9 +1,9 @@
 import random
 import ./chain { Joint }
-import ./chain_search
 import ./explorer { Sizes }
 import ./model
 import ./plain_rating
+import ./plain_search
 import ./samples { block, drawn, grown, spelled }
 import ./solid { Solid }
 
@@ -96,7 +96,7 @@ fn expect_rating_as_plain(solid: Solid, chain: Chain, sizes: Sizes, max_turns: S
 }
 
 fn expect_found_chain_rated_as_plain(solid: Solid, seed: u64, sizes: Sizes, max_turns: Size) {
-  if chain_search.find(Board.new(solid), random.new(seed), 2000) is :found(folding) {
+  if plain_search.find(Board.new(solid), random.new(seed), 2000).0 is :found(folding) {
     expect_rating_as_plain(solid, folding.chain, sizes, max_turns)
   }
 }

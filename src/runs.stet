@@ -63,6 +63,23 @@ pub fn Runs.new(board: Board, length: Size) -> Runs {
   runs
 }
 
+// Returns the table for single steps that may go straight on as well as turn. The axes make no
+// difference then, so each cell uses only its first stance. It has no `rays` or `onward`.
+pub fn Runs.single_steps(board: Board) -> Runs {
+  var runs = Runs { length: 1, moves_to: List.filled(board.solid.size(), List<Move>()) }
+  for cell in 0..board.solid.size() {
+    to = stance_of(cell, 0)
+    runs.stops[cell] = board.beside(cell)
+    runs.all_onward[to] = board.beside(cell)
+    for direction in 0..direction_count {
+      from = stance_of(board.neighbor(cell, direction) else continue, 0)
+      runs.moves_to[cell].push(Move { laid: only(cell), first: from, last: from, to })
+    }
+  }
+
+  runs
+}
+
 fn Runs.add(edit self, move: Move) {
   @moves_to[head_of(move.to)].push(move)
   for stance in move.first..=move.last {

@@ -1,6 +1,7 @@
 import random
 import ./board { Board }
-import ./chain_search
+import ./chain_search { Finder }
+import ./explorer { Explorer, Workspace }
 import ./folding { Folding }
 import ./model
 import ./rating { Rating }
@@ -75,7 +76,9 @@ fn read_path(drawings: Str) -> List<Place> {
 
 // Reads the printed sheet as a guide would, and checks it against the solid that was asked for.
 fn expect_sheet_makes(solid: Solid, seed: u64) {
-  :found(folding) = chain_search.find(Board.new(solid), random.new(seed), 20_000) else return
+  explorer = Explorer.new(Board.new(solid))
+  var space = Workspace.new()
+  :found(folding) = Finder.new(explorer).find(edit space, random.new(seed), 20_000) else return
   text = write(Puzzle { folding, rating: Rating { foldings: 1, wrong_turns: 0 } }, 1, 1)
   path = read_path(between(text, "goes down.\n", "Clearance"))
 

@@ -2,7 +2,7 @@
 import parallel
 import random
 import ./board { Board }
-import ./chain_search
+import ./chain_search { Finder }
 import ./explorer { Explorer, Workspace }
 import ./folding { Folding }
 import ./puzzle { Puzzle }
@@ -45,12 +45,13 @@ pub fn run(solid: Solid, settings: Settings) -> Survey {
   if board.starts_by_parity() == 0 { fail Obstacle.unbalanced }
 
   explorer = Explorer.new(board)
+  finder = Finder.new(explorer)
   rater = Rater.new(explorer)
   var survey = Survey { solid_name: solid.name }
   var seen_runs = Set<List<Int>>(), seen_difficulties = Set<Int>()
   for first in 0..settings.tries by batch_size {
     var fresh = List<Folding>()
-    for folding in find_batch(board, settings, first) {
+    for folding in find_batch(finder, settings, first) {
       if seen_runs.add(min(folding.chain.runs(), folding.chain.reversed().runs())) {
         fresh.push(folding)
       }
@@ -73,9 +74,10 @@ pub fn run(solid: Solid, settings: Settings) -> Survey {
 }
 
 // Each try has a generator of its own, so the result doesn't depend on the number of cores.
-fn find_batch(board: Board, settings: Settings, first: Size) -> List<Folding> {
+fn find_batch(finder: Finder, settings: Settings, first: Size) -> List<Folding> {
   foldings = parallel.filled_by(min(batch_size, settings.tries - first), i => {
-    match chain_search.find(board, random.stream(settings.seed, first + i), settings.effort) {
+    var space = Workspace.new()
+    match finder.find(edit space, random.stream(settings.seed, first + i), settings.effort) {
       :found(folding) => some(folding)
       :gave_up => none
       :impossible => fail Obstacle.no_path
