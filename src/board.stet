@@ -70,11 +70,6 @@ pub inline fn Board.neighbor(self, cell: Cell, direction: Direction) -> Cell? {
 // Returns every cell that touches this one.
 pub inline fn Board.beside(self, cell: Cell) -> Cells { @besides[cell] }
 
-// Returns the cell that a line from one cell through its neighbor comes to next.
-pub fn Board.straight_on(self, from: Cell, through: Cell) -> Cell? {
-  @neighbor(through, @neighbors[from].find(through) else panic("the cells aren't neighbors"))
-}
-
 // Returns every cell that touches one of these.
 pub inline fn Board.around(self, cells: Cells) -> Cells {
   var found: Cells = 0
@@ -126,7 +121,7 @@ pub inline fn Board.is_open(self, free: Cells, head: Cell, laid: Cells, ends: Ce
 }
 
 // Counts the neighbors of all 64 cells at once, as far as two.
-inline fn Board.touching_two_of(self, cells: Cells) -> Cells {
+pub inline fn Board.touching_two_of(self, cells: Cells) -> Cells {
   var one: Cells = 0, two: Cells = 0
   for link in @links {
     from_below = (cells & link.lower) <<% link.distance

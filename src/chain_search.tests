@@ -1,3 +1,4 @@
+import ./board { Board }
 import ./explorer { Sizes }
 import ./model
 import ./plain_search

@@ -1,7 +1,7 @@
 // The search for chains as it was before it was tuned. It takes every step, and asks the board
 // about each one.
 import random
-import ./board { Board, Cell, Cells, has, only }
+import ./board { Board, Cell, Cells, direction_count, has, only }
 import ./chain_search { Outcome }
 import ./folding { Folding }
 
@@ -62,7 +62,7 @@ fn Walk.try_each_step(edit self, head: Cell, free: Cells, ahead: Cell?) -> Bool 
     untried &= ~only(next)
     still_free = free & ~only(next)
     if @board.is_open(still_free, next, only(next), @ends)
-        and @finish(next, still_free, @board.straight_on(head, next)) {
+        and @finish(next, still_free, straight_on(@board, head, next)) {
       return true
     }
   }
@@ -74,4 +74,13 @@ fn Walk.random_cell(edit self, cells: Cells) -> Cell {
   var left = cells
   for _ in 0..@rng.below(cells.count_ones()) { left &= left - 1 }
   left.trailing_zeros()
+}
+
+// Returns the cell that a line from one cell through its neighbor comes to next.
+fn straight_on(board: Board, from: Cell, through: Cell) -> Cell? {
+  for direction in 0..direction_count {
+    if board.neighbor(from, direction) == through { return board.neighbor(through, direction) }
+  }
+
+  panic("the cells aren't neighbors")
 }
