@@ -14,6 +14,18 @@ pub fn Chain.reversed(self) -> Chain { Chain { joints: @joints.reversed() } }
 
 pub fn Chain.is_same_both_ways(self) -> Bool { self == @reversed() }
 
+// Returns a number that two chains of one length share just when they're the same, or would be if
+// one were turned end for end.
+pub fn Chain.key(self) -> u64 {
+  var forward: u64 = 0, backward: u64 = 0
+  for i, joint in @joints {
+    forward |= u64(joint is :elbow) << i
+    backward |= u64(joint is :elbow) << (@joints.size - 1 - i)
+  }
+
+  min(forward, backward)
+}
+
 // A run is the cubes that lie in a line after the first cube or an elbow, up to and including the
 // next elbow or the last cube. Returns how many cubes each run has.
 pub fn Chain.runs(self) -> List<Int> {

@@ -27,7 +27,7 @@ pub fn write(puzzles: [Puzzle], goal: Goal, surveys: [Survey], left_out: [LeftOu
     turns for each folding. Rotated, mirrored and end-for-end copies count once.
 
     DRILLING LIST FOR THE WHOLE SERIES
-    {sheet.drilling_list(puzzles.flat_map(puzzle => sheet.drillings(puzzle.folding.chain)))}
+    {sheet.drilling_list(puzzles.flat_map(puzzle => sheet.drillings(puzzle.folding().chain)))}
     NOTES
     {notes.map(note => bullet(note)).join("")}
     """
@@ -42,7 +42,7 @@ fn order_table(puzzles: [Puzzle]) -> Text {
     var row: List<Text> = [
       "{at + 1}",
       puzzle.solid_name(),
-      "{puzzle.folding.chain.cube_count()}",
+      "{puzzle.solid.places.size}",
       puzzle.rating.wrong_turns.with_commas(),
       puzzle.rating.foldings.with_commas(),
       puzzle.difficulty().with_commas(),

@@ -3,7 +3,7 @@ import random
 import ./chain { Chain, Joint }
 import ./folding { Folding }
 import ./model
-import ./puzzle { Puzzle }
+import ./puzzle { Puzzle, route_of }
 import ./rating { Rating }
 import ./solid { Place, Solid }
 import ./solid_file
@@ -43,8 +43,10 @@ pub fn grown(seed: u64, size: Int, side: Int) -> Solid {
 // Makes a puzzle of two cubes, with a rating that's made up.
 pub fn puzzle_of(solid_name: Str, difficulty: Size) -> Puzzle {
   solid = Solid { name: solid_name, places: places("000 001") }
-  Puzzle {
-    folding: Folding.along(solid, solid.places) else panic("two cubes make a chain"),
-    rating: Rating { foldings: 1, wrong_turns: difficulty },
-  }
+  folding = Folding.along(solid, solid.places) else panic("two cubes make a chain")
+  puzzle_with(folding, Rating { foldings: 1, wrong_turns: difficulty })
+}
+
+pub fn puzzle_with(folding: Folding, rating: Rating) -> Puzzle {
+  Puzzle { solid: Frozen.of(copy folding.solid), route: route_of(folding), rating }
 }

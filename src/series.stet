@@ -77,7 +77,7 @@ fn solid_names(puzzles: [Puzzle]) -> Set<Text> {
   claim every puzzle in puzzles { result.has(puzzle.solid_name()) }
   claim every name in result { has_solid(puzzles, name) }
 
-  Set.of(puzzles.map(puzzle => puzzle.folding.solid.name))
+  Set.of(puzzles.map(puzzle => puzzle.solid.name))
 }
 
 fn faults(series: [Puzzle], goal: Goal) -> Faults {

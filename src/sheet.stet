@@ -36,7 +36,8 @@ pub fn drillings(chain: Chain) -> List<Drilling> {
 pub fn write(puzzle: Puzzle, number: Int, out_of: Int) -> Text {
   claim result.ends_with("{clearance_warning}\n")
 
-  cubes = drillings(puzzle.folding.chain)
+  folding = puzzle.folding()
+  cubes = drillings(folding.chain)
   body = """
     PUZZLE {number} OF {out_of}: {printf.replace_control_chars(puzzle.solid_name())}
     Difficulty {puzzle.difficulty().with_commas()}, from {counts(puzzle)}.
@@ -49,7 +50,7 @@ pub fn write(puzzle: Puzzle, number: Int, out_of: Int) -> Text {
     LAYER DRAWINGS
     {layers.key}
 
-    {layers.draw(puzzle.folding)}
+    {layers.draw(folding)}
     """
   "{body}\n{clearance_warning}\n"
 }

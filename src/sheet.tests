@@ -5,7 +5,7 @@ import ./explorer { Explorer, Workspace }
 import ./folding { Folding }
 import ./model
 import ./rating { Rating }
-import ./samples { block, grown, places, puzzle_of }
+import ./samples { block, grown, places, puzzle_of, puzzle_with }
 import ./solid { Place, Solid }
 
 type CubeCount = Int where 2 <= it <= 40
@@ -13,7 +13,7 @@ type CubeCount = Int where 2 <= it <= 40
 test "a whole sheet" {
   folding =
     Folding.along(block(1, 2, 3), places("000 010 011 001 002 012")) else panic("no folding")
-  expect write(Puzzle { folding, rating: Rating { foldings: 1, wrong_turns: 1200 } }, 2, 7) == """
+  expect write(puzzle_with(folding, Rating { foldings: 1, wrong_turns: 1200 }), 2, 7) == """
     PUZZLE 2 OF 7: Sample
     Difficulty 1,200, from 1,200 wrong turns and 1 folding.
 
@@ -79,7 +79,7 @@ fn expect_sheet_makes(solid: Solid, seed: u64) {
   explorer = Explorer.new(Board.new(solid))
   var space = Workspace.new()
   :found(folding) = Finder.new(explorer).find(edit space, random.new(seed), 20_000) else return
-  text = write(Puzzle { folding, rating: Rating { foldings: 1, wrong_turns: 0 } }, 1, 1)
+  text = write(puzzle_with(folding, Rating { foldings: 1, wrong_turns: 0 }), 1, 1)
   path = read_path(between(text, "goes down.\n", "Clearance"))
 
   corner = Place {

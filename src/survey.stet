@@ -2,11 +2,11 @@
 import parallel
 import random
 import ./board { Board }
+import ./chain { Chain }
 import ./chain_search { Finder }
 import ./explorer { Explorer, Workspace }
-import ./folding { Folding }
-import ./puzzle { Puzzle }
-import ./rating { Rater }
+import ./puzzle { Puzzle, Route, route_of }
+import ./rating { Rater, Rating }
 import ./solid { Solid }
 
 // Working in batches keeps a long survey from holding all of its foldings at once.
@@ -48,17 +48,17 @@ pub fn run(solid: Solid, settings: Settings) -> Survey {
   finder = Finder.new(explorer)
   rater = Rater.new(explorer)
   var survey = Survey { solid_name: solid.name }
-  var seen_runs = Set<List<Int>>(), seen_difficulties = Set<Int>()
+  shared_solid = Frozen.of(copy solid)
+  var seen_chains = Set<u64>(), seen_difficulties = Set<Int>()
   for first in 0..settings.tries by batch_size {
-    var fresh = List<Folding>()
-    for folding in find_batch(finder, settings, first) {
-      if seen_runs.add(min(folding.chain.runs(), folding.chain.reversed().runs())) {
-        fresh.push(folding)
-      }
+    var fresh = List<Found>()
+    for outcome in take find_batch(finder, settings, first) {
+      if outcome is some(found) and seen_chains.add(found.chain.key()) { fresh.push(found) }
     }
 
     survey.found += fresh.size
-    for puzzle in rate_batch(rater, fresh, settings.effort) {
+    for i, outcome in rate_batch(rater, fresh, settings.effort) {
+      puzzle = Puzzle { solid: shared_solid, route: fresh[i].route, rating: outcome else continue }
       survey.rated += 1
       if puzzle.difficulty() >= settings.easiest and seen_difficulties.add(puzzle.difficulty()) {
         survey.puzzles.push(puzzle)
@@ -73,31 +73,25 @@ pub fn run(solid: Solid, settings: Settings) -> Survey {
   survey
 }
 
+data Found { chain: Chain, route: Route }
+
 // Each try has a generator of its own, so the result doesn't depend on the number of cores.
-fn find_batch(finder: Finder, settings: Settings, first: Size) -> List<Folding> {
-  foldings = parallel.filled_by(min(batch_size, settings.tries - first), i => {
+fn find_batch(finder: Finder, settings: Settings, first: Size) -> List<Found?> {
+  parallel.filled_by(min(batch_size, settings.tries - first), i => {
     var space = Workspace.new()
     match finder.find(edit space, random.stream(settings.seed, first + i), settings.effort) {
-      :found(folding) => some(folding)
+      :found(folding) => some(Found { chain: folding.chain, route: route_of(folding) })
       :gave_up => none
       :impossible => fail Obstacle.no_path
     }
   })
-
-  foldings.filter_map(folding => folding)
 }
 
-fn rate_batch(rater: Rater, foldings: [Folding], effort: Size) -> List<Puzzle> {
+fn rate_batch(rater: Rater, batch: [Found], effort: Size) -> List<Rating?> {
   parallel
-    .map(foldings.chunks(chains_per_workspace).list(), few => {
-      var space = Workspace.new(), puzzles = List<Puzzle>()
-      for folding in few {
-        if rater.rate(edit space, folding.chain, effort) is some(rating) {
-          puzzles.push(Puzzle { folding, rating })
-        }
-      }
-
-      puzzles
+    .map(batch.chunks(chains_per_workspace).list(), few => {
+      var space = Workspace.new()
+      few.map(found => rater.rate(edit space, found.chain, effort))
     })
     .flatten()
 }

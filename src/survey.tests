@@ -6,10 +6,9 @@ const usual = Settings { tries: 300, effort: 100_000, easiest: 0, seed: 1 }
 fn difficulties(survey: Survey) -> List<Size> { survey.puzzles.map(puzzle => puzzle.difficulty()) }
 
 test "difficulty is wrong turns for each folding, rounded up" {
-  folding = run(block(1, 1, 2), usual).puzzles[0].folding
-  expect Puzzle { folding, rating: rating.Rating { foldings: 3, wrong_turns: 9 } }.difficulty() == 3
-  expect Puzzle { folding, rating: rating.Rating { foldings: 3, wrong_turns: 10 } }.difficulty()
-    == 4
+  pair = run(block(1, 1, 2), usual).puzzles[0]
+  expect Puzzle { ..pair, rating: Rating { foldings: 3, wrong_turns: 9 } }.difficulty() == 3
+  expect Puzzle { ..pair, rating: Rating { foldings: 3, wrong_turns: 10 } }.difficulty() == 4
 }
 
 test "over several batches, a small solid's chains are each found once and rated as in the model" {
