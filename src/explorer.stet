@@ -5,7 +5,7 @@
 // would be too large is made in parts, and each is searched to its end before the next is made.
 import ./board { Board, Cell, Cells }
 import ./laying { Job, Laid }
-import ./runs { Runs, Stance, axis_count, head_of, stance_count }
+import ./runs { Runs, Stance, axis_count, head_of, most_moves_to_a_cell, stance_count }
 import ./sieve { Sieve, Span, batch_size, lanes }
 import ./solid { max_cubes }
 
@@ -21,8 +21,8 @@ pub data Findings {
 
 // These only change the speed and the memory.
 pub data Sizes {
-  part: Size = 8192,  // A part of a level ends once it has this many paths.
-  sifted: Size = 12,  // For fewer paths than this, the board is quicker than the sieve.
+  part: Size = 12_288,  // A part of a level has from this many paths to about twice as many.
+  sifted: Size = 12,    // For fewer paths than this, the board is quicker than the sieve.
 } where part >= 1
 
 // The tables for one solid, which all of its searches share.
@@ -37,6 +37,7 @@ pub type Workspace {
   // The first turns, and then each level in order. A path that's lost has an empty board.
   boards: List<Cells> = [],
   levels: List<Level> = [],  // levels[i] has laid i runs.
+  jobs: List<Job> = [],      // for each level in order, how to make the next
   spans: List<Span> = [],    // for the newest level
 }
 
@@ -47,7 +48,6 @@ type Level {
 
   // The paths in a stance lie in the workspace from that stance's bound up to the next.
   bounds: [Size; stance_count + 1] = [0; stance_count + 1],
-  jobs: List<Job> = [],  // how to make the next level
 }
 
 // Lays the remaining runs after each of the first turns, in every way that fits, and goes on from
@@ -89,31 +89,30 @@ type Search {
 fn Search.lay_run(edit self, edit space: Workspace, run: Size, free_count: Int) {
   explorer = @explorer
   still_free = free_count - @runs[run].length
-  edit level = space.levels[run]
-  level.plan(@runs[run])
+  first_job = space.jobs.size
+  space.levels[run].plan(@runs[run], edit space.jobs)
   if run < @waiting.size {
-    level.jobs.append(replace(edit @waiting[run], []))
-    level.jobs.sort_by(job => job.to)
+    space.jobs.append(replace(edit @waiting[run], []))
+    space.jobs[first_job..].sort_by(job => job.to)
     if run == @waiting.size - 1 { @waiting.clear() }
   }
 
-  // The job that ends a part can add as many paths as this level has.
-  start = (level.bounds[stance_count] + lanes).round_up(lanes)
-  room = explorer.sizes.part + level.bounds[stance_count] - level.bounds[0] + batch_size + lanes
-  space.boards.grow_to(start + room, 0)
+  start = (space.levels[run].bounds[stance_count] + lanes).round_up(lanes)
+  most = laying.most_kept(space.jobs[first_job..], explorer.sizes.part)
+  space.make_room(start + most + batch_size, explorer.sizes)
 
-  var jobs_done = 0
+  var next_job = first_job
   loop {
     laid = laying.lay(
-      space.levels[run].jobs[jobs_done..],
+      space.jobs[next_job..],
       space.boards[..start],
       edit space.boards[start..],
       @runs.get(run + 1),
       explorer.sizes.part,
     )
-    jobs_done += laid.jobs
+    next_job += laid.jobs
     @turns += laid.turns
-    if @turns > @max_turns { return }
+    if @turns > @max_turns { break }
 
     space.levels[run + 1].index(start, laid, edit space.spans)
     if run + 1 == @runs.size {
@@ -123,12 +122,20 @@ fn Search.lay_run(edit self, edit space: Workspace, run: Size, free_count: Int) 
       @lay_run(edit space, run + 1, still_free)
     }
 
-    if jobs_done == space.levels[run].jobs.size or @turns > @max_turns { return }
+    if next_job == space.jobs.size or @turns > @max_turns { break }
   }
+
+  space.jobs.truncate(first_job)
 }
 
-// Makes a job of each move that some of the level's paths could try, in order of its new stance.
-fn Level.plan(edit self, runs: Runs) {
+// Reserved memory costs nothing until it's used, and a list that doubles leaves old blocks behind.
+fn Workspace.make_room(edit self, size: Size, sizes: Sizes) {
+  if @boards.size <= sizes.part < size { @boards.reserve(max_cubes * sizes.part) }
+  @boards.grow_to(size, 0)
+}
+
+// Adds a job for each move that some of the level's paths could try, in order of its new stance.
+fn Level.plan(self, runs: Runs, edit jobs: List<Job>) {
   var stops: Cells = 0, heads = @heads
   while heads != 0 {
     stops |= runs.stops[heads.trailing_zeros()]
@@ -136,19 +143,19 @@ fn Level.plan(edit self, runs: Runs) {
   }
 
   // Which moves have paths is hard to predict, so the others are written too, and then overwritten.
-  var count = 0
+  var count = jobs.size
+  jobs.grow_by(most_moves_to_a_cell * stops.count_ones(), Job { start: 0, end: 0, laid: 0, to: 0 })
   while stops != 0 {
-    moves = runs.moves_to[stops.trailing_zeros()]
-    stops &= stops - 1
-    @jobs.grow_to(count + moves.size, Job { start: 0, end: 0, laid: 0, to: 0 })
-    for move in moves {
+    for move in runs.moves_to[stops.trailing_zeros()] {
       (start, end) = (@bounds[move.first], @bounds[move.last + 1])
-      @jobs[count] = Job { start, end, laid: move.laid, to: move.to }
+      jobs[count] = Job { start, end, laid: move.laid, to: move.to }
       count += Int(start < end)
     }
+
+    stops &= stops - 1
   }
 
-  @jobs.truncate(count)
+  jobs.truncate(count)
 }
 
 // Records where the paths lie that have just been laid, from `start` on in the workspace.

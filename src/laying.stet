@@ -53,6 +53,18 @@ pub fn lay(
   )
 }
 
+// Returns the most boards that one call of `lay` could keep, for these jobs or the last few of
+// them.
+pub fn most_kept(jobs: [Job], enough: Size) -> Size {
+  var total = 0, longest = 0
+  for job in jobs {
+    total += job.end - job.start
+    longest = max(longest, job.end - job.start)
+  }
+
+  min(total, 2 * enough + longest)
+}
+
 // The test is in two steps so that its table is read once for each job, and not for each row.
 simd fn lay_where<T: Plain>(
   jobs: [Job],
@@ -62,7 +74,8 @@ simd fn lay_where<T: Plain>(
   needs_of: fn(Stance) -> T,
   is_kept: fn(T, Cells) -> Bool,
 ) -> Laid {
-  var done = Laid {}, size = 0, turns = 0
+  var done = Laid {}, size = 0, turns = 0, tried = 0
+  total = jobs.sum(job => job.end - job.start)
   for job in jobs {
     Job { start, end, laid, to } = job
     needs = needs_of(to)
@@ -87,7 +100,10 @@ simd fn lay_where<T: Plain>(
 
     done.ends[to] = size
     done.jobs += 1
-    if size >= enough { break }
+    tried += end - start
+
+    // It's better to make a larger part than to leave a small one, which would be slow to search.
+    if size >= enough and (3 * tried < 2 * total or size >= 2 * enough) { break }
   }
 
   (done.size, done.turns) = (size, turns)

@@ -3,6 +3,7 @@
 // Reads drawings of solids, and prints the sheets for a series of chains that fold into them.
 import cli
 import io
+import parallel
 import system
 import ./overview { LeftOut }
 import ./series { Goal }
@@ -42,14 +43,23 @@ fn read_solids(file: cli.File?) -> List<Solid> {
   }
 }
 
-// A solid that has no puzzle doesn't stop the others.
+type Outcome = surveyed(Survey) | left_out(LeftOut)
+
+fn outcome_for(solid: Solid, settings: Settings) -> Outcome {
+  :surveyed(survey.run(solid, settings) catch obstacle {
+    return :left_out(LeftOut { solid_name: solid.name, obstacle })
+  })
+}
+
+// A solid that has no puzzle doesn't stop the others. They're surveyed side by side, so that no
+// core has to wait for one solid's slowest search.
 fn survey_all(solids: [Solid], settings: Settings) -> (List<Survey>, List<LeftOut>) {
   var surveys = List<Survey>(), left_out = List<LeftOut>()
-  for solid in solids {
-    surveys.push(survey.run(solid, settings) catch obstacle {
-      left_out.push(LeftOut { solid_name: solid.name, obstacle })
-      continue
-    })
+  for outcome in take parallel.map(solids, solid => outcome_for(solid, settings)) {
+    match take outcome {
+      :surveyed(each_survey) => surveys.push(each_survey)
+      :left_out(solid) => left_out.push(solid)
+    }
   }
 
   (surveys, left_out)

@@ -27,6 +27,9 @@ pub data Rays {
 // Laying these cells takes a path to the stance `to`, from any stance from `first` to `last`.
 pub data Move { laid: Cells, first: Stance, last: Stance, to: Stance }
 
+// There's one from each direction, but two along the middle axis, whose stance splits the range.
+pub const most_moves_to_a_cell = direction_count + 2
+
 // The table for runs of one length.
 pub type Runs {
   pub readonly length: Size,
