@@ -1,4 +1,5 @@
 // A chain of cubes on a cord, as it is before it's folded.
+import lemmas
 import ./solid { max_cubes }
 
 // The cord leaves a straight cube by the face opposite the one it came in by, and an elbow by a
@@ -17,13 +18,67 @@ pub fn Chain.is_same_both_ways(self) -> Bool { self == @reversed() }
 // Returns a number that two chains of one length share just when they're the same, or would be if
 // one were turned end for end.
 pub fn Chain.key(self) -> u64 {
+  claim marks_elbows(result, @joints) or marks_elbows(result, @joints.reversed())
+  claim every word: u64 {
+    if marks_elbows(word, @joints) or marks_elbows(word, @joints.reversed()) { result <= word }
+  }
+
   var forward: u64 = 0, backward: u64 = 0
   for i, joint in @joints {
+    invariant every k in 0..64 { has_bit(forward, k) == (k < i and @joints[k] is :elbow) }
+    invariant every k in 0..64 {
+      has_bit(backward, k)
+        == (@joints.size - i <= k < @joints.size and @joints[@joints.size - 1 - k] is :elbow)
+    }
+
     forward |= u64(joint is :elbow) << i
     backward |= u64(joint is :elbow) << (@joints.size - 1 - i)
   }
 
+  prove marks_elbows(forward, @joints) and marks_elbows(backward, @joints.reversed())
+  prove every word: u64 {
+    if marks_elbows(word, @joints) { word == forward }
+  } by {
+    one_word_marks(word, forward, @joints)
+  }
+
+  prove every word: u64 {
+    if marks_elbows(word, @joints.reversed()) { word == backward }
+  } by {
+    one_word_marks(word, backward, @joints.reversed())
+  }
+
   min(forward, backward)
+}
+
+pub proof fn keys_tell_chains_apart(a: Chain, b: Chain) {
+  require a.joints.size == b.joints.size
+  claim (a.key() == b.key()) == (a.joints == b.joints or a.joints == b.joints.reversed())
+
+  marks_one_chain(a.key(), a.joints, b.joints)
+  marks_one_chain(a.key(), a.joints, b.joints.reversed())
+  marks_one_chain(a.key(), a.joints.reversed(), b.joints)
+  marks_one_chain(a.key(), a.joints.reversed(), b.joints.reversed())
+  prove a.joints.reversed().reversed() == a.joints
+  prove b.joints.reversed().reversed() == b.joints
+}
+
+// The word has a bit for each elbow, and no others.
+spec fn marks_elbows(word: u64, joints: [Joint]) -> Bool {
+  every k in 0..64 {
+    has_bit(word, k) == (k < joints.size and joints[k] is :elbow)
+  }
+}
+
+proof fn one_word_marks(a: u64, b: u64, joints: [Joint]) {
+  claim if marks_elbows(a, joints) and marks_elbows(b, joints) { a == b }
+
+  if marks_elbows(a, joints) and marks_elbows(b, joints) { lemmas.same_bits_are_equal(a, b) }
+}
+
+proof fn marks_one_chain(word: u64, a: [Joint], b: [Joint]) {
+  require a.size == b.size <= 64
+  claim if marks_elbows(word, a) and marks_elbows(word, b) { a == b }
 }
 
 // A run is the cubes that lie in a line after the first cube or an elbow, up to and including the
