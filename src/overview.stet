@@ -2,8 +2,9 @@
 import printf
 import unicode
 import unicode/wrapping
+import ./excerpts
 import ./puzzle { Puzzle }
-import ./series { Goal, step_between }
+import ./series { Goal, is_big_step, step_between }
 import ./sheet { clearance_warning, counted }
 import ./survey { Obstacle, Survey }
 
@@ -16,10 +17,37 @@ pub fn LeftOut.message(self) -> Text { "{@solid_name} is left out: {@obstacle.me
 pub fn write(puzzles: [Puzzle], goal: Goal, surveys: [Survey], left_out: [LeftOut]) -> Text {
   claim result.ends_with("{clearance_warning}\n")
 
-  notes = left_out.map(solid => "{solid.message()}.")
+  // It names each solid that's left out, and each step that isn't small.
+  claim every solid in left_out { result.contains(left_out_note(solid)) }
+  claim every at in 1..puzzles.size {
+    if is_big_step(puzzles[at - 1], puzzles[at], goal.max_step) {
+      result.contains(big_step_note(at + 1, goal))
+    }
+  }
+
+  notes = left_out.map(solid => left_out_note(solid))
     + shortcomings(puzzles, goal)
-    + surveys.map(survey => coverage(survey))
-  body = """
+    + surveys.map(survey => bullet(coverage(survey)))
+  page_of(lists(puzzles), notes)
+}
+
+fn page_of(top: Str, notes: [Text]) -> Text {
+  claim result.ends_with("{clearance_warning}\n")
+  claim every note in notes { result.contains(note) }
+
+  head = "{top}\nNOTES\n"
+  foot = "\n{clearance_warning}\n"
+  prove every at in 0..notes.size { (head + notes.join("") + foot).contains(notes[at]) } by {
+    excerpts.join_keeps(notes, at)
+    excerpts.adding_keeps(head, notes.join(""), notes[at])
+    excerpts.adding_keeps(head + notes.join(""), foot, notes[at])
+  }
+
+  head + notes.join("") + foot
+}
+
+fn lists(puzzles: [Puzzle]) -> Text {
+  """
     FOLDING CHAINS OF CUBES, FROM EASY TO HARD
 
     {order_table(puzzles)}
@@ -28,10 +56,7 @@ pub fn write(puzzles: [Puzzle], goal: Goal, surveys: [Survey], left_out: [LeftOu
 
     DRILLING LIST FOR THE WHOLE SERIES
     {sheet.drilling_list(puzzles.flat_map(puzzle => sheet.drillings(puzzle.folding().chain)))}
-    NOTES
-    {notes.map(note => bullet(note)).join("")}
     """
-  "{body}\n{clearance_warning}\n"
 }
 
 fn order_table(puzzles: [Puzzle]) -> Text {
@@ -59,22 +84,36 @@ fn order_table(puzzles: [Puzzle]) -> Text {
 
 // Says where the series isn't what was asked for.
 fn shortcomings(puzzles: [Puzzle], goal: Goal) -> List<Text> {
+  claim every at in 1..puzzles.size {
+    if is_big_step(puzzles[at - 1], puzzles[at], goal.max_step) {
+      result.has(big_step_note(at + 1, goal))
+    }
+  }
+
   var notes = List<Text>()
   if puzzles.size < goal.length {
     notes.push(
-      "The series has only {counted(puzzles.size, "puzzle")} of the {goal.length} asked for, since no more difficulties were found."
+      bullet(
+        "The series has only {counted(puzzles.size, "puzzle")} of the {goal.length} asked for, since no more difficulties were found."
+      )
     )
   }
 
   for at in 1..puzzles.size {
     if step_between(puzzles[at - 1], puzzles[at]) > goal.max_step {
-      notes.push(
-        "Puzzle {at + 1} is a big step, of over {goal.max_step}%. No chain was found to go before it, but more --tries or another solid may give one."
-      )
+      notes.push(big_step_note(at + 1, goal))
     }
   }
 
   notes
+}
+
+fn left_out_note(solid: LeftOut) -> Text { bullet("{solid.message()}.") }
+
+pub fn big_step_note(number: Int, goal: Goal) -> Text {
+  bullet(
+    "Puzzle {number} is a big step, of over {goal.max_step}%. No chain was found to go before it, but more --tries or another solid may give one."
+  )
 }
 
 fn coverage(survey: Survey) -> Text {

@@ -26,6 +26,10 @@ pub fn Puzzle.folding(self) -> Folding {
 
 // Returns the wrong turns for each folding, rounded up. A chain with many wrong turns is still easy
 // if it has many foldings to come across.
-pub fn Puzzle.difficulty(self) -> Size { @rating.wrong_turns.ceil_div(@rating.foldings) }
+pub fn Puzzle.difficulty(self) -> Size {
+  claim (result - 1) * @rating.foldings < @rating.wrong_turns <= result * @rating.foldings
+
+  @rating.wrong_turns.ceil_div(@rating.foldings)
+}
 
 pub fn Puzzle.solid_name(self) -> Str { @solid.name }

@@ -12,7 +12,13 @@ const step_sizes = 100
 // Returns how many percent harder `to` is, rounded up. A difficulty of 0 counts as 1 here, since
 // any step up from nothing would be endless.
 pub fn step_between(from: Puzzle, to: Puzzle) -> Int {
+  claim every max_step: Int { (result > max_step) == is_big_step(from, to, max_step) }
+
   (100 * max(to.difficulty(), 1)).ceil_div(max(from.difficulty(), 1)) - 100
+}
+
+pub spec fn is_big_step(from: Puzzle, to: Puzzle, max_step: Int) -> Bool {
+  100 * max(to.difficulty(), 1) > (100 + max_step) * max(from.difficulty(), 1)
 }
 
 pub fn arrange(puzzles: [Puzzle], goal: Goal) -> List<Puzzle> {
@@ -21,23 +27,34 @@ pub fn arrange(puzzles: [Puzzle], goal: Goal) -> List<Puzzle> {
   claim every puzzle in result { puzzles.has(puzzle) }
   claim has_every_solid(result, puzzles)
 
+  // A step is only big when none of the puzzles lies in between.
+  claim has_no_needless_leap(result, puzzles, goal.max_step)
+
   sorted = puzzles.sorted_by(puzzle => puzzle.difficulty())
   var best = climb(sorted, goal.length, goal.max_step)
 
   // A few chains are often far easier than all the rest, so it may be better to start above them.
   for start in 0..min(goal.length, sorted.size) {
     invariant has_every_solid(best, sorted)
+    invariant has_no_needless_leap(best, sorted, goal.max_step)
 
     if start > 0 and step_between(sorted[start - 1], sorted[start]) <= goal.max_step { continue }
     rest = sorted[start..]
-    if not solid_names(rest).has_all(solid_names(sorted)) { break }
-    prove has_every_solid(rest, sorted)
+    if not keeps_every_solid(rest, sorted) { break }
 
     for size in 0..step_sizes + 1 {
       invariant has_every_solid(best, sorted)
+      invariant has_no_needless_leap(best, sorted, goal.max_step)
 
       series = climb(rest, goal.length, goal.max_step * size / step_sizes)
       proof solids_carry_over(series, rest, sorted)
+      proof leaps_carry_over(
+        series,
+        sorted,
+        start,
+        goal.max_step * size / step_sizes,
+        goal.max_step,
+      )
       if faults(series, goal) < faults(best, goal) { best = series }
     }
   }
@@ -51,12 +68,18 @@ fn climb(sorted: [Puzzle], length: Size, max_step: Int) -> List<Puzzle> {
   claim if is_rising(sorted) { is_rising(result) }
   claim every puzzle in result { sorted.has(puzzle) }
   claim has_every_solid(result, sorted)
+  claim if is_rising(sorted) { has_no_needless_leap(result, sorted, max_step) }
 
   var series = List<Puzzle>(), solids_to_come = solid_names(sorted)
   for at, puzzle in sorted {
     invariant every i in 0..sorted.size {
       has_solid(series, sorted[i].solid_name())
         or (i >= at and solids_to_come.has(sorted[i].solid_name()))
+    }
+
+    invariant if is_rising(sorted) { has_no_needless_leap(series, sorted, max_step) }
+    invariant if is_rising(sorted) and at < sorted.size and series.last() is some(last) {
+      not is_needless_leap(last, sorted[at], sorted, max_step)
     }
 
     if series.size >= length and solids_to_come.is_empty() { break }
@@ -71,6 +94,12 @@ fn climb(sorted: [Puzzle], length: Size, max_step: Int) -> List<Puzzle> {
   }
 
   series
+}
+
+fn keeps_every_solid(some_puzzles: [Puzzle], puzzles: [Puzzle]) -> Bool {
+  claim if result { has_every_solid(some_puzzles, puzzles) }
+
+  solid_names(some_puzzles).has_all(solid_names(puzzles))
 }
 
 fn solid_names(puzzles: [Puzzle]) -> Set<Text> {
@@ -110,6 +139,17 @@ spec fn is_rising(series: [Puzzle]) -> Bool {
   }
 }
 
+spec fn has_no_needless_leap(series: [Puzzle], puzzles: [Puzzle], max_step: Int) -> Bool {
+  every i in 1..series.size {
+    not is_needless_leap(series[i - 1], series[i], puzzles, max_step)
+  }
+}
+
+spec fn is_needless_leap(from: Puzzle, to: Puzzle, puzzles: [Puzzle], max_step: Int) -> Bool {
+  is_big_step(from, to, max_step)
+    and any puzzle in puzzles { from.difficulty() < puzzle.difficulty() < to.difficulty() }
+}
+
 spec fn has_every_solid(series: [Puzzle], puzzles: [Puzzle]) -> Bool {
   every puzzle in puzzles { has_solid(series, puzzle.solid_name()) }
 }
@@ -121,4 +161,18 @@ spec fn has_solid(series: [Puzzle], name: Str) -> Bool {
 proof fn solids_carry_over(a: [Puzzle], b: [Puzzle], c: [Puzzle]) {
   require has_every_solid(a, b), has_every_solid(b, c)
   claim has_every_solid(a, c)
+}
+
+// The puzzles that were passed over are too easy to lie within any step.
+proof fn leaps_carry_over(
+  series: [Puzzle],
+  sorted: [Puzzle],
+  start: Int,
+  step: Int,
+  max_step: Int,
+) {
+  require 0 <= start <= sorted.size, step <= max_step, is_rising(sorted)
+  require every puzzle in series { sorted[start..].has(puzzle) }
+  require has_no_needless_leap(series, sorted[start..], step)
+  claim has_no_needless_leap(series, sorted, max_step)
 }
