@@ -5,6 +5,7 @@ import ./explorer { Explorer, Turn, Workspace }
 import ./folding { Folding }
 import ./outlook
 import ./runs { Runs, stance_of }
+import ./solid { Solid }
 import ./walk { Terrain, Walk }
 
 pub type Outcome = found(Folding) | impossible | gave_up
@@ -27,9 +28,13 @@ pub fn Finder.new(explorer: Explorer, habits: Habits = Habits {}) -> Finder {
   }
 }
 
+pub spec fn Finder.solid(self) -> Solid { @explorer.board.solid }
+
 // The generator only changes the order in which paths are tried. So a search that tries them all
 // within `max_steps`, and finds none, shows that no chain at all fills the solid.
 pub fn Finder.find(self, edit space: Workspace, take rng: random.Rng, max_steps: Size) -> Outcome {
+  claim if result is :found(folding) { folding.solid == @solid() }
+
   board = @explorer.board
 
   // Chains with long straight runs tend to be easy, so vary that from one search to the next.

@@ -22,6 +22,17 @@ pub type Folding {
   claim every i in 1..@path.size { is_face_to_face(@path[i - 1], @path[i]) }
   claim every i in 0..@chain.joints.size { is_made_by(@chain.joints[i], @path[i], @path[i + 2]) }
 
+// The path goes through each of the solid's places once, from face to face.
+pub spec fn fills(path: [Place], solid: Solid) -> Bool {
+  path.size == solid.places.size
+    and (every place in solid.places { path.has(place) })
+    and (every place in path { solid.places.has(place) })
+    and (every i in 0..path.size {
+      every j in 0..i { path[i] != path[j] }
+    })
+    and (every i in 1..path.size { is_face_to_face(path[i - 1], path[i]) })
+}
+
 spec fn is_face_to_face(a: Place, b: Place) -> Bool {
   axes_apart(a, b) == 1
     and -1 <= a.layer - b.layer <= 1
@@ -44,6 +55,7 @@ spec fn axes_apart(a: Place, b: Place) -> Int {
 // Returns the chain that lies along the path, or none if the path doesn't fill the solid.
 pub fn Folding.along(solid: Solid, path: [Place]) -> Folding? {
   claim if result is some(folding) { folding.solid == solid and folding.path == path }
+  claim (result is not none) == fills(path, solid)
 
   if path.size != solid.places.size { return none }
   if not solid.places.all(place => path.has(place)) { return none }
@@ -53,6 +65,14 @@ pub fn Folding.along(solid: Solid, path: [Place]) -> Folding? {
 
   joints = List.filled_by(path.size - 2, i => joint_at(path[i], path[i + 1], path[i + 2]))
   Folding { solid, chain: Chain { joints }, path }
+}
+
+// A path settles the joints of the chain that lies along it.
+pub proof fn one_folding_along(a: Folding, b: Folding) {
+  require a.solid == b.solid, a.path == b.path
+  claim a == b
+
+  prove every i in 0..a.chain.joints.size { a.chain.joints[i] == b.chain.joints[i] }
 }
 
 fn touches(a: Place, b: Place) -> Bool {

@@ -6,6 +6,7 @@ import io
 import parallel
 import system
 import ./overview { LeftOut }
+import ./puzzle { Puzzle }
 import ./series { Goal }
 import ./sheet
 import ./solid { Solid }
@@ -32,6 +33,9 @@ type Count = Int where 1 <= it <= Size.largest(), "has to be at least 1, and at 
 const solid_left_out: u8 = 1
 const bad_input: u8 = 2
 const lost_output: u8 = 3
+
+// That's where it's proved that a puzzle's rating is its own.
+claim never uses Puzzle.new except [survey.rate_few]
 
 type BadInput { message: Text }
 

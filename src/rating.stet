@@ -11,7 +11,7 @@ import ./board { Board, Cell, Cells, direction_count, has, only }
 import ./chain { Chain }
 import ./explorer { Explorer, Position, Turn, Workspace }
 import ./runs { Runs, head_of, stance_of }
-import ./solid { max_cubes }
+import ./solid { Solid, max_cubes }
 import ./symmetry { Symmetry }
 
 // Both counts take rotated, mirrored and end-for-end copies as one.
@@ -36,6 +36,8 @@ pub fn Rater.new(explorer: Explorer) -> Rater {
 
   Rater { explorer, by_length, symmetries: symmetry.all_of(explorer.board.solid) }
 }
+
+pub spec fn Rater.solid(self) -> Solid { @explorer.board.solid }
 
 // Returns none if it would take more than `max_turns` turns to try everything.
 pub fn Rater.rate(self, edit space: Workspace, chain: Chain, max_turns: Size) -> Rating? {

@@ -3,8 +3,9 @@ import random
 import ./chain { Chain, Joint }
 import ./folding { Folding }
 import ./model
-import ./puzzle { Puzzle, route_of }
+import ./puzzle { Puzzle }
 import ./rating { Rating }
+import ./route { Route }
 import ./solid { Place, Solid }
 import ./solid_file
 
@@ -48,5 +49,5 @@ pub fn puzzle_of(solid_name: Str, difficulty: Size) -> Puzzle {
 }
 
 pub fn puzzle_with(folding: Folding, rating: Rating) -> Puzzle {
-  Puzzle { solid: Frozen.of(copy folding.solid), route: route_of(folding), rating }
+  Puzzle.new(Frozen.of(copy folding.solid), Route.new(folding), rating)
 }

@@ -36,6 +36,10 @@ pub fn drillings(chain: Chain) -> List<Drilling> {
 pub fn write(puzzle: Puzzle, number: Int, out_of: Int) -> Text {
   claim result.ends_with("{clearance_warning}\n")
 
+  // The lists and the drawings are of the folding that was found and rated.
+  claim before drillings(chain) { chain == puzzle.route.folding.chain }
+  claim before layers.draw(drawn) { drawn == puzzle.route.folding }
+
   folding = puzzle.folding()
   cubes = drillings(folding.chain)
   body = """

@@ -5,8 +5,9 @@ import ./board { Board }
 import ./chain { Chain }
 import ./chain_search { Finder }
 import ./explorer { Explorer, Workspace }
-import ./puzzle { Puzzle, Route, route_of }
-import ./rating { Rater, Rating }
+import ./puzzle { Puzzle }
+import ./rating { Rater }
+import ./route { Route }
 import ./solid { Solid }
 
 // Working in batches keeps a long survey from holding all of its foldings at once.
@@ -57,8 +58,7 @@ pub fn run(solid: Solid, settings: Settings) -> Survey {
     }
 
     survey.found += fresh.size
-    for i, outcome in rate_batch(rater, fresh, settings.effort) {
-      puzzle = Puzzle { solid: shared_solid, route: fresh[i].route, rating: outcome else continue }
+    for puzzle in take rate_batch(rater, shared_solid, fresh, settings.effort) {
       survey.rated += 1
       if puzzle.difficulty() >= settings.easiest and seen_difficulties.add(puzzle.difficulty()) {
         survey.puzzles.push(puzzle)
@@ -73,25 +73,61 @@ pub fn run(solid: Solid, settings: Settings) -> Survey {
   survey
 }
 
-data Found { chain: Chain, route: Route }
+type Found { chain: Chain, route: Route }
+  claim @chain == @route.folding.chain
 
 // Each try has a generator of its own, so the result doesn't depend on the number of cores.
 fn find_batch(finder: Finder, settings: Settings, first: Size) -> List<Found?> {
-  parallel.filled_by(min(batch_size, settings.tries - first), i => {
-    var space = Workspace.new()
-    match finder.find(edit space, random.stream(settings.seed, first + i), settings.effort) {
-      :found(folding) => some(Found { chain: folding.chain, route: route_of(folding) })
-      :gave_up => none
-      :impossible => fail Obstacle.no_path
+  claim if succeeds {
+    every outcome in result {
+      if outcome is some(found) { found.route.folding.solid == finder.solid() }
     }
+  }
+
+  parallel.filled_by(min(batch_size, settings.tries - first), i => {
+    find_one(finder, random.stream(settings.seed, first + i), settings.effort)
   })
 }
 
-fn rate_batch(rater: Rater, batch: [Found], effort: Size) -> List<Rating?> {
+fn find_one(finder: Finder, take rng: random.Rng, effort: Size) -> Found? {
+  claim if succeeds and result is some(found) { found.route.folding.solid == finder.solid() }
+
+  var space = Workspace.new()
+  match finder.find(edit space, rng, effort) {
+    :found(folding) => Found { chain: folding.chain, route: Route.new(folding) }
+    :gave_up => none
+    :impossible => fail Obstacle.no_path
+  }
+}
+
+// Leaves out the chains that take too much effort to rate.
+fn rate_batch(rater: Rater, solid: Frozen<Solid>, batch: [Found], effort: Size) -> List<Puzzle> {
+  proved require rater.solid() == solid.value
+  proved require every found in batch { found.route.folding.solid == solid.value }
+  claim every puzzle in result { puzzle.solid.value == solid.value }
+
   parallel
-    .map(batch.chunks(chains_per_workspace).list(), few => {
-      var space = Workspace.new()
-      few.map(found => rater.rate(edit space, found.chain, effort))
-    })
+    .map(batch.chunks(chains_per_workspace).list(), few => rate_few(rater, solid, few, effort))
     .flatten()
+}
+
+fn rate_few(rater: Rater, solid: Frozen<Solid>, few: [Found], effort: Size) -> List<Puzzle> {
+  proved require rater.solid() == solid.value
+  proved require every found in few { found.route.folding.solid == solid.value }
+  claim every puzzle in result { puzzle.solid.value == solid.value }
+
+  // A folding gets the rating of its own chain, in its own solid.
+  claim before Puzzle.new(_, route, rating) {
+    last Rater.rate(judge, _, rated, _) returned some(rating)
+      and judge.solid() == route.folding.solid
+      and rated == route.folding.chain
+  }
+
+  var space = Workspace.new(), puzzles = List<Puzzle>()
+  for found in few {
+    rating = rater.rate(edit space, found.chain, effort) else continue
+    puzzles.push(Puzzle.new(solid, found.route, rating))
+  }
+
+  puzzles
 }

@@ -1,14 +1,25 @@
+import ./folding { Folding }
 import ./model
+import ./plain_rating
+import ./rating { Rating }
 import ./samples { block, drawn }
 
 const usual = Settings { tries: 300, effort: 100_000, easiest: 0, seed: 1 }
 
 fn difficulties(survey: Survey) -> List<Size> { survey.puzzles.map(puzzle => puzzle.difficulty()) }
 
+// A Survey has no `==`, since its routes have a field that's only for proofs.
+fn contents(survey: Survey) -> (Text, Size, Size, List<(Folding, Rating)>) {
+  puzzles = survey.puzzles.map(puzzle => (puzzle.folding(), puzzle.rating))
+  (survey.solid_name, survey.found, survey.rated, puzzles)
+}
+
 test "difficulty is wrong turns for each folding, rounded up" {
   pair = run(block(1, 1, 2), usual).puzzles[0]
-  expect Puzzle { ..pair, rating: Rating { foldings: 3, wrong_turns: 9 } }.difficulty() == 3
-  expect Puzzle { ..pair, rating: Rating { foldings: 3, wrong_turns: 10 } }.difficulty() == 4
+  expect Puzzle.new(pair.solid, pair.route, Rating { foldings: 3, wrong_turns: 9 }).difficulty()
+    == 3
+  expect Puzzle.new(pair.solid, pair.route, Rating { foldings: 3, wrong_turns: 10 }).difficulty()
+    == 4
 }
 
 test "over several batches, a small solid's chains are each found once and rated as in the model" {
@@ -28,8 +39,19 @@ test "over several batches, a small solid's chains are each found once and rated
 test "a seed repeats its survey, and another gives a different one" {
   cube = block(3, 3, 3)
   few = Settings { ..usual, tries: 20 }
-  expect run(cube, few) == run(cube, few)
-  expect run(cube, few) != run(cube, Settings { ..few, seed: 2 })
+  expect contents(run(cube, few)) == contents(run(cube, few))
+  expect contents(run(cube, few)) != contents(run(cube, Settings { ..few, seed: 2 }))
+}
+
+test "each puzzle has its own chain's rating, though some chains in between couldn't be rated" {
+  cube = block(3, 3, 3)
+  survey = run(cube, Settings { ..usual, effort: 600 })
+  expect 2 * chains_per_workspace < survey.rated < survey.found - 2 * chains_per_workspace
+
+  rater = plain_rating.Rater.new(Board.new(cube))
+  for puzzle in survey.puzzles {
+    expect rater.rate(puzzle.folding().chain, 600)?.0 == puzzle.rating
+  }
 }
 
 test "chains below the easiest that's wanted are left out" {
