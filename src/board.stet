@@ -32,6 +32,8 @@ pub inline fn only(cell: Cell) -> Cells { u64(1) << cell }
 pub inline fn has(cells: Cells, cell: Cell) -> Bool { (cells >> cell) & 1 == 1 }
 
 pub fn Board.new(solid: Solid) -> Board {
+  claim result.solid == solid
+
   neighbors = solid.places.map(place => cells_beside(solid, place))
   var all: Cells = 0, dark: Cells = 0, lower_by_distance = [Cells(0); max_cubes]
   var besides = [Cells(0); max_cubes]

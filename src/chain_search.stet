@@ -20,6 +20,8 @@ pub data Habits {
 pub type Finder { explorer: read Explorer, terrain: Terrain, steps: Runs, habits: Habits }
 
 pub fn Finder.new(explorer: Explorer, habits: Habits = Habits {}) -> Finder {
+  claim result.solid() == explorer.board.solid
+
   Finder {
     explorer,
     terrain: Terrain.new(explorer.board),

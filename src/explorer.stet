@@ -29,6 +29,8 @@ pub data Sizes {
 pub type Explorer { pub readonly board: Board, sieve: Sieve, sizes: Sizes }
 
 pub fn Explorer.new(board: Board, sizes: Sizes = Sizes {}) -> Explorer {
+  claim result.board == board
+
   Explorer { board, sieve: Sieve.new(board), sizes }
 }
 

@@ -5,6 +5,7 @@ import cli
 import io
 import parallel
 import system
+import ./excerpts
 import ./overview { LeftOut }
 import ./puzzle { Puzzle }
 import ./series { Goal }
@@ -50,6 +51,11 @@ fn read_solids(file: cli.File?) -> List<Solid> {
 type Outcome = surveyed(Survey) | left_out(LeftOut)
 
 fn outcome_for(solid: Solid, settings: Settings) -> Outcome {
+  claim match result {
+    :surveyed(found) => found.is_of(solid)
+    :left_out(named) => named.solid_name == solid.name
+  }
+
   :surveyed(survey.run(solid, settings) catch obstacle {
     return :left_out(LeftOut { solid_name: solid.name, obstacle })
   })
@@ -58,8 +64,13 @@ fn outcome_for(solid: Solid, settings: Settings) -> Outcome {
 // A solid that has no puzzle doesn't stop the others. They're surveyed side by side, so that no
 // core has to wait for one solid's slowest search.
 fn survey_all(solids: [Solid], settings: Settings) -> (List<Survey>, List<LeftOut>) {
+  claim result.0.size + result.1.size == solids.size
+  claim every solid in solids { is_accounted_for(solid, result.0, result.1) }
+
   var surveys = List<Survey>(), left_out = List<LeftOut>()
-  for outcome in take parallel.map(solids, solid => outcome_for(solid, settings)) {
+  for at, outcome in take parallel.map(solids, solid => outcome_for(solid, settings)) {
+    invariant every i in 0..at { is_accounted_for(solids[i], surveys, left_out) }
+
     match take outcome {
       :surveyed(each_survey) => surveys.push(each_survey)
       :left_out(solid) => left_out.push(solid)
@@ -69,15 +80,73 @@ fn survey_all(solids: [Solid], settings: Settings) -> (List<Survey>, List<LeftOu
   (surveys, left_out)
 }
 
+spec fn is_accounted_for(solid: Solid, surveys: [Survey], left_out: [LeftOut]) -> Bool {
+  (any found in surveys { found.is_of(solid) })
+    or any named in left_out { named.solid_name == solid.name }
+}
+
+fn pick_series(surveys: [Survey], goal: Goal) -> List<Puzzle> {
+  claim every solid: Solid {
+    if any found in surveys { found.is_of(solid) } { series.has_solid(result, solid.name) }
+  }
+
+  claim series.is_rising(result)
+  claim every found in surveys {
+    series.has_no_needless_leap(result, found.puzzles, goal.max_step)
+  }
+
+  claim every puzzle in result {
+    any found in surveys { found.puzzles.has(puzzle) }
+  }
+
+  puzzles = surveys.flat_map(each_survey => each_survey.puzzles)
+  prove every found in surveys {
+    every puzzle in found.puzzles { puzzles.has(puzzle) }
+  }
+
+  prove every found in surveys { found.puzzles.is_empty() or puzzles.has(found.puzzles[0]) }
+  series.arrange(puzzles, goal)
+}
+
+fn print_sheets(puzzles: [Puzzle], goal: Goal, surveys: [Survey], left_out: [LeftOut]) {
+  claim if succeeds {
+    io.printed() == write_sheets(puzzles, goal, surveys, left_out)
+  }
+
+  sheets = write_sheets(puzzles, goal, surveys, left_out)
+  io.with_stdout(add => add(sheets))
+}
+
 // A form feed starts each sheet on a new page.
-fn write_sheets(surveys: [Survey], left_out: [LeftOut], goal: Goal) -> Text {
-  puzzles = series.arrange(surveys.flat_map(each_survey => each_survey.puzzles), goal)
+fn write_sheets(puzzles: [Puzzle], goal: Goal, surveys: [Survey], left_out: [LeftOut]) -> Text {
+  claim result.starts_with(overview.write(puzzles, goal, surveys, left_out))
+  claim every at, puzzle in puzzles { result.contains(sheet.write(puzzle, at + 1, puzzles.size)) }
+
   var text = overview.write(puzzles, goal, surveys, left_out)
   for at, puzzle in puzzles {
-    text.add("\n\u{c}{sheet.write(puzzle, at + 1, puzzles.size)}")
+    invariant text.starts_with(overview.write(puzzles, goal, surveys, left_out))
+    invariant every i in 0..at { text.contains(sheet.write(puzzles[i], i + 1, puzzles.size)) }
+
+    add_page(edit text, sheet.write(puzzle, at + 1, puzzles.size))
   }
 
   text
+}
+
+fn add_page(edit text: Text, page: Str) {
+  claim text.starts_with(old text) and text.contains(page)
+  claim every piece: Text {
+    if (old text).contains(piece) { text.contains(piece) }
+  }
+
+  spec before = text
+  text.add("\n\u{c}{page}")
+  proof excerpts.adding_keeps(before + "\n\u{c}", page, page)
+  prove every piece: Text {
+    if before.contains(piece) { text.contains(piece) }
+  } by {
+    excerpts.adding_keeps(before, "\n\u{c}" + page, piece)
+  }
 }
 
 // Prints the message on standard error, with any control characters escaped, and returns the code.
@@ -85,7 +154,45 @@ fn report(exit_code: u8, message: Str) -> u8 {
   io.report(exit_code, "cubechains: {system.unquoted_line(message)}")
 }
 
+fn name_left_out(left_out: [LeftOut]) -> u8 {
+  claim result == if left_out.is_empty() { 0 } else { solid_left_out }
+  claim every solid in left_out { is_named_as_left_out(solid.solid_name) }
+
+  var exit_code: u8 = 0
+  for at, solid in left_out {
+    invariant every i in 0..at { is_named_as_left_out(left_out[i].solid_name) }
+
+    exit_code = report(solid_left_out, solid.message())
+  }
+
+  exit_code
+}
+
+spec fn is_named_as_left_out(name: Str) -> Bool {
+  any report(_, message) returned _ { message.starts_with("{name} is left out") }
+}
+
+spec fn has_printed_sheet(name: Str) -> Bool {
+  any print_sheets(puzzles, _, _, _) returned _ { series.has_solid(puzzles, name) }
+}
+
 fn main() -> u8 {
+  // Each solid in the file gets a sheet, or else it's named and the exit code isn't 0.
+  claim if result != lost_output {
+    after read_solids returned solids {
+      every solid in solids {
+        has_printed_sheet(solid.name)
+          or (is_named_as_left_out(solid.name) and result == solid_left_out)
+      }
+    }
+  }
+
+  // The series that's printed is the one that was picked, from all of the surveys.
+  claim before print_sheets(puzzles, goal, surveys, left_out) {
+    puzzles == pick_series(surveys, goal)
+      and any survey_all returned outcomes { outcomes.0 == surveys and outcomes.1 == left_out }
+  }
+
   options = cli.read<Options>("cubechains") catch e { return cli.report(e) }
   solids = read_solids(options.file) catch e { return report(bad_input, e.message) }
   settings = Settings {
@@ -96,13 +203,11 @@ fn main() -> u8 {
   }
 
   (surveys, left_out) = survey_all(solids, settings)
-
-  var exit_code: u8 = 0
-  for solid in left_out { exit_code = report(solid_left_out, solid.message()) }
+  exit_code = name_left_out(left_out)
   if surveys.is_empty() { return exit_code }
 
-  sheets = write_sheets(surveys, left_out, Goal { length: options.puzzles, max_step: options.step })
-  io.with_stdout(add => add(sheets)) catch e {
+  goal = Goal { length: options.puzzles, max_step: options.step }
+  print_sheets(pick_series(surveys, goal), goal, surveys, left_out) catch e {
     return report(lost_output, "the output is incomplete: {e.text()}")
   }
 

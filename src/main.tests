@@ -62,6 +62,45 @@ test "a solid that can't be filled is named, and the others go ahead" with scena
   })
 }
 
+table Sample | drawing: Str               | can_be_filled: Bool {
+  pair       | "##"                       | true
+  brick      | "### ###\n### ###"         | true
+  steps      | "### ##. #..\n### ##. #.." | true
+  halves     | "##.##"                    | false
+  tee        | "###\n.#."                 | false
+  pinwheel   | ".#..\n####\n..#."         | false
+}
+
+type Samples = List<Sample> where 1 <= it.size <= 5
+
+test "in any file, each solid gets a sheet or is named, and each big step is noted" (
+  samples: Samples,
+  effort: u8,
+  step: u8,
+  skips_easy: Bool,
+) with scenarios {
+  input = List.filled_by(samples.size, i => "solid S{i}\n{samples[i].drawing}\n").join("")
+  max_step = Int(step) + 1
+  options = "--effort {4 * Int(effort) + 1} --step {max_step} --easiest {15 * Int(skips_easy)}"
+  with_tool(() => {
+    result = run_command("--tries 12 {options}", input: input)
+    printed = if result.stdout.is_empty() { List<(Text, Int)>() } else { series_in(result.stdout) }
+    expect result.exit_code == u8(not result.stderr.is_empty())
+
+    for i, sample in samples {
+      has_sheet = printed.any(puzzle => puzzle.0 == "S{i}")
+      expect result.stderr.contains("S{i} is left out") == not has_sheet
+      expect result.stdout.contains("- S{i} is left out") == not (has_sheet or printed.is_empty())
+      expect not (sample.can_be_filled and result.stderr.contains("S{i} is left out: no chain can"))
+    }
+
+    for i in 1..printed.size {
+      is_big = 100 * printed[i].1 > (100 + max_step) * max(printed[i - 1].1, 1)
+      expect result.stdout.contains("- Puzzle {i + 1} is a big step") == is_big
+    }
+  })
+}
+
 test "bad input is refused, and nothing is printed" with scenarios {
   with_tool(() => {
     expect run_command("x") == refusal("\"x\": no such file or folder")

@@ -12,7 +12,11 @@ const page_width = 80.0
 
 pub data LeftOut { solid_name: Text, obstacle: Obstacle }
 
-pub fn LeftOut.message(self) -> Text { "{@solid_name} is left out: {@obstacle.message}" }
+pub fn LeftOut.message(self) -> Text {
+  claim result.starts_with("{@solid_name} is left out") and result.ends_with(@obstacle.message)
+
+  "{@solid_name} is left out: {@obstacle.message}"
+}
 
 pub fn write(puzzles: [Puzzle], goal: Goal, surveys: [Survey], left_out: [LeftOut]) -> Text {
   claim result.ends_with("{clearance_warning}\n")
@@ -108,7 +112,7 @@ fn shortcomings(puzzles: [Puzzle], goal: Goal) -> List<Text> {
   notes
 }
 
-fn left_out_note(solid: LeftOut) -> Text { bullet("{solid.message()}.") }
+pub fn left_out_note(solid: LeftOut) -> Text { bullet("{solid.message()}.") }
 
 pub fn big_step_note(number: Int, goal: Goal) -> Text {
   bullet(

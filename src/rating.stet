@@ -28,6 +28,8 @@ pub type Rater {
 }
 
 pub fn Rater.new(explorer: Explorer) -> Rater {
+  claim result.solid() == explorer.board.solid
+
   var by_length = List<Runs>()
   loop {
     by_length.push(Runs.new(explorer.board, by_length.size + 1))

@@ -133,13 +133,13 @@ data Faults {
 
 Faults is Ordered
 
-spec fn is_rising(series: [Puzzle]) -> Bool {
+pub spec fn is_rising(series: [Puzzle]) -> Bool {
   every i in 0..series.size {
     every j in 0..i { series[j].difficulty() <= series[i].difficulty() }
   }
 }
 
-spec fn has_no_needless_leap(series: [Puzzle], puzzles: [Puzzle], max_step: Int) -> Bool {
+pub spec fn has_no_needless_leap(series: [Puzzle], puzzles: [Puzzle], max_step: Int) -> Bool {
   every i in 1..series.size {
     not is_needless_leap(series[i - 1], series[i], puzzles, max_step)
   }
@@ -154,7 +154,7 @@ spec fn has_every_solid(series: [Puzzle], puzzles: [Puzzle]) -> Bool {
   every puzzle in puzzles { has_solid(series, puzzle.solid_name()) }
 }
 
-spec fn has_solid(series: [Puzzle], name: Str) -> Bool {
+pub spec fn has_solid(series: [Puzzle], name: Str) -> Bool {
   any puzzle in series { puzzle.solid_name() == name }
 }
 

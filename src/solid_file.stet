@@ -32,8 +32,23 @@ type Drawing {
 }
 
 pub fn parse(text: Str) -> List<Solid> {
+  // There's a solid for each heading, in order, and no two have the same name.
+  claim if succeeds {
+    names_of(result) == names_in(text.trim_prefix("\u{feff}").lines())
+  }
+
+  claim if succeeds { have_different_names(result) }
+
   var solids = List<Solid>(), current: Drawing? = none
   for index, whole_line in text.trim_prefix("\u{feff}").lines() {
+    spec names = names_of(solids) + if current is some(drawing) { [drawing.name] } else { [] }
+
+    invariant names == names_in(text.trim_prefix("\u{feff}").lines()[..index])
+    invariant have_different_names(solids)
+    invariant if current is some(drawing) {
+      every earlier in solids { earlier.name != drawing.name }
+    }
+
     line_number = index + 1
     line = whole_line.trim()
     if line.starts_with("//") { continue }
@@ -57,6 +72,24 @@ pub fn parse(text: Str) -> List<Solid> {
   last = current else fail Mistake { line_number: 1, problem: :no_solids }
   solids.push(last.finish())
   solids
+}
+
+spec fn names_of(solids: [Solid]) -> [[u8]] { solids.map(each => each.name.bytes) }
+
+spec fn names_in(lines: [Str]) -> [[u8]] {
+  lines.flat_map(line => {
+    if line.trim().words().first() == "solid" {
+      [line.trim().trim_prefix("solid").trim()]
+    } else {
+      []
+    }
+  })
+}
+
+pub spec fn have_different_names(solids: [Solid]) -> Bool {
+  every i in 0..solids.size {
+    every j in 0..i { solids[i].name != solids[j].name }
+  }
 }
 
 fn Drawing.add_line(edit self, line: Str) {
@@ -90,6 +123,8 @@ fn Drawing.add_line(edit self, line: Str) {
 }
 
 fn Drawing.finish(self) -> Solid {
+  claim if succeeds { result.name == @name }
+
   if @places.size < min_cubes {
     fail Mistake { line_number: @heading_line, problem: :too_few_cubes }
   }

@@ -40,37 +40,91 @@ pub data Survey {
   puzzles: List<Puzzle> = [],  // one for each difficulty, from the easiest
 }
 
+// It has a puzzle, and they all fold into this solid.
+pub spec fn Survey.is_of(self, solid: Solid) -> Bool {
+  @solid_name == solid.name
+    and not @puzzles.is_empty()
+    and every puzzle in @puzzles { puzzle.solid.value == solid }
+}
+
 pub fn run(solid: Solid, settings: Settings) -> Survey {
+  claim if succeeds { result.is_of(solid) }
+
   board = Board.new(solid)
   if not board.is_one_piece() { fail Obstacle.in_pieces }
   if board.starts_by_parity() == 0 { fail Obstacle.unbalanced }
 
   explorer = Explorer.new(board)
-  finder = Finder.new(explorer)
-  rater = Rater.new(explorer)
-  var survey = Survey { solid_name: solid.name }
-  shared_solid = Frozen.of(copy solid)
-  var seen_chains = Set<u64>(), seen_difficulties = Set<Int>()
+  collect(Frozen.of(copy solid), Finder.new(explorer), Rater.new(explorer), settings)
+}
+
+fn collect(solid: Frozen<Solid>, finder: Finder, rater: Rater, settings: Settings) -> Survey {
+  proved require finder.solid() == solid.value and rater.solid() == solid.value
+  claim if succeeds { result.is_of(solid.value) }
+
+  // Of the chains that are rated and aren't too easy, one of each difficulty is kept.
+  claim if succeeds {
+    every rate_batch returned batch {
+      every puzzle in batch {
+        puzzle.difficulty() < settings.easiest
+          or has_difficulty(result.puzzles, puzzle.difficulty())
+      }
+    }
+  }
+
+  var seen_chains = Set<u64>(), rated: Size = 0, kept = Selection {}
   for first in 0..settings.tries by batch_size {
+    invariant every puzzle in kept.puzzles { puzzle.solid.value == solid.value }
+    invariant every rate_batch returned batch {
+      every puzzle in batch {
+        puzzle.difficulty() < settings.easiest or kept.difficulties.has(puzzle.difficulty())
+      }
+    }
+
     var fresh = List<Found>()
     for outcome in take find_batch(finder, settings, first) {
       if outcome is some(found) and seen_chains.add(found.chain.key()) { fresh.push(found) }
     }
 
-    survey.found += fresh.size
-    for puzzle in take rate_batch(rater, shared_solid, fresh, settings.effort) {
-      survey.rated += 1
-      if puzzle.difficulty() >= settings.easiest and seen_difficulties.add(puzzle.difficulty()) {
-        survey.puzzles.push(puzzle)
-      }
-    }
+    puzzles = rate_batch(rater, solid, fresh, settings.effort)
+    rated += puzzles.size
+    kept.add(puzzles, settings.easiest)
   }
 
-  if survey.found == 0 { fail Obstacle.none_found }
-  if survey.rated == 0 { fail Obstacle.none_rated }
-  if survey.puzzles.is_empty() { fail Obstacle.all_too_easy }
-  survey.puzzles.sort_by(puzzle => puzzle.difficulty())
-  survey
+  if seen_chains.is_empty() { fail Obstacle.none_found }
+  if rated == 0 { fail Obstacle.none_rated }
+  if kept.puzzles.is_empty() { fail Obstacle.all_too_easy }
+  Survey { solid_name: solid.name, found: seen_chains.size, rated, puzzles: kept.from_easiest() }
+}
+
+// The first puzzle of each difficulty.
+type Selection { puzzles: List<Puzzle> = [], difficulties: Set<Int> = Set() }
+  claim every difficulty in @difficulties { has_difficulty(@puzzles, difficulty) }
+
+spec fn has_difficulty(puzzles: [Puzzle], difficulty: Int) -> Bool {
+  any puzzle in puzzles { puzzle.difficulty() == difficulty }
+}
+
+fn Selection.add(edit self, batch: [Puzzle], easiest: Size) {
+  claim every puzzle in @puzzles { (old @puzzles).has(puzzle) or batch.has(puzzle) }
+  claim every difficulty in old @difficulties { @difficulties.has(difficulty) }
+  claim every puzzle in batch {
+    puzzle.difficulty() < easiest or @difficulties.has(puzzle.difficulty())
+  }
+
+  for puzzle in batch {
+    if puzzle.difficulty() >= easiest and @difficulties.add(puzzle.difficulty()) {
+      @puzzles.push(puzzle)
+    }
+  }
+}
+
+fn Selection.from_easiest(self) -> List<Puzzle> {
+  claim result.size == @puzzles.size
+  claim every puzzle in result { @puzzles.has(puzzle) }
+  claim every difficulty in @difficulties { has_difficulty(result, difficulty) }
+
+  @puzzles.sorted_by(puzzle => puzzle.difficulty())
 }
 
 type Found { chain: Chain, route: Route }
