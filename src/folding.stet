@@ -22,6 +22,11 @@ pub type Folding {
   claim every i in 1..@path.size { is_face_to_face(@path[i - 1], @path[i]) }
   claim every i in 0..@chain.joints.size { is_made_by(@chain.joints[i], @path[i], @path[i + 2]) }
 
+pub spec fn can_be_filled(solid: Solid) -> Bool {
+  opaque
+  any path: List<Place> { fills(path, solid) }
+}
+
 // The path goes through each of the solid's places once, from face to face.
 pub spec fn fills(path: [Place], solid: Solid) -> Bool {
   path.size == solid.places.size
@@ -33,7 +38,7 @@ pub spec fn fills(path: [Place], solid: Solid) -> Bool {
     and (every i in 1..path.size { is_face_to_face(path[i - 1], path[i]) })
 }
 
-spec fn is_face_to_face(a: Place, b: Place) -> Bool {
+pub spec fn is_face_to_face(a: Place, b: Place) -> Bool {
   axes_apart(a, b) == 1
     and -1 <= a.layer - b.layer <= 1
     and -1 <= a.row - b.row <= 1
