@@ -21,6 +21,8 @@ pub proof fn beside_both_ways(solid: Solid, a: Int, b: Int) {
   claim are_beside(solid, a, b) == are_beside(solid, b, a)
 }
 
+pub const anywhere = u64.max_value()
+
 // Some path goes on from `head` through each of the free cells, and stops in one of `ends`.
 pub spec fn can_finish(solid: Solid, head: Int, free: u64, ends: u64) -> Bool {
   decreases free
@@ -63,7 +65,7 @@ pub proof fn folding_finishes(solid: Solid, path: [Place], cube: Int, free: u64)
   }
 
   decreases path.size - cube
-  claim can_finish(solid, cell_at(solid, path[cube]), free, u64.max_value())
+  claim can_finish(solid, cell_at(solid, path[cube]), free, anywhere)
 
   if cube + 1 == path.size {
     prove not has_bit(free, lowest(free))
