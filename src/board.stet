@@ -4,9 +4,12 @@
 // 64 places, so the gaps get no bits, and neighbors aren't always the same number of bits apart.
 // Pairs of neighbors are grouped by that number, and one shift handles a whole group. A block has
 // just three groups.
+import lemmas
 import ./cell_sets { count_of_first, is_subset, lowest, one_fewer, one_fewer_among, without }
-import ./folding { can_be_filled, fills }
-import ./paths { anywhere, are_beside, can_finish, is_chequered, is_one_space, touches_two }
+import ./folding
+import ./paths {
+  anywhere, are_beside, can_finish, can_start_at, is_chequered, is_one_space, touches_two,
+}
 import ./solid { Place, Solid, max_cubes }
 
 pub type Cell = Int where 0 <= it < max_cubes
@@ -29,7 +32,7 @@ pub type Board {
   neighbors: List<[Cell?; direction_count]>,
   besides: [Cells; max_cubes],
 }
-  claim every cell in 0..64 { has_bit(@all, cell) == (cell < @solid.places.size) }
+  claim @all == paths.cells_of(@solid)
   claim is_chequered(@solid, @dark) and is_subset(@dark, @all)
   claim every a in 0..64 {
     every b in 0..64 { has_bit(@besides[a], b) == are_beside(@solid, a, b) }
@@ -79,7 +82,7 @@ pub fn Board.new(solid: Solid) -> Board {
 }
 
 fn all_and_dark(solid: Solid) -> (Cells, Cells) {
-  claim every cell in 0..64 { has_bit(result.0, cell) == (cell < solid.places.size) }
+  claim result.0 == paths.cells_of(solid)
   claim is_chequered(solid, result.1) and is_subset(result.1, result.0)
 
   var all: Cells = 0, dark: Cells = 0
@@ -91,6 +94,7 @@ fn all_and_dark(solid: Solid) -> (Cells, Cells) {
     if (place.layer + place.row + place.column) % 2 == 0 { dark |= only(cell) }
   }
 
+  proof lemmas.same_bits_are_equal(all, paths.cells_of(solid))
   (all, dark)
 }
 
@@ -233,33 +237,9 @@ inline fn Links.down_from(self, cells: Cells) -> Cells {
   (cells >> @distance) & @lower
 }
 
-// Some path through the whole solid has its first cube here.
-pub spec fn Board.can_start_at(self, start: Int) -> Bool {
-  has_bit(@all, start) and can_finish(@solid, start, without(@all, start), anywhere)
-}
-
-pub proof fn folding_has_a_start(board: Board) {
-  claim if can_be_filled(board.solid) {
-    any start in 0..64 { board.can_start_at(start) }
-  }
-
-  prove every path: List<Place> {
-    if fills(path, board.solid) { board.can_start_at(paths.cell_at(board.solid, path[0])) }
-  } by {
-    paths.folding_finishes(
-      board.solid,
-      path,
-      0,
-      without(board.all, paths.cell_at(board.solid, path[0])),
-    )
-  }
-
-  unfold can_be_filled(board.solid)
-}
-
 pub fn Board.is_one_piece(self) -> Bool {
   claim every start in 0..64 {
-    if @can_start_at(start) { result }
+    if can_start_at(@solid, start) { result }
   } by {
     paths.path_fills_one_space(@solid, start, @all, anywhere)
   }
@@ -271,7 +251,7 @@ pub fn Board.is_one_piece(self) -> Bool {
 // cells, or the odd one over. Returns the cells of such a color.
 pub fn Board.starts_by_parity(self) -> Cells {
   claim every start in 0..64 {
-    if @can_start_at(start) { has_bit(result, start) }
+    if can_start_at(@solid, start) { has_bit(result, start) }
   } by {
     paths.colors_balance(@solid, start, without(@all, start), anywhere, @dark)
     count_of_first(@all, @solid.places.size)
@@ -291,7 +271,9 @@ pub fn Board.starts_by_parity(self) -> Cells {
 
 // Returns the cells of the color on which a chain that starts here has to end.
 pub fn Board.ends_by_parity(self, start: Cell) -> Cells {
-  claim if @can_start_at(start) { can_finish(@solid, start, without(@all, start), result) } by {
+  claim if can_start_at(@solid, start) {
+    can_finish(@solid, start, without(@all, start), result)
+  } by {
     count_of_first(@all, @solid.places.size)
     one_fewer(@all, start)
   }
@@ -316,7 +298,7 @@ pub fn Board.ends_after(self, head: Cell, cubes: Int) -> Cells {
 
 // Tells whether a path may still be finished after its first cube is put at `start`.
 pub fn Board.is_open_start(self, start: Cell) -> Bool {
-  claim if @can_start_at(start) { result }
+  claim if can_start_at(@solid, start) { result }
 
   free = @all & ~only(start)
   prove free == without(@all, start)

@@ -68,3 +68,13 @@ pub proof fn count_of_first(cells: u64, count: Int) {
     prove not has_bit(cells, lowest(cells))
   }
 }
+
+pub proof fn at_most_one(cells: u64) {
+  claim if cells & (cells -% 1) == 0 {
+    every k in 0..64 {
+      if has_bit(cells, k) { k == lowest(cells) }
+    }
+  }
+
+  unfold lowest(cells)
+}

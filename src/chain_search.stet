@@ -2,8 +2,9 @@
 import random
 import ./board { Cell, only }
 import ./explorer { Explorer, Turn, Workspace }
-import ./folding { Folding }
+import ./folding { Folding, can_be_filled }
 import ./outlook
+import ./paths { can_start_at }
 import ./runs { Runs, stance_of }
 import ./solid { Solid }
 import ./walk { Terrain, Walk }
@@ -18,6 +19,7 @@ pub data Habits {
 
 // The tables for one solid, which all of its searches share.
 pub type Finder { explorer: read Explorer, terrain: Terrain, steps: Runs, habits: Habits }
+  claim @terrain.solid() == @explorer.board.solid
 
 pub fn Finder.new(explorer: Explorer, habits: Habits = Habits {}) -> Finder {
   claim result.solid() == explorer.board.solid
@@ -36,20 +38,26 @@ pub spec fn Finder.solid(self) -> Solid { @explorer.board.solid }
 // within `max_steps`, and finds none, shows that no chain at all fills the solid.
 pub fn Finder.find(self, edit space: Workspace, take rng: random.Rng, max_steps: Size) -> Outcome {
   claim if result is :found(folding) { folding.solid == @solid() }
+  claim if result is :impossible { not can_be_filled(@solid()) }
 
   board = @explorer.board
 
   // Chains with long straight runs tend to be easy, so vary that from one search to the next.
   straightness = rng.float()
-  var starts = List.filled_by(board.solid.size(), cell => Cell(cell))
-  rng.shuffle(edit starts)
+  starts = shuffled_cells(board.solid, edit rng)
 
   var walk = Walk.new(@terrain, rng, straightness), steps: Size = 0
   var next_look = @habits.steps_between_looks
-  for start in starts {
+  for tried, start in starts {
+    invariant walk.solid() == board.solid
+    invariant every i in 0..tried { not can_start_at(board.solid, starts[i]) }
+
     if not board.is_open_start(start) { continue }
     walk.start_at(start)
     loop {
+      invariant walk.solid() == board.solid and walk.trail().size < board.solid.places.size
+      invariant if can_start_at(board.solid, start) { walk.has_hope() }
+
       pause = min(next_look, max_steps)
       steps += walk.go_on(pause - steps)
       if walk.trail().is_empty() { break }
@@ -66,7 +74,19 @@ pub fn Finder.find(self, edit space: Workspace, take rng: random.Rng, max_steps:
     }
   }
 
+  proof paths.folding_has_a_start(board.solid)
   :impossible
+}
+
+fn shuffled_cells(solid: Solid, edit rng: random.Rng) -> List<Cell> {
+  claim every cell in 0..solid.places.size {
+    any each in result { each == cell }
+  }
+
+  var cells = List.filled_by(solid.size(), cell => Cell(cell))
+  prove every cell in 0..solid.places.size { cells[cell] == cell }
+  rng.shuffle(edit cells)
+  cells
 }
 
 // Returns a number of steps that the walk is sure to take, in whatever order, before it can find a

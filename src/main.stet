@@ -6,6 +6,7 @@ import io
 import parallel
 import system
 import ./excerpts
+import ./folding { can_be_filled }
 import ./overview { LeftOut }
 import ./puzzle { Puzzle }
 import ./series { Goal }
@@ -53,7 +54,8 @@ type Outcome = surveyed(Survey) | left_out(LeftOut)
 fn outcome_for(solid: Solid, settings: Settings) -> Outcome {
   claim match result {
     :surveyed(found) => found.is_of(solid)
-    :left_out(named) => named.solid_name == solid.name
+    :left_out(named) =>
+      named.solid_name == solid.name and (named.obstacle.leaves_hope() or not can_be_filled(solid))
   }
 
   :surveyed(survey.run(solid, settings) catch obstacle {

@@ -2,7 +2,7 @@
 // It's all for proofs, and goes by the solid's coordinates, so it uses none of the searches'
 // tables.
 import ./cell_sets { including, is_subset, lowest, one_fewer, without }
-import ./folding { fills, is_face_to_face }
+import ./folding { can_be_filled, fills, is_face_to_face }
 import ./solid { Place, Solid }
 
 pub spec fn are_beside(solid: Solid, a: Int, b: Int) -> Bool {
@@ -54,10 +54,39 @@ pub spec fn way_on(solid: Solid, head: Int, free: u64, ends: u64) -> Int {
   0
 }
 
-pub spec fn cell_at(solid: Solid, place: Place) -> Int { solid.places.find(place) else 0 }
+pub spec fn cells_of(solid: Solid) -> u64 {
+  opaque
+
+  claim every cell in 0..64 { has_bit(result, cell) == (cell < solid.places.size) }
+
+  u64.max_value() >> (64 - solid.places.size)
+}
+
+// Some path through the whole solid has its first cube here.
+pub spec fn can_start_at(solid: Solid, start: Int) -> Bool {
+  0 <= start < solid.places.size
+    and can_finish(solid, start, without(cells_of(solid), start), anywhere)
+}
+
+// This ties the searches' claims, which are about cells, to the rule, which is about places.
+pub proof fn folding_has_a_start(solid: Solid) {
+  claim if can_be_filled(solid) {
+    any start in 0..64 { can_start_at(solid, start) }
+  }
+
+  prove every path: List<Place> {
+    if fills(path, solid) { can_start_at(solid, cell_at(solid, path[0])) }
+  } by {
+    folding_finishes(solid, path, 0, without(cells_of(solid), cell_at(solid, path[0])))
+  }
+
+  unfold can_be_filled(solid)
+}
+
+spec fn cell_at(solid: Solid, place: Place) -> Int { solid.places.find(place) else 0 }
 
 // A folding can be finished from each of its cubes.
-pub proof fn folding_finishes(solid: Solid, path: [Place], cube: Int, free: u64) {
+proof fn folding_finishes(solid: Solid, path: [Place], cube: Int, free: u64) {
   require fills(path, solid), 0 <= cube < path.size
   require every k in 0..64 {
     has_bit(free, k)

@@ -5,6 +5,8 @@ import ./board { Board }
 import ./chain { Chain }
 import ./chain_search { Finder }
 import ./explorer { Explorer, Workspace }
+import ./folding { can_be_filled }
+import ./paths
 import ./puzzle { Puzzle }
 import ./rating { Rater }
 import ./route { Route }
@@ -23,7 +25,6 @@ pub data Settings {
   seed: Int,
 }
 
-// Only the first three mean that the solid can't be filled.
 pub table Obstacle | message: Str {
   in_pieces        | "no chain can fill it, since its cubes aren't all joined face to face"
   unbalanced       | "no chain can fill it, since on a chessboard's colors it has too many cubes of one"
@@ -31,6 +32,13 @@ pub table Obstacle | message: Str {
   none_found       | "no chain was found, but one may exist: try a larger --effort"
   none_rated       | "every chain that was found took too long to rate: try a larger --effort"
   all_too_easy     | "every chain that was rated is easier than --easiest"
+}
+
+// The others say that the solid can't be filled.
+pub spec fn Obstacle.leaves_hope(self) -> Bool { self is :none_found | :none_rated | :all_too_easy }
+
+claim every obstacle: Obstacle {
+  obstacle.leaves_hope() == not obstacle.message.starts_with("no chain can fill it")
 }
 
 pub data Survey {
@@ -50,6 +58,10 @@ pub spec fn Survey.is_of(self, solid: Solid) -> Bool {
 pub fn run(solid: Solid, settings: Settings) -> Survey {
   claim if succeeds { result.is_of(solid) }
 
+  // Nobody is told that a solid can't be filled when it can.
+  claim if fails obstacle and can_be_filled(solid) { obstacle.leaves_hope() }
+
+  proof paths.folding_has_a_start(solid)
   board = Board.new(solid)
   if not board.is_one_piece() { fail Obstacle.in_pieces }
   if board.starts_by_parity() == 0 { fail Obstacle.unbalanced }
@@ -61,6 +73,7 @@ pub fn run(solid: Solid, settings: Settings) -> Survey {
 fn collect(solid: Frozen<Solid>, finder: Finder, rater: Rater, settings: Settings) -> Survey {
   proved require finder.solid() == solid.value and rater.solid() == solid.value
   claim if succeeds { result.is_of(solid.value) }
+  claim if fails obstacle and can_be_filled(solid.value) { obstacle.leaves_hope() }
 
   // Of the chains that are rated and aren't too easy, one of each difficulty is kept.
   claim if succeeds {
@@ -132,6 +145,7 @@ type Found { chain: Chain, route: Route }
 
 // Each try has a generator of its own, so the result doesn't depend on the number of cores.
 fn find_batch(finder: Finder, settings: Settings, first: Size) -> List<Found?> {
+  claim if fails { not can_be_filled(finder.solid()) }
   claim if succeeds {
     every outcome in result {
       if outcome is some(found) { found.route.folding.solid == finder.solid() }
@@ -144,6 +158,7 @@ fn find_batch(finder: Finder, settings: Settings, first: Size) -> List<Found?> {
 }
 
 fn find_one(finder: Finder, take rng: random.Rng, effort: Size) -> Found? {
+  claim if fails { not can_be_filled(finder.solid()) }
   claim if succeeds and result is some(found) { found.route.folding.solid == finder.solid() }
 
   var space = Workspace.new()
