@@ -55,11 +55,24 @@ spec fn Links.joins(self, a: Int, b: Int) -> Bool {
   (has_bit(@lower, a) and b == a + @distance) or (has_bit(@lower, b) and a == b + @distance)
 }
 
-spec fn are_neighbors_of(solid: Solid, cell: Int, near: [Cell?; direction_count]) -> Bool {
-  every other in 0..64 {
-    are_beside(solid, cell, other)
-      == any direction in 0..direction_count { near[direction] == other }
-  }
+pub spec fn are_neighbors_of(solid: Solid, cell: Int, near: [Cell?; direction_count]) -> Bool {
+  (every direction, neighbor in near {
+    if neighbor is some(other) {
+      other < solid.places.size
+        and 0 <= cell < solid.places.size
+        and is_further(solid.places[cell], solid.places[other]) == (direction % 2 == 0)
+        and is_further(solid.places[other], solid.places[cell]) == (direction % 2 == 1)
+    }
+  })
+    and every other in 0..64 {
+      are_beside(solid, cell, other)
+        == any direction in 0..direction_count { near[direction] == other }
+    }
+}
+
+// `b` is more steps from the origin than `a` is.
+pub spec fn is_further(a: Place, b: Place) -> Bool {
+  a.layer + a.row + a.column < b.layer + b.row + b.column
 }
 
 spec fn is_dark(place: Place) -> Bool { (place.layer + place.row + place.column) % 2 == 0 }
@@ -118,6 +131,9 @@ fn cells_beside(solid: Solid, from: Cell) -> [Cell?; direction_count] {
 
 fn direction_to(from: Place, to: Place) -> Direction? {
   claim (result is not none) == folding.is_face_to_face(from, to)
+  claim if result is some(direction) {
+    if direction % 2 == 0 { is_further(from, to) } else { is_further(to, from) }
+  }
 
   try offsets.find((to.layer - from.layer, to.row - from.row, to.column - from.column))
 }
@@ -190,6 +206,12 @@ fn links_of(besides: [Cells; max_cubes]) -> List<Links> {
 
 pub inline fn Board.neighbor(self, cell: Cell, direction: Direction) -> Cell? {
   @neighbors[cell][direction]
+}
+
+pub fn Board.neighbors_of(self, cell: Cell) -> [Cell?; direction_count] {
+  claim are_neighbors_of(@solid, cell, result)
+
+  @neighbors[cell]
 }
 
 // Returns every cell that touches this one.

@@ -5,8 +5,9 @@
 // would be too large is made in parts, and each is searched to its end before the next is made.
 import ./board { Board, Cell, Cells }
 import ./laying { Job, Laid }
+import ./planes { batch_size, lanes }
 import ./runs { Runs, Stance, axis_count, head_of, most_moves_to_a_cell, stance_count }
-import ./sieve { Sieve, Span, batch_size, lanes }
+import ./sieve { Sieve, Span }
 import ./solid { max_cubes }
 
 // A partial path that has just laid the run with this index, and hasn't been tested yet.

@@ -1,7 +1,7 @@
 // Lays a run on many boards, eight at a time, and packs together those that are worth testing.
 import ./board { Cells }
+import ./planes { Row, lanes }
 import ./runs { Runs, Stance, stance_count }
-import ./sieve { Row, lanes }
 
 // Lay these cells on each of the boards from `start` up to `end`. That leaves it in the stance
 // `to`.

@@ -1,7 +1,6 @@
 import random
-import ./board { only }
+import ./board { direction_count, only }
 import ./samples { block, grown }
-import ./solid { Solid }
 
 type CubeCount = Int where 3 <= it <= 64
 
