@@ -7,7 +7,7 @@ import ./board { Board, Cell, Cells }
 import ./laying { Job, Laid }
 import ./planes { batch_size, lanes }
 import ./runs { Runs, Stance, axis_count, head_of, most_moves_to_a_cell, stance_count }
-import ./sieve { Sieve, Span }
+import ./sieve { Sieve, Span, are_rising, has_future }
 import ./solid { max_cubes }
 
 // A partial path that has just laid the run with this index, and hasn't been tested yet.
@@ -28,6 +28,7 @@ pub data Sizes {
 
 // The tables for one solid, which all of its searches share.
 pub type Explorer { pub readonly board: Board, sieve: Sieve, sizes: Sizes }
+  claim @sieve.solid == @board.solid
 
 pub fn Explorer.new(board: Board, sizes: Sizes = Sizes {}) -> Explorer {
   claim result.board == board
@@ -163,10 +164,15 @@ fn Level.plan(self, runs: Runs, edit jobs: List<Job>) {
 
 // Records where the paths lie that have just been laid, from `start` on in the workspace.
 fn Level.index(edit self, start: Size, laid: Laid, edit spans: List<Span>) {
+  claim are_rising(spans)
+
   var end: Size = 0, span_count = 0, heads: Cells = 0
   spans.grow_to(max_cubes, Span { head: 0, end: 0 })
   @bounds[0] = start
   for head in 0..max_cubes {
+    invariant 0 <= span_count <= head and are_rising(spans[..span_count])
+    invariant every span in spans[..span_count] { span.end <= end }
+
     last_end = end
     for axis in 0..axis_count {
       end = max(end, laid.ends[axis_count * head + axis])
@@ -184,16 +190,32 @@ fn Level.index(edit self, start: Size, laid: Laid, edit spans: List<Span>) {
 
 // Empties the board of each path that's lost.
 fn Explorer.prune(self, edit boards: [Cells], size: Size, spans: [Span], free_count: Int) {
+  proved require are_rising(spans)
+
+  // A path that can be finished is never lost.
+  claim every at, free in old boards {
+    if has_future(@board.solid, spans, at, free, free_count) { boards[at] == free }
+  }
+
   if size >= @sizes.sifted {
     @sieve.sift(edit boards[..size.round_up(batch_size)], spans, free_count)
     return
   }
 
   var start = 0
-  for span in spans {
+  for index, span in spans {
+    invariant start == if index == 0 { 0 } else { spans[index - 1].end }
+    invariant every at, free in old boards {
+      if has_future(@board.solid, spans, at, free, free_count) { boards[at] == free }
+    }
+
     ends = @board.ends_after(span.head, free_count)
-    for edit free in boards[start..span.end] {
-      if not @board.is_open(free, span.head, @board.all, ends) { free = 0 }
+    for at in start..span.end {
+      invariant every each, free in old boards {
+        if has_future(@board.solid, spans, each, free, free_count) { boards[each] == free }
+      }
+
+      if not @board.is_open(boards[at], span.head, @board.all, ends) { boards[at] = 0 }
     }
 
     start = span.end

@@ -35,6 +35,13 @@ pub spec fn can_finish(solid: Solid, head: Int, free: u64, ends: u64) -> Bool {
   }
 }
 
+// The head is a filled cell of the solid, and some path goes on from it through each free one.
+pub spec fn is_viable(solid: Solid, head: Int, free: u64) -> Bool {
+  0 <= head < solid.places.size
+    and not has_bit(free, head)
+    and can_finish(solid, head, free, anywhere)
+}
+
 // The cell that such a path goes to first.
 pub spec fn way_on(solid: Solid, head: Int, free: u64, ends: u64) -> Int {
   opaque

@@ -17,6 +17,12 @@ pub type Lane = Int where 0 <= it < lanes
 // Where one path of a batch lies in each row.
 pub spec data Slot { lane: Lane, bit: Cell }
 
+pub spec fn slot_at(index: Int) -> Slot {
+  require 0 <= index < batch_size
+
+  Slot { lane: index % lanes, bit: index / lanes }
+}
+
 pub spec fn Slot.index(self) -> Int { lanes * @bit + @lane }
 
 pub spec fn Slot.is_in(self, row: Row) -> Bool { has_bit(row[@lane], @bit) }

@@ -3,9 +3,11 @@
 // Each path's board is one word. The words are transposed, so that each cell has a *plane*, with a
 // bit for every path. Finding a cell's neighbors then takes no shifts, whatever the solid's shape,
 // and one vector instruction does a step of the test for all of the paths.
+import lemmas
 import ./board { Board, Cell, Cells, has, is_further }
-import ./paths { are_beside, is_chequered }
-import ./planes { PlaneStart, Planes, Row, batch_size, lanes, outside, transpose }
+import ./cell_sets { is_subset }
+import ./paths { are_beside, can_finish, is_chequered }
+import ./planes { PlaneStart, Planes, Row, Slot, batch_size, lanes, outside, slot_at, transpose }
 import ./sites { Site, are_in_order, dead_ends, in_pieces, is_among }
 import ./solid { Solid }
 
@@ -133,49 +135,312 @@ fn start_of(neighbor: Cell?) -> PlaneStart {
   if neighbor is some(cell) { lanes * cell } else { outside }
 }
 
+pub spec fn are_rising(spans: [Span]) -> Bool {
+  every j in 0..spans.size {
+    every i in 0..j { spans[i].end <= spans[j].end }
+  }
+}
+
+// The path at this position is one of those in the span with this index.
+pub spec fn is_in_span(spans: [Span], index: Int, at: Int) -> Bool {
+  0 <= index < spans.size and at < spans[index].end and (index == 0 or spans[index - 1].end <= at)
+}
+
+// The path at this position, whose board is `free`, can be finished from its span's head.
+pub spec fn has_future(solid: Solid, spans: [Span], at: Int, free: Cells, free_count: Int) -> Bool {
+  opaque
+  free.count_ones() == free_count and any index in 0..spans.size {
+    is_in_span(spans, index, at) and paths.is_viable(solid, spans[index].head, free)
+  }
+}
+
 // Empties the board of each path that can't be finished. A board has its path's free cells, of
 // which there are `free_count`. After the last span, the boards are padded to a whole batch.
 pub simd fn Sieve.sift(self, edit boards: [Cells], spans: [Span], free_count: Int) {
   require boards.size % batch_size == 0
+  proved require are_rising(spans)
+
+  // A path that can be finished is never lost.
+  claim every at, free in old boards {
+    if has_future(@solid, spans, at, free, free_count) { boards[at] == free }
+  }
 
   var free: Planes = [0; batch_size + lanes], scratch: Planes = [0; batch_size + lanes]
-  var next_span = 0
+  var next_span: Size = 0
   for first in 0..boards.size by batch_size {
+    invariant are_over(spans, next_span, first)
+    invariant every at, board in old boards {
+      if at >= first or has_future(@solid, spans, at, board, free_count) { boards[at] == board }
+    }
+
     edit batch = boards[first..first + batch_size]
     transpose(batch, edit free, edit scratch)
 
     // A cell can be entered from the head too, so that's added to the second copy.
-    var earlier = [u64(0); lanes], ends_dark = [u64(0); lanes]
-    while spans.get(next_span) is some(span) {
-      so_far = paths_before(min(span.end - first, batch_size))
-      is_dark = if has(@dark, span.head) == (free_count % 2 == 0) { u64.max_value() } else { 0 }
-      for k in 0..lanes { scratch[lanes * span.head + k] |= so_far[k] & ~earlier[k] }
-      for k in 0..lanes { ends_dark[k] |= so_far[k] & ~earlier[k] & is_dark }
-      earlier = so_far
-      if span.end >= first + batch_size { break }
-      next_span += 1
+    heads = @add_heads(spans, edit next_span, first, free_count, edit scratch)
+    spec ways_in = scratch
+    open = @in_one_piece(free, edit scratch, @past_dead_ends(free, scratch, heads))
+
+    prove every path: Slot {
+      every index in 0..spans.size {
+        if is_in_span(spans, index, first + path.index())
+            and batch[path.index()].count_ones() == free_count
+            and paths.is_viable(@solid, spans[index].head, batch[path.index()]) {
+          path.is_in(open)
+        }
+      }
+    } by {
+      lemmas.same_bits_are_equal(path.cells_in(free), batch[path.index()])
     }
 
-    (dark_once, dark_twice) = dead_ends(@dark_sites, free, scratch)
-    (light_once, light_twice) = dead_ends(@light_sites, free, scratch)
-    var open = [u64(0); lanes]
-    for k in 0..lanes {
-      lost = (ends_dark[k] & (dark_twice[k] | light_once[k]))
-        | (~ends_dark[k] & (light_twice[k] | dark_once[k]))
-      open[k] = earlier[k] & ~lost
+    prove every at in 0..batch_size {
+      if has_future(@solid, spans, first + at, batch[at], free_count) { slot_at(at).is_in(open) }
     }
 
-    split = in_pieces(@sites, free, edit scratch, open)
-    for k in 0..lanes { open[k] &= ~split[k] }
     keep_only(open, edit batch)
   }
 }
 
-inline fn keep_only(paths: Row, edit batch: [Cells]) {
-  require batch.size == batch_size
+// The first `count` spans have no path from position `first` on.
+spec fn are_over(spans: [Span], count: Int, first: Int) -> Bool {
+  every index, span in spans { index >= count or span.end <= first }
+}
 
-  var left = paths
+// The paths of a batch that are in some span, and those that have to end on a dark cell.
+data Heads { present: Row = [0; lanes], ends_dark: Row = [0; lanes] }
+
+spec fn Heads.has(self, path: Slot, head: Cell, ends_dark: Bool, ways_in: Planes) -> Bool {
+  path.is_in(@present) and path.is_in(@ends_dark) == ends_dark and path.is_at(ways_in, lanes * head)
+}
+
+spec fn Sieve.ends_dark(self, head: Cell, free_count: Int) -> Bool {
+  has_bit(@dark, head) == (free_count % 2 == 0)
+}
+
+// Adds each path of the batch that starts at `first` to its head's plane.
+inline fn Sieve.add_heads(
+  self,
+  spans: [Span],
+  edit next_span: Size,
+  first: Size,
+  free_count: Int,
+  edit ways_in: Planes,
+) -> Heads {
+  proved require are_rising(spans) and are_over(spans, next_span, first)
+  claim are_over(spans, next_span, first + batch_size) and has_only_grown(ways_in, old ways_in)
+  claim every path: Slot {
+    every index, span in spans {
+      if is_in_span(spans, index, first + path.index()) {
+        result.has(path, span.head, @ends_dark(span.head, free_count), ways_in)
+      }
+    }
+  }
+
+  var heads = Heads {}
+  while spans.get(next_span) is some(span) {
+    invariant old next_span <= next_span and are_over(spans, next_span, first + batch_size)
+    invariant has_only_grown(ways_in, old ways_in)
+    invariant every path: Slot {
+      if path.is_in(heads.present) or path.is_in(heads.ends_dark) {
+        spans.get(next_span - 1) is some(last) and first + path.index() < last.end
+      }
+    }
+
+    invariant every path: Slot {
+      every index, done in spans {
+        if index < next_span and is_in_span(spans, index, first + path.index()) {
+          heads.has(path, done.head, @ends_dark(done.head, free_count), ways_in)
+        }
+      }
+    }
+
+    so_far = paths_before(min(span.end - first, batch_size))
+    heads.add(so_far, span.head, has(@dark, span.head) == (free_count % 2 == 0), edit ways_in)
+    if span.end >= first + batch_size { break }
+    next_span += 1
+  }
+
+  heads
+}
+
+spec fn has_only_grown(now: Planes, was: Planes) -> Bool {
+  every path: Slot {
+    every start: PlaneStart {
+      if path.is_at(was, start) { path.is_at(now, start) }
+    }
+  }
+}
+
+// Gives this head to the paths in `so_far` that have none yet.
+inline fn Heads.add(edit self, so_far: Row, head: Cell, ends_dark: Bool, edit ways_in: Planes) {
+  claim @present == so_far and has_only_grown(ways_in, old ways_in)
+  claim every path: Slot {
+    is_new = path.is_in(so_far) and not path.is_in(old @present)
+    path.is_in(@ends_dark) == (path.is_in(old @ends_dark) or (is_new and ends_dark))
+      and (path.is_at(ways_in, lanes * head) or not is_new)
+  }
+
+  is_dark = if ends_dark { u64.max_value() } else { 0 }
+  for k in 0..lanes { ways_in[lanes * head + k] |= so_far[k] & ~@present[k] }
+  for k in 0..lanes { @ends_dark[k] |= so_far[k] & ~@present[k] & is_dark }
+  @present = so_far
+}
+
+// Returns the paths that have no dead end, or just one that the last cube could fill.
+inline fn Sieve.past_dead_ends(self, free: Planes, ways_in: Planes, heads: Heads) -> Row {
+  claim every path: Slot {
+    every head: Cell {
+      cells = path.cells_in(free)
+      if paths.is_viable(@solid, head, cells)
+          and is_subset(cells, path.cells_in(ways_in))
+          and heads.has(path, head, @ends_dark(head, cells.count_ones()), ways_in) {
+        path.is_in(result)
+      }
+    }
+  }
+
+  (dark_once, dark_twice) = dead_ends(@dark_sites, free, ways_in)
+  (light_once, light_twice) = dead_ends(@light_sites, free, ways_in)
+  var open = [u64(0); lanes]
+  for k in 0..lanes {
+    lost = (heads.ends_dark[k] & (dark_twice[k] | light_once[k]))
+      | (~heads.ends_dark[k] & (light_twice[k] | dark_once[k]))
+    open[k] = heads.present[k] & ~lost
+  }
+
+  prove every path: Slot {
+    path.is_in(open)
+      == (path.is_in(heads.present)
+        and not if path.is_in(heads.ends_dark) {
+          path.is_in(dark_twice) or path.is_in(light_once)
+        } else {
+          path.is_in(light_twice) or path.is_in(dark_once)
+        })
+  }
+
+  prove every path: Slot {
+    every head: Cell {
+      cells = path.cells_in(free)
+      if paths.is_viable(@solid, head, cells)
+          and is_subset(cells, path.cells_in(ways_in))
+          and heads.has(path, head, @ends_dark(head, cells.count_ones()), ways_in) {
+        path.is_in(open)
+      }
+    }
+  } by {
+    ends = if path.is_in(heads.ends_dark) { @dark } else { ~@dark }
+    paths.ends_on_one_color(@solid, head, path.cells_in(free), paths.anywhere, @dark, ends)
+    few_dead_ends(@solid, @dark_sites, @dark, path, head, free, ways_in, ends)
+    few_dead_ends(@solid, @light_sites, ~@dark, path, head, free, ways_in, ends)
+  }
+
+  open
+}
+
+// A path that can be finished has at most one dead end among these sites, and it's in `ends`.
+proof fn few_dead_ends(
+  solid: Solid,
+  list: [Site],
+  color: Cells,
+  path: Slot,
+  head: Cell,
+  free: Planes,
+  ways_in: Planes,
+  ends: Cells,
+) {
+  spec cells = path.cells_in(free)
+  spec entries = path.cells_in(ways_in)
+
+  require are_sites_among(solid, list, color), can_finish(solid, head, cells, ends)
+  require not has_bit(cells, head), has_bit(entries, head), is_subset(cells, entries)
+
+  claim not sites.has_two_dead_ends(list, list.size, path, free, ways_in)
+  claim every site in list {
+    if site.is_dead_end(path, free, ways_in) { color & ends != 0 }
+  }
+
+  prove every site in list {
+    if site.is_dead_end(path, free, ways_in) {
+      has_bit(cells, site.at / lanes) and not paths.touches_two(solid, site.at / lanes, entries)
+    }
+  } by {
+    unfold site.is_dead_end(path, free, ways_in)
+  }
+
+  prove every a in list {
+    every b in list {
+      if a.is_dead_end(path, free, ways_in) and b.is_dead_end(path, free, ways_in) {
+        a.at == b.at and has_bit(ends, a.at / lanes)
+      }
+    }
+  } by {
+    paths.dead_end_is_last(solid, head, cells, ends, entries, a.at / lanes, b.at / lanes)
+  }
+}
+
+// Returns those of the wanted paths whose free cells are all joined.
+inline fn Sieve.in_one_piece(self, free: Planes, edit scratch: Planes, wanted: Row) -> Row {
+  claim every path: Slot {
+    every head: Cell {
+      if path.is_in(wanted) and paths.is_viable(@solid, head, path.cells_in(free)) {
+        path.is_in(result)
+      }
+    }
+  } by {
+    paths.nothing_is_cut_off(@solid, head, path.cells_in(free), paths.anywhere)
+    dam_is_a_wall(@solid, @sites, path, free, scratch)
+  }
+
+  split = in_pieces(@sites, free, edit scratch, wanted)
+  var open = [u64(0); lanes]
+  for k in 0..lanes { open[k] = wanted[k] & ~split[k] }
+  open
+}
+
+proof fn dam_is_a_wall(solid: Solid, list: [Site], path: Slot, free: Planes, reached: Planes) {
+  spec cells = path.cells_in(free)
+
+  require are_all_sites_of(solid, list)
+
+  claim if sites.is_dammed(list, path, free, reached) { not paths.is_one_space(solid, cells) }
+
+  flood = path.cells_in(reached)
+  if sites.is_dammed(list, path, free, reached) {
+    prove every a in 0..64 {
+      every b in 0..64 {
+        if are_beside(solid, a, b) and has_bit(cells, b) and has_bit(flood, a) { has_bit(flood, b) }
+      }
+    } by {
+      paths.beside_both_ways(solid, a, b)
+      prove has_site(list, b)
+    }
+
+    prove every site in list {
+      has_bit(cells, site.at / lanes) == path.is_at(free, site.at)
+        and has_bit(flood, site.at / lanes) == path.is_at(reached, site.at)
+    }
+
+    paths.wall_splits(solid, flood, cells)
+  }
+}
+
+inline fn keep_only(wanted: Row, edit batch: [Cells]) {
+  require batch.size == batch_size
+  claim every at in 0..batch_size {
+    batch[at] == if slot_at(at).is_in(wanted) { (old batch)[at] } else { 0 }
+  }
+
+  var left = wanted
   for i in 0..64 {
+    invariant every k in 0..lanes {
+      every bit in 0..64 { has_bit(left[k], bit) == has_bit(wanted[k], bit + i) }
+    }
+
+    invariant every at in 0..batch_size {
+      batch[at] == if at >= lanes * i or slot_at(at).is_in(wanted) { (old batch)[at] } else { 0 }
+    }
+
+    prove every k in 0..lanes { has_bit(left[k], 0) == slot_at(lanes * i + k).is_in(wanted) }
     for k in 0..lanes {
       batch[lanes * i + k] = if left[k] & 1 == 1 { batch[lanes * i + k] } else { 0 }
     }
@@ -185,13 +450,15 @@ inline fn keep_only(paths: Row, edit batch: [Cells]) {
 }
 
 inline fn paths_before(end: Position) -> Row {
+  claim every path: Slot { path.is_in(result) == (path.index() < end) }
+
   lane_numbers: Row = [0, 1, 2, 3, 4, 5, 6, 7]
-  var paths = [u64(0); lanes]
+  var row = [u64(0); lanes]
   whole_rows = if end == batch_size { u64.max_value() } else { (u64(1) << (end / lanes)) - 1 }
   with_last_row = (whole_rows <<% 1) | 1
   for k in 0..lanes {
-    paths[k] = if lane_numbers[k] < u64(end % lanes) { with_last_row } else { whole_rows }
+    row[k] = if lane_numbers[k] < u64(end % lanes) { with_last_row } else { whole_rows }
   }
 
-  paths
+  row
 }
