@@ -5,15 +5,14 @@
 // those links in the path's order. It starts wherever there's least choice, and so soon comes upon
 // trouble that a walk from the head would only meet after thousands of steps.
 import ./board { Board, Cell, Cells, has, only }
+import ./paths { can_finish, is_viable }
 import ./solid { max_cubes }
 
 // Returns true only if no path from `head` fills the free cells. Each guess uses up one of
 // `patience`, and if that runs out, it returns false whether there's a path or not.
 pub fn is_hopeless(board: Board, head: Cell, free: Cells, edit patience: Int) -> Bool {
   if free == 0 { return false }
-  var ends = free & board.ends_after(head, free.count_ones())
-  if not board.is_open(free, head, board.all, ends) { return true }
-
+  var ends = possible_ends(board, head, free)
   while ends != 0 {
     var draft = Draft.new(board, head, ends.trailing_zeros(), free)
     if draft.may_work(edit patience) { return false }
@@ -21,6 +20,17 @@ pub fn is_hopeless(board: Board, head: Cell, free: Cells, edit patience: Int) ->
   }
 
   true
+}
+
+// Returns where the last cube could go, as far as parity, dead ends and cut-off spaces show.
+fn possible_ends(board: Board, head: Cell, free: Cells) -> Cells {
+  claim if free != 0 and is_viable(board.solid, head, free) {
+    can_finish(board.solid, head, free, result)
+  }
+
+  color = board.ends_after(head, free.count_ones())
+  proof paths.ends_in_a_free_cell(board.solid, head, free, color, free)
+  if board.is_open(free, head, board.all, free & color) { free & color } else { 0 }
 }
 
 // Some of a path's links. They make separate pieces, and a cell with no link is a piece too. The

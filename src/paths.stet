@@ -113,6 +113,19 @@ proof fn folding_finishes(solid: Solid, path: [Place], cube: Int, free: u64) {
   }
 }
 
+pub proof fn ends_in_a_free_cell(solid: Solid, head: Int, free: u64, ends: u64, cells: u64) {
+  require is_subset(free, cells)
+  decreases free
+  claim if (free != 0 or has_bit(cells, head)) and can_finish(solid, head, free, ends) {
+    can_finish(solid, head, free, cells & ends)
+  }
+
+  if free != 0 and can_finish(solid, head, free, ends) {
+    next = way_on(solid, head, free, ends)
+    ends_in_a_free_cell(solid, next, without(free, next), ends, cells)
+  }
+}
+
 // Parity
 
 // Of any two cells that touch, just one is dark.
