@@ -41,7 +41,7 @@ fn step(from: Place, to: Place) -> Point {
   (to.layer - from.layer, to.row - from.row, to.column - from.column)
 }
 
-fn joint_at(path: [Place], i: Int) -> Joint {
+pub fn joint_at(path: [Place], i: Int) -> Joint {
   if step(path[i - 1], path[i]) == step(path[i], path[i + 1]) { :straight } else { :elbow }
 }
 
@@ -59,6 +59,51 @@ fn extensions(solid: Solid, path: [Place]) -> List<List<Place>> {
 pub fn whole_paths(solid: Solid, path: [Place] = []) -> List<List<Place>> {
   if path.size == solid.places.size { return [copy path] }
   extensions(solid, path).flat_map(longer => whole_paths(solid, longer))
+}
+
+// Returns every path along which the chain fills the solid. It doesn't prune at all, so it returns
+// none if there are more than `max_steps` partial paths to try.
+pub fn foldings_of(solid: Solid, chain: Chain, max_steps: Int) -> List<List<Place>>? {
+  places = solid.places
+  numbers = List.filled_by(places.size, i => i)
+  var folder = Folder {
+    places,
+    chain,
+    neighbors: places.map(place => numbers.filter(i => touch(place, places[i]))),
+    is_filled: List.filled(places.size, false),
+    steps_left: max_steps,
+  }
+
+  for first in numbers { folder.fill(first) }
+  if folder.steps_left < 0 { none } else { folder.foldings }
+}
+
+type Folder {
+  places: List<Place>,
+  chain: Chain,
+  neighbors: List<List<Int>>,
+  is_filled: List<Bool>,
+  steps_left: Int,
+  path: List<Place> = [],
+  foldings: List<List<Place>> = [],
+}
+
+// Puts the next cube in the place with this number, tries all that can follow, and takes it out.
+fn Folder.fill(edit self, number: Int) {
+  if @steps_left < 0 { return }
+  @path.push(@places[number])
+  @is_filled[number] = true
+  if @path.size < 3 or joint_at(@path, @path.size - 2) == @chain.joints[@path.size - 3] {
+    @steps_left -= 1
+    if @path.size == @places.size { @foldings.push(@path) }
+    for i in 0..@neighbors[number].size {
+      next = @neighbors[number][i]
+      if not @is_filled[next] { @fill(next) }
+    }
+  }
+
+  @is_filled[number] = false
+  _ = @path.pop()
 }
 
 // Two whole paths are rotated or mirrored copies just when their cubes are the same distances

@@ -4,8 +4,8 @@ import ./explorer { Sizes }
 import ./model
 import ./plain_rating
 import ./plain_search
-import ./samples { block, drawn, grown, spelled }
-import ./solid { Solid }
+import ./samples { Likeness, block, doubled, drawn, filled_by, grown, spelled, winding }
+import ./solid { Place, Solid }
 
 const plenty = 1_000_000_000
 
@@ -71,6 +71,84 @@ test "ratings agree with the model on symmetric solids" {
       drawn("### #.#\n### #.#"),
     )
   )
+}
+
+// The model shares no board, symmetries or pruning with the rater. It's slower to count wrong
+// turns, so those are only compared if there are few. Returns the rating, or none if the model gave
+// up.
+fn expect_path_rated_as_in_model(path: [Place], sizes: Sizes) -> Rating? {
+  (solid, chain) = (filled_by(path), model.chain_along(path))
+  foldings = try model.foldings_of(solid, chain, 1_000_000)
+  explorer = Explorer.new(Board.new(solid), sizes)
+  var space = Workspace.new()
+  rating = Rater.new(explorer).rate(edit space, chain, plenty) else panic("it ran out of turns")
+  expect rating.foldings == model.count_different(foldings)
+  if rating.wrong_turns <= 2000 {
+    expect rating.wrong_turns == model.count_wrong_turns(solid, chain)
+  }
+
+  rating
+}
+
+type LargeCount = Int where 12 <= it <= 64
+
+test "ratings agree with the model on large irregular solids" (
+  seed: u64,
+  size: LargeCount,
+  choice: Choice,
+) {
+  set_time_limit(120s)
+  _ = expect_path_rated_as_in_model(winding(seed, size, 5), all_sizes[choice])
+}
+
+test "ratings agree with the model on large solids whose halves are alike" (
+  seed: u64,
+  size: LargeCount,
+  likeness: Likeness,
+  choice: Choice,
+) {
+  set_time_limit(120s)
+  _ = expect_path_rated_as_in_model(
+    doubled(winding(seed, size / 2, 4), 4, likeness),
+    all_sizes[choice],
+  )
+}
+
+test "the model doesn't give up on these windings of 64 cubes" {
+  half = winding(1, 32, 4)
+  path = each(
+    winding(1, 64, 5),
+    doubled(half, 4, :mirrored),
+    doubled(half, 4, :half_turned),
+    doubled(half, 4, :inverted),
+  )
+  expect expect_path_rated_as_in_model(path, Sizes {}) is not none
+}
+
+test "ratings agree with the model on large, regular solids, where a chain may have many foldings" {
+  set_time_limit(120s)
+  solids = [
+    block(2, 2, 7),
+    block(2, 3, 5),
+    block(2, 4, 4),
+    block(1, 8, 8),
+    drawn("### ### ###\n#.# #.# #.#\n### ### ###"),
+    drawn("#### ###. ##.. #...\n".repeat(2)),
+  ]
+
+  var with_many = 0
+  for solid in solids {
+    ratings = List.filled_by(10, seed => seed).filter_map(seed => {
+      :found(folding) =
+        plain_search.find(Board.new(solid), random.new(u64(seed)), 2000).0 else return none
+      expect_path_rated_as_in_model(folding.path, all_sizes[seed % 3])
+    })
+
+    expect ratings.size >= 3
+    with_many += ratings.count(rating => rating.foldings > 1)
+  }
+
+  expect with_many >= 10
 }
 
 test "a run that's too long for the solid fits nowhere" {

@@ -41,6 +41,69 @@ pub fn grown(seed: u64, size: Int, side: Int) -> Solid {
   Solid { name: "Grown", places: cubes }
 }
 
+// Returns a random path of this many cubes, in a box with the given side, from a place in column 0.
+// It keeps near its own cubes, so the solid that it fills is compact and has many other paths.
+pub fn winding(seed: u64, size: Int, side: Int) -> List<Place> {
+  box = List.filled_by(side.pow(3), i => Place {
+    layer: i / side / side,
+    row: i / side % side,
+    column: i % side,
+  })
+
+  var rng = random.new(seed), path = List<Place>()
+  while path.size < size {
+    ways = box.filter(place => {
+      if path.last() is some(head) {
+        model.touch(head, place) and not path.has(place)
+      } else {
+        place.column == 0
+      }
+    })
+
+    ahead = ways.first_where(
+      way => path.size > 1 and model.joint_at(path + [way], path.size - 1) is :straight
+    )
+    if ahead is some(way) and rng.chance(0.6) {
+      path.push(way)
+    } else if rng.choice(ways) is some(a) and rng.choice(ways) is some(b) {
+      is_a_snugger =
+        path.count(cube => model.touch(cube, a)) >= path.count(cube => model.touch(cube, b))
+      path.push(if is_a_snugger { a } else { b })
+    } else {
+      path.truncate(rng.below(path.size))
+    }
+  }
+
+  path
+}
+
+pub type Likeness = mirrored | half_turned | inverted
+
+// Joins a winding to a copy of itself, end to end. The solid is then symmetric however irregular it
+// is, and the chain is the same both ways.
+pub fn doubled(half: [Place], side: Int, likeness: Likeness) -> List<Place> {
+  other_half = half.map(place => Place {
+    layer: if likeness is :inverted {
+      side + 2 * half[0].layer - place.layer
+    } else {
+      side + place.layer
+    },
+    row: if likeness is :mirrored { side + place.row } else { side + 2 * half[0].row - place.row },
+    column: side - 1 - place.column,
+  })
+
+  other_half.reversed() + half.map(place => Place {
+    layer: side + place.layer,
+    row: side + place.row,
+    column: side + place.column,
+  })
+}
+
+// Returns the solid that the path fills, with its places in the order that a drawing would give.
+pub fn filled_by(path: [Place]) -> Solid {
+  Solid { name: "Wound", places: path.sorted_by(place => (place.layer, place.row, place.column)) }
+}
+
 // Makes a puzzle of two cubes, with a rating that's made up.
 pub fn puzzle_of(solid_name: Str, difficulty: Size) -> Puzzle {
   solid = Solid { name: solid_name, places: places("000 001") }
