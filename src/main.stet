@@ -54,8 +54,7 @@ type Outcome = surveyed(Survey) | left_out(LeftOut)
 fn outcome_for(solid: Solid, settings: Settings) -> Outcome {
   claim match result {
     :surveyed(found) => found.is_of(solid)
-    :left_out(named) =>
-      named.solid_name == solid.name and (named.obstacle.leaves_hope() or not can_be_filled(solid))
+    :left_out(named) => is_fair_to(solid, named)
   }
 
   :surveyed(survey.run(solid, settings) catch obstacle {
@@ -63,11 +62,19 @@ fn outcome_for(solid: Solid, settings: Settings) -> Outcome {
   })
 }
 
+// It names the solid, and doesn't say that it can't be filled if it can.
+spec fn is_fair_to(solid: Solid, named: LeftOut) -> Bool {
+  named.solid_name == solid.name and (named.obstacle.leaves_hope() or not can_be_filled(solid))
+}
+
 // A solid that has no puzzle doesn't stop the others. They're surveyed side by side, so that no
 // core has to wait for one solid's slowest search.
 fn survey_all(solids: [Solid], settings: Settings) -> (List<Survey>, List<LeftOut>) {
   claim result.0.size + result.1.size == solids.size
   claim every solid in solids { is_accounted_for(solid, result.0, result.1) }
+  claim every named in result.1 {
+    any solid in solids { is_fair_to(solid, named) }
+  }
 
   var surveys = List<Survey>(), left_out = List<LeftOut>()
   for at, outcome in take parallel.map(solids, solid => outcome_for(solid, settings)) {
