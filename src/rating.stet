@@ -7,24 +7,21 @@
 // Of the paths that are copies of each other, only the one whose corners come first by rank is
 // followed. That matters for just the few paths that are still symmetric, so this module follows
 // those, and leaves everything after them to the explorer. It then retraces the foldings.
-import ./board { Board, Cell, Cells, direction_count, has, only }
+import ./board { Board, Cell, Cells, direction_count, only }
 import ./chain { Chain }
+import ./copies { Copies, Symmetries }
 import ./explorer { Explorer, Position, Turn, Workspace }
 import ./runs { Runs, head_of, stance_of }
 import ./solid { Solid, max_cubes }
-import ./symmetry { Symmetry }
 
 // Both counts take rotated, mirrored and end-for-end copies as one.
 pub data Rating { foldings: Size, wrong_turns: Size }
-
-// Bit i stands for the solid's symmetry i.
-type Symmetries = u64
 
 // The tables for one solid, which all of its chains share.
 pub type Rater {
   explorer: read Explorer,
   by_length: List<Runs>,  // from runs of one cube, up to the shortest that don't fit anywhere
-  symmetries: List<Symmetry>,
+  copies: Copies,
 }
 
 pub fn Rater.new(explorer: Explorer) -> Rater {
@@ -36,7 +33,7 @@ pub fn Rater.new(explorer: Explorer) -> Rater {
     if by_length[by_length.size - 1].stops.all(stops => stops == 0) { break }
   }
 
-  Rater { explorer, by_length, symmetries: symmetry.all_of(explorer.board.solid) }
+  Rater { explorer, by_length, copies: Copies.new(explorer.board) }
 }
 
 pub spec fn Rater.solid(self) -> Solid { @explorer.board.solid }
@@ -108,9 +105,9 @@ type Search {
 // A turn that leaves the path with no symmetry is only followed if `is_wanted` says so.
 fn Search.run(edit self, is_wanted: fn(Turn) -> Bool) {
   board = @rater.explorer.board
-  every_symmetry = (u64(1) << @rater.symmetries.size) - 1
+  every_symmetry = @rater.copies.every_symmetry()
   for start in 0..board.solid.size() {
-    symmetries = @rater.symmetries_left(every_symmetry, start) else continue
+    symmetries = @rater.copies.left_after(every_symmetry, start) else continue
     @counts.turns += 1
     @corners[0] = start
     @ends = board.ends_by_parity(start)
@@ -132,6 +129,9 @@ fn Search.lay_run(
   symmetries: Symmetries,
   is_wanted: fn(Turn) -> Bool,
 ) -> Bool {
+  proved require 0 <= index < max_cubes and @rater.copies.leads(@corners[..index + 1], symmetries)
+  claim @corners[..index + 1] == (old @corners)[..index + 1]
+
   rater = @rater
   rays = @runs[index].rays[@corners[index]]
 
@@ -145,13 +145,16 @@ fn Search.lay_run(
 
   var has_folding = false
   while ways != 0 and @counts.turns <= @max_turns {
+    invariant @corners[..index + 1] == (old @corners)[..index + 1]
+
     direction = ways.trailing_zeros()
     ways &= ways - 1
     head = Cell(rays.stops[direction])
-    left = if symmetries == 0 { 0 } else { rater.symmetries_left(symmetries, head) else continue }
+    left = rater.copies.left_after(symmetries, head) else continue
 
     @counts.turns += 1
     @corners[index + 1] = head
+    prove @corners[..index + 2] == (old @corners)[..index + 1] + [head]
     laid = rays.filled[direction]
     still_free = free & ~laid
     is_followed = if left == 0 {
@@ -162,7 +165,9 @@ fn Search.lay_run(
 
     if not is_followed { continue }
     if still_free == 0 {
-      if not @is_end_for_end_copy() { @counts.foldings += 1 }
+      if rater.copies.is_counted(@corners[..index + 2], @is_same_both_ways) {
+        @counts.foldings += 1
+      }
     } else if not @lay_run(index + 1, still_free, 1 << direction, left, is_wanted) {
       continue
     }
@@ -172,37 +177,4 @@ fn Search.lay_run(
   }
 
   has_folding
-}
-
-// Returns those of the symmetries that leave the cell where it is, or none if one moves it to a
-// cell of lower rank, since the search follows that copy instead.
-fn Rater.symmetries_left(self, symmetries: Symmetries, cell: Cell) -> Symmetries? {
-  var left: Symmetries = 0
-  for i, symmetry in @symmetries {
-    if (symmetries >> i) & 1 == 0 { continue }
-    if @rank(symmetry[cell]) < @rank(cell) { return none }
-    if symmetry[cell] == cell { left |= u64(1) << i }
-  }
-
-  left
-}
-
-// A chain that's the same both ways can follow each folding backward too. Tells whether the
-// finished path is the later of the two.
-fn Search.is_end_for_end_copy(self) -> Bool {
-  if not @is_same_both_ways { return false }
-
-  corners = @corners[..@runs.size + 1]
-  forward = corners.map(cell => @rater.rank(cell))
-  backward = corners.reversed()
-  forward.reversed() < forward
-    or @rater.symmetries.any(
-      symmetry => backward.map(cell => @rater.rank(symmetry[cell])) < forward
-    )
-}
-
-// Dark cells come first. In most symmetric solids, all of the paths that are followed then start on
-// that color, so the explorer's levels have half as many heads, each with twice as many paths.
-fn Rater.rank(self, cell: Cell) -> Int {
-  if has(@explorer.board.dark, cell) { cell } else { max_cubes + cell }
 }

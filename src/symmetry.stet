@@ -82,6 +82,10 @@ pub spec fn moves_a_cube(symmetry: [Cell]) -> Bool {
   any cell, to in symmetry { to != cell }
 }
 
+pub spec fn undoes(back: [Cell], there: [Cell]) -> Bool {
+  back.size == there.size and every cell, to in there { to < back.size and back[to] == cell }
+}
+
 // Returns each symmetry that moves at least one cube, once. There are at most 47.
 pub fn all_of(solid: Solid) -> List<Symmetry> {
   claim every symmetry in result {
@@ -96,6 +100,17 @@ pub fn all_of(solid: Solid) -> List<Symmetry> {
 
   claim every j in 0..result.size {
     every i in 0..j { result[i] != result[j] }
+  }
+
+  claim result.size <= motion_count
+  claim every there in result {
+    any back in result { undoes(back, there) }
+  } by {
+    prove every motion: Motion {
+      if motion.makes(there, solid) { result.has(inverse(there)) and undoes(inverse(there), there) }
+    } by {
+      can_be_undone(solid, motion, there)
+    }
   }
 
   var symmetries = List<Symmetry>()
@@ -230,6 +245,10 @@ proof fn lands_on_itself(
 
 proof fn reaches_every_cell(solid: Solid, motion: Motion, symmetry: [Cell]) {
   require motion.makes(symmetry, solid)
+  claim every j in 0..symmetry.size {
+    every i in 0..j { symmetry[i] != symmetry[j] }
+  }
+
   claim every cell in 0..symmetry.size {
     any to in symmetry { to == cell }
   }
@@ -261,4 +280,42 @@ proof fn no_slide(symmetry: [Cell], moved: [Point], original: [Point], axis: Axi
   }
 
   claim every i, cell in symmetry { original[cell][axis] == moved[i][axis] }
+}
+
+spec fn inverse(symmetry: Symmetry) -> [Cell] {
+  range_list(0, symmetry.size)
+    .map(cell => Cell.of(symmetry.find_where(to => to == cell) else 0) else 0)
+}
+
+spec fn Motion.inverse(self) -> Motion {
+  opaque
+
+  claim every axis in 0..3 {
+    @order[result.order[axis]] == axis
+      and result.is_reversed[axis] == @is_reversed[result.order[axis]]
+  }
+
+  order = [@source_of(0), @source_of(1), @source_of(2)]
+  Motion {
+    order,
+    is_reversed: [@is_reversed[order[0]], @is_reversed[order[1]], @is_reversed[order[2]]],
+  }
+}
+
+spec fn Motion.source_of(self, axis: Axis) -> Axis {
+  if @order[0] == axis { 0 } else if @order[1] == axis { 1 } else { 2 }
+}
+
+proof fn can_be_undone(solid: Solid, motion: Motion, there: Symmetry) {
+  spec back = inverse(there)
+
+  require motion.makes(there, solid), moves_a_cube(there)
+
+  claim undoes(back, there) and moves_a_cube(back) and motion.inverse().makes(back, solid)
+
+  unfold motion.makes(there, solid)
+  reaches_every_cell(solid, motion, there)
+  prove every cell, from in back { from < there.size and there[from] == cell }
+  prove undoes(back, there)
+  unfold motion.inverse().makes(back, solid)
 }
