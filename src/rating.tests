@@ -214,6 +214,7 @@ test "ratings agree with the plain rater's on large symmetric solids" {
     block(4, 4, 4),
     block(1, 6, 7),
     block(2, 2, 8),
+    block(2, 5, 5),
     drawn("#### ###. ##.. #...\n".repeat(4)),
     drawn("##..## ##..## ###### ######\n".repeat(3)),
 
