@@ -1,4 +1,6 @@
-import ./samples { puzzle_of }
+import ./folding { Folding }
+import ./rating { Rating }
+import ./samples { filled_by, places, puzzle_of, puzzle_with }
 
 test "the overview gives the order, and owns up to a big step, a short series and a lost solid" {
   puzzles = [puzzle_of("Rod", 10), puzzle_of("Rod", 20), puzzle_of("Tall tower", 1041)]
@@ -43,4 +45,15 @@ test "a step is noted just when it's over the limit" {
   goal = Goal { length: 2, max_step: 50 }
   expect shortcomings([puzzle_of("a", 1000), puzzle_of("a", 1500)], goal).is_empty()
   expect shortcomings([puzzle_of("a", 1000), puzzle_of("a", 1501)], goal).size == 1
+}
+
+test "the series' drilling list adds up its different chains" {
+  puzzles = ["000 001 002 003", "000 001 002 012 011 010", "000 001"].map(digits => {
+    path = places(digits)
+    folding = Folding.along(filled_by(path), path) else panic("no folding")
+    puzzle_with(folding, Rating { foldings: 1, wrong_turns: 1 })
+  })
+
+  text = write(puzzles, Goal { length: 3, max_step: 100 }, [], [])
+  expect ["End       6 ", "Straight  4 ", "Elbow     2 "].all(row => text.contains(row))
 }

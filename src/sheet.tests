@@ -50,9 +50,25 @@ fn between(text: Str, from: Str, to: Str) -> Text {
   (text.cut_text(from).1 else panic("{from} is missing")).cut_text(to).0
 }
 
-// Finds each numbered cube in the drawings, by where it stands under its layer's title.
+// What's drawn beside a cube's number.
+data Marks { goes_up: Bool, goes_down: Bool, cord_to_right: Bool, cord_to_front: Bool }
+
+fn marks_for(path: [Place], cube: Int) -> Marks {
+  here = path[cube]
+  next = path.get(cube + 1) else here
+  threaded = [path.get(cube - 1) else here, next]
+  Marks {
+    goes_up: next.layer == here.layer + 1,
+    goes_down: next.layer == here.layer - 1,
+    cord_to_right: threaded.any(other => other.column == here.column + 1),
+    cord_to_front: threaded.any(other => other.row == here.row + 1),
+  }
+}
+
+// Finds each numbered cube in the drawings, by where it stands under its layer's title, and checks
+// that the cord is drawn from each number to the next, and nowhere else.
 fn read_path(drawings: Str) -> List<Place> {
-  var cubes = List<(Int, Place)>(), layer = 0
+  var cubes = List<(Int, Place, Marks)>(), layer = 0
   for band in drawings.trim().replace("\n\nLayer", "\u{c}Layer").split(0x0c) {
     lines = band.lines()
     lefts = List.filled_by(lines[0].size, i => i).filter(i => lines[0][i] == 'L')
@@ -62,7 +78,14 @@ fn read_path(drawings: Str) -> List<Place> {
         if not line[at].is_digit() or line.get(at + 1) is some('0'..='9') { continue }
         panel = lefts.count(left => left <= at) - 1
         place = Place { layer: layer + panel, row: line_index / 2, column: (at - lefts[panel]) / 5 }
-        cubes.push((line[at - 1..at + 1].trim().to_int() else panic("no number"), place))
+        marks = Marks {
+          goes_up: line.get(at + 1) == '^',
+          goes_down: line.get(at + 1) == 'v',
+          cord_to_right: line.get(at + 2) == '-',
+          cord_to_front: lines.get(line_index + 1) is some(below) and below.get(at) == '|',
+        }
+
+        cubes.push((line[at - 1..at + 1].trim().to_int() else panic("no number"), place, marks))
       }
     }
 
@@ -71,7 +94,9 @@ fn read_path(drawings: Str) -> List<Place> {
 
   cubes.sort_by(cube => cube.0)
   expect every i in 0..cubes.size { cubes[i].0 == i + 1 }
-  cubes.map(cube => cube.1)
+  path = cubes.map(cube => cube.1)
+  for i, cube in cubes { expect cube.2 == marks_for(path, i) }
+  path
 }
 
 // Reads the printed sheet as a guide would, and checks it against the solid that was asked for.

@@ -7,6 +7,27 @@ test "layers are read from left to right, and solids in order" {
   expect solids[1].places == [place(0, 0, 0), place(0, 0, 1), place(0, 0, 2)]
 }
 
+test "any drawing gives a cube for each # and no others" (is_cube: [Bool; 60]) {
+  var text = "solid A\n", expected = Set<Place>()
+  for row in 0..4 {
+    for layer in 0..3 {
+      for column in 0..5 {
+        has_cube = is_cube[15 * row + 5 * layer + column]
+        text.add(if has_cube { "#" } else { "." })
+        if has_cube { expected.add(place(layer, row, column)) }
+      }
+
+      text.add(if layer < 2 { "  " } else { "\n" })
+    }
+  }
+
+  if expected.size < 2 {
+    expect parse(text) fails Mistake { line_number: 1, problem: :too_few_cubes }
+  } else {
+    expect Set.of(parse(text)[0].places) == expected
+  }
+}
+
 test "a file from a Windows editor reads the same" {
   expect parse("\u{feff}solid A\r\n##\t#.\r\n") == parse("solid A\n## #.")
 }
