@@ -4,7 +4,6 @@
 // 64 places, so the gaps get no bits, and neighbors aren't always the same number of bits apart.
 // Pairs of neighbors are grouped by that number, and one shift handles a whole group. A block has
 // just three groups.
-import lemmas
 import ./cell_sets { count_of_first, is_subset, lowest, one_fewer, one_fewer_among, without }
 import ./folding
 import ./paths {
@@ -107,7 +106,6 @@ fn all_and_dark(solid: Solid) -> (Cells, Cells) {
     if (place.layer + place.row + place.column) % 2 == 0 { dark |= only(cell) }
   }
 
-  proof lemmas.same_bits_are_equal(all, paths.cells_of(solid))
   (all, dark)
 }
 
@@ -146,16 +144,7 @@ fn besides_of(solid: Solid, neighbors: [[Cell?; direction_count]]) -> [Cells; ma
   }
 
   var besides = [Cells(0); max_cubes]
-  for cell in 0..solid.size() {
-    invariant every a in 0..64 {
-      every b in 0..64 {
-        has_bit(besides[a], b) == (a < cell and are_beside(solid, a, b))
-      }
-    }
-
-    besides[cell] = word_of(neighbors[cell])
-  }
-
+  for cell in 0..solid.size() { besides[cell] = word_of(neighbors[cell]) }
   besides
 }
 
@@ -165,11 +154,7 @@ fn word_of(near: [Cell?; direction_count]) -> Cells {
   }
 
   var cells: Cells = 0
-  for done, neighbor in near {
-    invariant every k in 0..64 {
-      has_bit(cells, k) == any direction in 0..done { near[direction] == k }
-    }
-
+  for neighbor in near {
     if neighbor is some(cell) { cells |= only(cell) }
   }
 
@@ -323,7 +308,6 @@ pub fn Board.is_open_start(self, start: Cell) -> Bool {
   claim if can_start_at(@solid, start) { result }
 
   free = @all & ~only(start)
-  prove free == without(@all, start)
   has(@starts_by_parity(), start)
     and @is_one_piece()
     and @is_open(free, start, only(start), @ends_by_parity(start))
@@ -392,6 +376,8 @@ inline fn Board.are_joined(self, cells: Cells, within: Cells) -> Bool {
     invariant cells == 0 or cells & reached != 0
 
     wider = reached | (@around(reached) & within)
+
+    // A flood that stops short has come up against a wall.
     proof if wider == reached and cells & ~within == 0 {
       paths.wall_splits(@solid, reached, within)
     }

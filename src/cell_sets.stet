@@ -9,14 +9,6 @@ pub spec fn without(cells: u64, cell: Int) -> u64 {
   if 0 <= cell < 64 { cells & ~(u64(1) <<% cell) } else { cells }
 }
 
-pub spec fn including(cells: u64, cell: Int) -> u64 {
-  opaque
-
-  claim every k in 0..64 { has_bit(result, k) == (has_bit(cells, k) or k == cell) }
-
-  if 0 <= cell < 64 { cells | (u64(1) <<% cell) } else { cells }
-}
-
 pub spec fn is_subset(part: u64, whole: u64) -> Bool {
   every k in 0..64 {
     if has_bit(part, k) { has_bit(whole, k) }
@@ -38,8 +30,7 @@ pub proof fn one_fewer(cells: u64, cell: Int) {
   require has_bit(cells, cell)
   claim without(cells, cell).count_ones() == cells.count_ones() - 1
 
-  unfold without(cells, cell)
-  prove (cells & ~(u64(1) <<% cell)).count_ones() == cells.count_ones() - 1 by { cases cell }
+  prove (cells & ~(u64(1) <<% cell)).count_ones() == cells.count_ones() - 1
 }
 
 pub proof fn one_fewer_among(cells: u64, cell: Int, among: u64) {
@@ -47,7 +38,6 @@ pub proof fn one_fewer_among(cells: u64, cell: Int, among: u64) {
   claim (without(cells, cell) & among).count_ones()
     == (cells & among).count_ones() - Int(has_bit(among, cell))
 
-  unfold without(cells, cell)
   if has_bit(among, cell) {
     one_fewer(cells & among, cell)
     prove without(cells, cell) & among == without(cells & among, cell)
@@ -64,8 +54,6 @@ pub proof fn count_of_first(cells: u64, count: Int) {
   if count > 0 {
     count_of_first(without(cells, count - 1), count - 1)
     one_fewer(cells, count - 1)
-  } else {
-    prove not has_bit(cells, lowest(cells))
   }
 }
 
@@ -75,6 +63,4 @@ pub proof fn at_most_one(cells: u64) {
       if has_bit(cells, k) { k == lowest(cells) }
     }
   }
-
-  unfold lowest(cells)
 }

@@ -1,5 +1,4 @@
 // A chain of cubes on a cord, as it is before it's folded.
-import lemmas
 import ./solid { max_cubes }
 
 // The cord leaves a straight cube by the face opposite the one it came in by, and an elbow by a
@@ -35,7 +34,6 @@ pub fn Chain.key(self) -> u64 {
     backward |= u64(joint is :elbow) << (@joints.size - 1 - i)
   }
 
-  prove marks_elbows(forward, @joints) and marks_elbows(backward, @joints.reversed())
   prove every word: u64 {
     if marks_elbows(word, @joints) { word == forward }
   } by {
@@ -51,15 +49,11 @@ pub fn Chain.key(self) -> u64 {
   min(forward, backward)
 }
 
+// So a survey neither rates a chain twice, nor takes a new one for one that it has seen.
 pub proof fn keys_tell_chains_apart(a: Chain, b: Chain) {
   require a.joints.size == b.joints.size
   claim (a.key() == b.key()) == (a.joints == b.joints or a.joints == b.joints.reversed())
 
-  marks_one_chain(a.key(), a.joints, b.joints)
-  marks_one_chain(a.key(), a.joints, b.joints.reversed())
-  marks_one_chain(a.key(), a.joints.reversed(), b.joints)
-  marks_one_chain(a.key(), a.joints.reversed(), b.joints.reversed())
-  prove a.joints.reversed().reversed() == a.joints
   prove b.joints.reversed().reversed() == b.joints
 }
 
@@ -72,13 +66,6 @@ spec fn marks_elbows(word: u64, joints: [Joint]) -> Bool {
 
 proof fn one_word_marks(a: u64, b: u64, joints: [Joint]) {
   claim if marks_elbows(a, joints) and marks_elbows(b, joints) { a == b }
-
-  if marks_elbows(a, joints) and marks_elbows(b, joints) { lemmas.same_bits_are_equal(a, b) }
-}
-
-proof fn marks_one_chain(word: u64, a: [Joint], b: [Joint]) {
-  require a.size == b.size <= 64
-  claim if marks_elbows(word, a) and marks_elbows(word, b) { a == b }
 }
 
 // A run is the cubes that lie in a line after the first cube or an elbow, up to and including the

@@ -49,13 +49,11 @@ pub fn Finder.find(self, edit space: Workspace, take rng: random.Rng, max_steps:
   var walk = Walk.new(@terrain, rng, straightness), steps: Size = 0
   var next_look = @habits.steps_between_looks
   for tried, start in starts {
-    invariant walk.solid() == board.solid
     invariant every i in 0..tried { not can_start_at(board.solid, starts[i]) }
 
     if not board.is_open_start(start) { continue }
     walk.start_at(start)
     loop {
-      invariant walk.solid() == board.solid and walk.trail().size < board.solid.places.size
       invariant if can_start_at(board.solid, start) { walk.has_hope() }
 
       pause = min(next_look, max_steps)
@@ -84,7 +82,6 @@ fn shuffled_cells(solid: Solid, edit rng: random.Rng) -> List<Cell> {
   }
 
   var cells = List.filled_by(solid.size(), cell => Cell(cell))
-  prove every cell in 0..solid.places.size { cells[cell] == cell }
   rng.shuffle(edit cells)
   cells
 }

@@ -109,10 +109,6 @@ proof fn one_more_corner(copies: Copies, corners: [Cell], cell: Cell, each: [Cel
 
   longer = corners + [cell]
   prove moved(longer, each) == moved(corners, each) + [each.get(cell) else cell]
-  prove moved(longer, each)[corners.size] == (each.get(cell) else cell)
-    and longer[corners.size] == cell
-  unfold copies.is_before(moved(longer, each), longer)
-  unfold copies.is_before(moved(corners, each), corners)
 }
 
 pub spec fn Copies.is_first_either_way(self, corners: [Cell]) -> Bool {
@@ -130,9 +126,7 @@ pub fn Copies.is_counted(self, corners: [Cell], is_same_both_ways: Bool) -> Bool
   if not is_same_both_ways { return true }
   backward = corners.reversed()
   if @precedes(backward, corners) { return false }
-  for done, each in @symmetries {
-    invariant every i in 0..done { not @is_before(moved(backward, @symmetries[i]), corners) }
-
+  for each in @symmetries {
     image = backward.map(cell => each[cell])
     prove image == moved(backward, each)
     if @precedes(image, corners) { return false }
@@ -184,8 +178,6 @@ proof fn one_is_before(copies: Copies, a: [Cell], b: [Cell]) {
   require a.size == b.size
   claim a == b or copies.is_before(a, b) or copies.is_before(b, a)
 
-  unfold copies.is_before(a, b)
-  unfold copies.is_before(b, a)
   if not copies.is_before(a, b) and not copies.is_before(b, a) {
     prove every i in 0..a.size { a[i] == b[i] }
   }

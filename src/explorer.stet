@@ -170,7 +170,6 @@ fn Level.index(edit self, start: Size, laid: Laid, edit spans: List<Span>) {
   spans.grow_to(max_cubes, Span { head: 0, end: 0 })
   @bounds[0] = start
   for head in 0..max_cubes {
-    invariant 0 <= span_count <= head and are_rising(spans[..span_count])
     invariant every span in spans[..span_count] { span.end <= end }
 
     last_end = end
@@ -211,10 +210,6 @@ fn Explorer.prune(self, edit boards: [Cells], size: Size, spans: [Span], free_co
 
     ends = @board.ends_after(span.head, free_count)
     for at in start..span.end {
-      invariant every each, free in old boards {
-        if has_future(@board.solid, spans, each, free, free_count) { boards[each] == free }
-      }
-
       if not @board.is_open(boards[at], span.head, @board.all, ends) { boards[at] = 0 }
     }
 

@@ -72,14 +72,6 @@ pub fn Folding.along(solid: Solid, path: [Place]) -> Folding? {
   Folding { solid, chain: Chain { joints }, path }
 }
 
-// A path settles the joints of the chain that lies along it.
-pub proof fn one_folding_along(a: Folding, b: Folding) {
-  require a.solid == b.solid, a.path == b.path
-  claim a == b
-
-  prove every i in 0..a.chain.joints.size { a.chain.joints[i] == b.chain.joints[i] }
-}
-
 fn touches(a: Place, b: Place) -> Bool {
   claim result == is_face_to_face(a, b)
 

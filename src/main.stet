@@ -5,7 +5,6 @@ import cli
 import io
 import parallel
 import system
-import ./excerpts
 import ./folding { can_be_filled }
 import ./overview { LeftOut }
 import ./puzzle { Puzzle }
@@ -36,7 +35,7 @@ const solid_left_out: u8 = 1
 const bad_input: u8 = 2
 const lost_output: u8 = 3
 
-// That's where it's proved that a puzzle's rating is its own.
+// Puzzles are only made where it's proved that each gets its own chain's rating.
 claim never uses Puzzle.new except [survey.rate_few]
 
 type BadInput { message: Text }
@@ -77,9 +76,7 @@ fn survey_all(solids: [Solid], settings: Settings) -> (List<Survey>, List<LeftOu
   }
 
   var surveys = List<Survey>(), left_out = List<LeftOut>()
-  for at, outcome in take parallel.map(solids, solid => outcome_for(solid, settings)) {
-    invariant every i in 0..at { is_accounted_for(solids[i], surveys, left_out) }
-
+  for outcome in take parallel.map(solids, solid => outcome_for(solid, settings)) {
     match take outcome {
       :surveyed(each_survey) => surveys.push(each_survey)
       :left_out(solid) => left_out.push(solid)
@@ -133,9 +130,6 @@ fn write_sheets(puzzles: [Puzzle], goal: Goal, surveys: [Survey], left_out: [Lef
 
   var text = overview.write(puzzles, goal, surveys, left_out)
   for at, puzzle in puzzles {
-    invariant text.starts_with(overview.write(puzzles, goal, surveys, left_out))
-    invariant every i in 0..at { text.contains(sheet.write(puzzles[i], i + 1, puzzles.size)) }
-
     add_page(edit text, sheet.write(puzzle, at + 1, puzzles.size))
   }
 
@@ -148,14 +142,7 @@ fn add_page(edit text: Text, page: Str) {
     if (old text).contains(piece) { text.contains(piece) }
   }
 
-  spec before = text
   text.add("\n\u{c}{page}")
-  proof excerpts.adding_keeps(before + "\n\u{c}", page, page)
-  prove every piece: Text {
-    if before.contains(piece) { text.contains(piece) }
-  } by {
-    excerpts.adding_keeps(before, "\n\u{c}" + page, piece)
-  }
 }
 
 // Prints the message on standard error, with any control characters escaped, and returns the code.

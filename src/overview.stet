@@ -2,7 +2,6 @@
 import printf
 import unicode
 import unicode/wrapping
-import ./excerpts
 import ./puzzle { Puzzle }
 import ./series { Goal, is_big_step, step_between }
 import ./sheet { clearance_warning, counted }
@@ -39,15 +38,7 @@ fn page_of(top: Str, notes: [Text]) -> Text {
   claim result.ends_with("{clearance_warning}\n")
   claim every note in notes { result.contains(note) }
 
-  head = "{top}\nNOTES\n"
-  foot = "\n{clearance_warning}\n"
-  prove every at in 0..notes.size { (head + notes.join("") + foot).contains(notes[at]) } by {
-    excerpts.join_keeps(notes, at)
-    excerpts.adding_keeps(head, notes.join(""), notes[at])
-    excerpts.adding_keeps(head + notes.join(""), foot, notes[at])
-  }
-
-  head + notes.join("") + foot
+  "{top}\nNOTES\n" + notes.join("") + "\n{clearance_warning}\n"
 }
 
 fn lists(puzzles: [Puzzle]) -> Text {

@@ -1,7 +1,7 @@
 // What it means for a partial path to have a way to finish, and why each kind of pruning is safe.
 // It's all for proofs, and goes by the solid's coordinates, so it uses none of the searches'
 // tables.
-import ./cell_sets { including, is_subset, lowest, one_fewer, without }
+import ./cell_sets { is_subset, lowest, one_fewer, without }
 import ./folding { can_be_filled, fills, is_face_to_face }
 import ./solid { Place, Solid }
 
@@ -86,8 +86,6 @@ pub proof fn folding_has_a_start(solid: Solid) {
   } by {
     folding_finishes(solid, path, 0, without(cells_of(solid), cell_at(solid, path[0])))
   }
-
-  unfold can_be_filled(solid)
 }
 
 spec fn cell_at(solid: Solid, place: Place) -> Int { solid.places.find(place) else 0 }
@@ -103,12 +101,8 @@ proof fn folding_finishes(solid: Solid, path: [Place], cube: Int, free: u64) {
   decreases path.size - cube
   claim can_finish(solid, cell_at(solid, path[cube]), free, anywhere)
 
-  if cube + 1 == path.size {
-    prove not has_bit(free, lowest(free))
-  } else {
+  if cube + 1 < path.size {
     next = cell_at(solid, path[cube + 1])
-    prove has_bit(free, next)
-    prove are_beside(solid, cell_at(solid, path[cube]), next)
     folding_finishes(solid, path, cube + 1, without(free, next))
   }
 }
@@ -215,10 +209,10 @@ pub proof fn dead_end_is_last(
   if rest != 0 {
     beside_both_ways(solid, head, next)
     prove are_beside(solid, next, way_on(solid, next, rest, ends))
+
+    // The path enters the next cell and leaves it, so that isn't a dead end.
     prove touches_two(solid, next, ways_in)
     dead_end_is_last(solid, next, rest, ends, ways_in, a, b)
-  } else {
-    prove not has_bit(rest, a) and not has_bit(rest, b)
   }
 }
 
@@ -247,7 +241,6 @@ pub proof fn one_dead_end_at_most(
       dead_end_is_last(solid, head, free, ends, ways_in, first, lowest(others))
     }
 
-    unfold without(dead, first)
     prove dead == u64(1) <<% first
   }
 }
@@ -276,8 +269,6 @@ pub spec fn is_one_space(solid: Solid, cells: u64) -> Bool {
 pub proof fn wall_splits(solid: Solid, part: u64, cells: u64) {
   require is_walled_off(solid, part, cells), cells & part != 0, cells & ~part != 0
   claim not is_one_space(solid, cells)
-
-  unfold is_one_space(solid, cells)
 }
 
 proof fn stays_on_one_side(
@@ -312,8 +303,6 @@ pub proof fn path_fills_one_space(solid: Solid, first: Int, cells: u64, ends: u6
     stays_on_one_side(solid, first, free, ends, part, cells, lowest(cells & part))
     stays_on_one_side(solid, first, free, ends, part, cells, lowest(cells & ~part))
   }
-
-  unfold is_one_space(solid, cells)
 }
 
 pub proof fn nothing_is_cut_off(solid: Solid, head: Int, free: u64, ends: u64) {

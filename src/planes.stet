@@ -72,10 +72,6 @@ inline fn transpose_bytes(boards: [Cells], edit planes: Planes) {
 
   var rows = [[u64(0); lanes]; 8]
   for group in 0..8 {
-    invariant every at in 0..batch_size {
-      if at / lanes % 8 < group { has_swapped_bytes(planes[at], at, boards) }
-    }
-
     for i in 0..8 {
       invariant every j in 0..i {
         every k in 0..lanes { rows[j][k] == boards[lanes * (group + 8 * j) + k] }
@@ -85,11 +81,6 @@ inline fn transpose_bytes(boards: [Cells], edit planes: Planes) {
     }
 
     swap_bytes(edit rows)
-    prove every i in 0..8 {
-      every k in 0..lanes {
-        has_swapped_bytes(rows[i][k], lanes * (group + 8 * i) + k, boards)
-      }
-    }
 
     for i in 0..8 {
       for k in 0..lanes { planes[lanes * (group + 8 * i) + k] = rows[i][k] }
@@ -113,10 +104,6 @@ inline fn transpose_bits(edit planes: Planes, edit second_copy: Planes) {
 
   var rows = [[u64(0); lanes]; 8]
   for group in 0..8 {
-    invariant every at in 0..64 * group {
-      has_swapped_bits(planes[at], at, old planes) and second_copy[at] == planes[at]
-    }
-
     invariant every at in 64 * group..batch_size { planes[at] == (old planes)[at] }
 
     for i in 0..8 {
@@ -159,8 +146,6 @@ inline fn swap_bytes(edit rows: [Row; 8]) {
         has_bit(rows[i][k], bit) == has_bit((old rows)[bit / 8][k], 8 * i + bit % 8)
       }
     }
-  } by {
-    cases i
   }
 
   exchange(edit rows, 4, 32, 0x0000_0000_ffff_ffff)
@@ -175,8 +160,6 @@ inline fn swap_bits(edit rows: [Row; 8]) {
         has_bit(rows[i][k], bit) == has_bit((old rows)[bit % 8][k], 8 * (bit / 8) + i)
       }
     }
-  } by {
-    cases i
   }
 
   exchange(edit rows, 4, 4, 0x0f0f_0f0f_0f0f_0f0f)
@@ -192,23 +175,10 @@ inline fn exchange(edit rows: [Row; 8], apart: Int, bits: Int, low: u64) {
   }
 
   for pair in 0..4 {
-    invariant every j in 0..8 {
-      every k in 0..lanes {
-        rows[j][k]
-          == if pair_of(j, apart) < pair {
-            exchanged(old rows, j, k, apart, bits, low)
-          } else {
-            (old rows)[j][k]
-          }
-      }
-    }
-
     i = pair / apart * 2 * apart + pair % apart
     prove i & apart == 0
-        and (i + apart) & apart != 0
-        and every j in 0..8 { (pair_of(j, apart) == pair) == (j == i or j == i + apart) } by {
-      cases apart, pair
-    }
+      and (i + apart) & apart != 0
+      and every j in 0..8 { (pair_of(j, apart) == pair) == (j == i or j == i + apart) }
 
     for k in 0..lanes {
       invariant every j in 0..8 {

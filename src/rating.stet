@@ -154,7 +154,6 @@ fn Search.lay_run(
 
     @counts.turns += 1
     @corners[index + 1] = head
-    prove @corners[..index + 2] == (old @corners)[..index + 1] + [head]
     laid = rays.filled[direction]
     still_free = free & ~laid
     is_followed = if left == 0 {

@@ -1,5 +1,5 @@
 // A folding in short form. A survey keeps thousands of these, so each has only a byte for a cube.
-import ./folding { Folding, one_folding_along }
+import ./folding { Folding }
 import ./solid { Solid, max_cubes }
 
 pub type Route {
@@ -14,8 +14,6 @@ pub fn Route.new(folding: Folding) -> Route {
 
   var cells: [u8; max_cubes] = [0; max_cubes]
   for cube, place in folding.path {
-    invariant every i in 0..cube { folding.solid.places.get(cells[i]) == folding.path[i] }
-
     cells[cube] = u8(folding.solid.places.find(place) else panic("a folding is inside its solid"))
   }
 
@@ -28,8 +26,5 @@ pub fn Route.unpack(self, solid: Solid) -> Folding {
   claim never panics
 
   path = @cells[..solid.places.size].map(at => solid.places[at])
-  prove path == @folding.path
-  folding = Folding.along(solid, path) else panic("a route doesn't fill its solid")
-  proof one_folding_along(folding, @folding)
-  folding
+  Folding.along(solid, path) else panic("a route doesn't fill its solid")
 }

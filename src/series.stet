@@ -35,19 +35,12 @@ pub fn arrange(puzzles: [Puzzle], goal: Goal) -> List<Puzzle> {
 
   // A few chains are often far easier than all the rest, so it may be better to start above them.
   for start in 0..min(goal.length, sorted.size) {
-    invariant has_every_solid(best, sorted)
-    invariant has_no_needless_leap(best, sorted, goal.max_step)
-
     if start > 0 and step_between(sorted[start - 1], sorted[start]) <= goal.max_step { continue }
     rest = sorted[start..]
     if not keeps_every_solid(rest, sorted) { break }
 
     for size in 0..step_sizes + 1 {
-      invariant has_every_solid(best, sorted)
-      invariant has_no_needless_leap(best, sorted, goal.max_step)
-
       series = climb(rest, goal.length, goal.max_step * size / step_sizes)
-      proof solids_carry_over(series, rest, sorted)
       proof leaps_carry_over(
         series,
         sorted,
@@ -77,7 +70,6 @@ fn climb(sorted: [Puzzle], length: Size, max_step: Int) -> List<Puzzle> {
         or (i >= at and solids_to_come.has(sorted[i].solid_name()))
     }
 
-    invariant if is_rising(sorted) { has_no_needless_leap(series, sorted, max_step) }
     invariant if is_rising(sorted) and at < sorted.size and series.last() is some(last) {
       not is_needless_leap(last, sorted[at], sorted, max_step)
     }
@@ -156,11 +148,6 @@ spec fn has_every_solid(series: [Puzzle], puzzles: [Puzzle]) -> Bool {
 
 pub spec fn has_solid(series: [Puzzle], name: Str) -> Bool {
   any puzzle in series { puzzle.solid_name() == name }
-}
-
-proof fn solids_carry_over(a: [Puzzle], b: [Puzzle], c: [Puzzle]) {
-  require has_every_solid(a, b), has_every_solid(b, c)
-  claim has_every_solid(a, c)
 }
 
 // The puzzles that were passed over are too easy to lie within any step.

@@ -67,15 +67,7 @@ pub fn Sieve.new(board: Board) -> Sieve {
 fn sites_in_order(board: Board) -> List<Site> {
   claim are_in_order(result) and are_all_sites_of(board.solid, result)
 
-  cells = cells_from_origin(board.solid)
-  list = cells.map(cell => site_of(board, cell))
-  prove every i in 0..cells.size {
-    list[i].at == lanes * cells[i]
-      and is_site_of(board.solid, list[i])
-      and faces_outward(board.solid, list[i])
-  }
-
-  list
+  cells_from_origin(board.solid).map(cell => site_of(board, cell))
 }
 
 fn cells_from_origin(solid: Solid) -> List<Cell> {
@@ -92,7 +84,6 @@ fn cells_from_origin(solid: Solid) -> List<Cell> {
 
   places = solid.places
   cells = List.filled_by(places.size, cell => Cell(cell))
-  prove every cell in 0..places.size { cells[cell] == cell }
   cells.sorted_by(cell => places[cell].layer + places[cell].row + places[cell].column)
 }
 
@@ -168,7 +159,7 @@ pub simd fn Sieve.sift(self, edit boards: [Cells], spans: [Span], free_count: In
   var free: Planes = [0; batch_size + lanes], scratch: Planes = [0; batch_size + lanes]
   var next_span: Size = 0
   for first in 0..boards.size by batch_size {
-    invariant are_over(spans, next_span, first)
+    // Later batches are as they were, and earlier ones have only lost paths with no future.
     invariant every at, board in old boards {
       if at >= first or has_future(@solid, spans, at, board, free_count) { boards[at] == board }
     }
@@ -238,8 +229,6 @@ inline fn Sieve.add_heads(
 
   var heads = Heads {}
   while spans.get(next_span) is some(span) {
-    invariant old next_span <= next_span and are_over(spans, next_span, first + batch_size)
-    invariant has_only_grown(ways_in, old ways_in)
     invariant every path: Slot {
       if path.is_in(heads.present) or path.is_in(heads.ends_dark) {
         spans.get(next_span - 1) is some(last) and first + path.index() < last.end
@@ -363,8 +352,6 @@ proof fn few_dead_ends(
     if site.is_dead_end(path, free, ways_in) {
       has_bit(cells, site.at / lanes) and not paths.touches_two(solid, site.at / lanes, entries)
     }
-  } by {
-    unfold site.is_dead_end(path, free, ways_in)
   }
 
   prove every a in list {
@@ -440,7 +427,6 @@ inline fn keep_only(wanted: Row, edit batch: [Cells]) {
       batch[at] == if at >= lanes * i or slot_at(at).is_in(wanted) { (old batch)[at] } else { 0 }
     }
 
-    prove every k in 0..lanes { has_bit(left[k], 0) == slot_at(lanes * i + k).is_in(wanted) }
     for k in 0..lanes {
       batch[lanes * i + k] = if left[k] & 1 == 1 { batch[lanes * i + k] } else { 0 }
     }

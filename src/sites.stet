@@ -188,20 +188,6 @@ inline fn begin_flood(sites: [Site], free: Planes, edit reached: Planes) {
   var has_started = [u64(0); lanes]
   for done, site in sites {
     invariant every path: Slot {
-      every i in 0..done { is_still(path, sites[i].at, sites[i].before, free, reached) }
-    }
-
-    invariant every path: Slot {
-      every i in 0..done {
-        if path.is_at(free, sites[i].at) {
-          path.is_in(has_started)
-        } else {
-          not path.is_at(reached, sites[i].at)
-        }
-      }
-    }
-
-    invariant every path: Slot {
       if path.is_in(has_started) {
         any i in 0..done { path.is_at(reached, sites[i].at) }
       }
@@ -270,17 +256,8 @@ inline fn sweep_forth(sites: [Site], free: Planes, edit reached: Planes) -> Swee
 
   var sweep = Sweep {}
   for done, site in sites {
-    invariant sweep.explains(free, old reached, reached)
     invariant every path: Slot {
       every i in 0..done { is_still(path, sites[i].at, sites[i].before, free, reached) }
-    }
-
-    invariant every path: Slot {
-      if path.is_in(sweep.missed) {
-        any i in 0..done {
-          path.is_at(free, sites[i].at) != path.is_at(reached, sites[i].at)
-        }
-      }
     }
 
     sweep.spread(site.at, site.before, free, edit reached)
@@ -299,17 +276,8 @@ inline fn sweep_back(sites: [Site], free: Planes, edit reached: Planes) -> Sweep
 
   var sweep = Sweep {}
   for left, site in reverse sites {
-    invariant sweep.explains(free, old reached, reached)
     invariant every path: Slot {
       every i in left..sites.size { is_still(path, sites[i].at, sites[i].after, free, reached) }
-    }
-
-    invariant every path: Slot {
-      if path.is_in(sweep.missed) {
-        any i in left..sites.size {
-          path.is_at(free, sites[i].at) != path.is_at(reached, sites[i].at)
-        }
-      }
     }
 
     sweep.spread(site.at, site.after, free, edit reached)
@@ -357,13 +325,6 @@ inline fn Sweep.has_settled(self, wanted: Row) -> Bool {
   }
 
   var unsettled: u64 = 0
-  for k in 0..lanes {
-    invariant if unsettled == 0 {
-      every j in 0..k { @grown[j] & @missed[j] & wanted[j] == 0 }
-    }
-
-    unsettled |= @grown[k] & @missed[k] & wanted[k]
-  }
-
+  for k in 0..lanes { unsettled |= @grown[k] & @missed[k] & wanted[k] }
   unsettled == 0
 }

@@ -44,7 +44,6 @@ pub fn parse(text: Str) -> List<Solid> {
     spec names = names_of(solids) + if current is some(drawing) { [drawing.name] } else { [] }
 
     invariant names == names_in(text.trim_prefix("\u{feff}").lines()[..index])
-    invariant have_different_names(solids)
     invariant if current is some(drawing) {
       every earlier in solids { earlier.name != drawing.name }
     }

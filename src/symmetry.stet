@@ -178,12 +178,7 @@ fn look_up(points: [Point], among: [Point]) -> List<Cell>? {
   }
 
   var cells = List<Cell>()
-  for done, point in points {
-    invariant is_lookup(cells, points[..done], among)
-
-    cells.push(try among.find(point))
-  }
-
+  for point in points { cells.push(try among.find(point)) }
   cells
 }
 
@@ -192,17 +187,11 @@ fn Motion.apply(self, places: [Place]) -> List<Point> {
   claim result.size == places.size and every axis in 0..3 { @gives(result, places, axis) }
 
   corner = [@lowest(0, places), @lowest(1, places), @lowest(2, places)]
-  points = places.map(place => [
+  places.map(place => [
     @along(0, place) - corner[0],
     @along(1, place) - corner[1],
     @along(2, place) - corner[2],
   ])
-  prove every axis in 0..3 {
-    every i, place in places { points[i][axis] == @along(axis, place) - corner[axis] }
-  }
-
-  prove @gives(points, places, 0) and @gives(points, places, 1) and @gives(points, places, 2)
-  points
 }
 
 fn Motion.lowest(self, axis: Axis, places: [Place]) -> Int {
@@ -251,16 +240,6 @@ proof fn reaches_every_cell(solid: Solid, motion: Motion, symmetry: [Cell]) {
 
   claim every cell in 0..symmetry.size {
     any to in symmetry { to == cell }
-  }
-
-  unfold motion.makes(symmetry, solid)
-  places = solid.places
-  prove every j in 0..symmetry.size {
-    every i in 0..j { symmetry[i] != symmetry[j] }
-  } by {
-    prove offset(places[i], places[j], motion.order[0]) == 0
-    prove offset(places[i], places[j], motion.order[1]) == 0
-    prove offset(places[i], places[j], motion.order[2]) == 0
   }
 
   pigeonhole_in_range(symmetry, cell => cell, 0, symmetry.size)
@@ -317,5 +296,4 @@ proof fn can_be_undone(solid: Solid, motion: Motion, there: Symmetry) {
   reaches_every_cell(solid, motion, there)
   prove every cell, from in back { from < there.size and there[from] == cell }
   prove undoes(back, there)
-  unfold motion.inverse().makes(back, solid)
 }

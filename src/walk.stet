@@ -53,8 +53,6 @@ pub fn Terrain.new(board: Board) -> Terrain {
 
   var surroundings = [Surroundings {}; max_cubes], straight_on = [[u8(0); max_cubes]; max_cubes]
   for cell in 0..board.solid.size() {
-    invariant every near in surroundings { near.suits(board.solid) }
-
     surroundings[cell] = surroundings_of(board, cell)
     for direction in 0..direction_count {
       next = board.neighbor(cell, direction) else continue
@@ -87,8 +85,6 @@ fn table_for(board: Board, byte: Int) -> [Cells; 256] {
 
   var table = [Cells(0); 256]
   for bits in 1..256 {
-    invariant every done in 0..bits { has_all_around(table[done], board.solid, byte, done) }
-
     prove every k in 0..8 {
       if (bits >> k) & 1 == 1 {
         k == bits.trailing_zeros() or ((bits & (bits - 1)) >> k) & 1 == 1
@@ -150,9 +146,6 @@ inline fn Terrain.around(self, cells: Cells) -> Cells {
 
     bits = u8.wrap(cells >> (8 * byte))
     prove has_all_around(@around_byte[byte][bits], @board.solid, byte, bits)
-    prove every a in 8 * byte..8 * byte + 8 {
-      if has_bit(cells, a) { (Int(bits) >> (a - 8 * byte)) & 1 == 1 }
-    }
 
     found |= @around_byte[byte][bits]
   }
@@ -329,7 +322,6 @@ pub fn Walk.go_on(edit self, max_steps: Size) -> Size {
 
     next = terrain.step(stop, head, @ends) else continue
     @stops[depth] = stop
-    prove @stops[depth].has_hope(solid, @ends) == stop.has_hope(solid, @ends)
     depth += 1
     stop = next
     if stop.free == 0 { break }
