@@ -41,6 +41,10 @@ claim never uses Puzzle.new except [survey.rate_few]
 type BadInput { message: Text }
 
 fn read_solids(file: cli.File?) -> List<Solid> {
+  claim if succeeds {
+    any solid_file.parse returned parsed { parsed == result }
+  }
+
   bytes = io.reader_or_stdin(file?.path()).read_all() catch e { fail BadInput { message: "{e}" } }
   text = bytes.utf8() else fail BadInput { message: "the drawings have to be plain text, in UTF-8" }
   solid_file.parse(text) catch mistake {
