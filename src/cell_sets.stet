@@ -64,3 +64,8 @@ pub proof fn at_most_one(cells: u64) {
     }
   }
 }
+
+pub proof fn same_cells(a: u64, b: u64) {
+  require every k in 0..64 { has_bit(a, k) == has_bit(b, k) }
+  claim a == b
+}

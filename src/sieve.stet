@@ -3,7 +3,6 @@
 // Each path's board is one word. The words are transposed, so that each cell has a *plane*, with a
 // bit for every path. Finding a cell's neighbors then takes no shifts, whatever the solid's shape,
 // and one vector instruction does a step of the test for all of the paths.
-import lemmas
 import ./board { Board, Cell, Cells, has, is_further }
 import ./cell_sets { is_subset }
 import ./paths { are_beside, can_finish, is_chequered }
@@ -181,7 +180,7 @@ pub simd fn Sieve.sift(self, edit boards: [Cells], spans: [Span], free_count: In
         }
       }
     } by {
-      lemmas.same_bits_are_equal(path.cells_in(free), batch[path.index()])
+      cell_sets.same_cells(path.cells_in(free), batch[path.index()])
     }
 
     prove every at in 0..batch_size {
