@@ -178,6 +178,7 @@ spec fn has_printed_sheet(name: Str) -> Bool {
 
 fn main() -> u8 {
   // Each solid in the file gets a sheet, or else it's named and the exit code isn't 0.
+  claim after cli.read<Options> returned _ { read_solids called }
   claim if result != lost_output {
     after read_solids returned solids {
       every solid in solids {
