@@ -85,6 +85,16 @@ test "the search agrees with the plain one on irregular solids" (
   expect_outcome_as_plain(solid, seed, all_habits[choice], 3000)
 }
 
+test "if one seed shows that a solid is impossible, any other does with the same effort" (
+  seed: u64,
+  other_seed: u64,
+  size: CubeCount,
+) {
+  solid = grown(seed, size, 4)
+  (:impossible, steps) = plain_search.find(Board.new(solid), random.new(seed), 3000) else return
+  expect outcome_for(solid, other_seed, steps) is :impossible
+}
+
 test "the search agrees with the plain one on large solids, where it often gets lost" {
   set_time_limit(120s)
   solid = each(

@@ -68,3 +68,21 @@ test "a solid with no puzzle fails with the reason" {
   expect run(block(3, 3, 3), Settings { ..usual, effort: 30 }) fails :none_rated
   expect run(block(2, 2, 2), Settings { ..usual, easiest: 1000 }) fails :all_too_easy
 }
+
+type Reach = Int where 1 <= it <= 2
+
+// A path through a slab with odd sides has both ends on its corners' color. The bar meets each slab
+// on the other color, which only a long search can show to be hopeless. A whole batch of such
+// searches would take this test far past its time limit.
+test "more tries don't make it take longer to show that a solid can't be filled" (
+  slab: Reach,
+  bar: Reach,
+  seed: Int,
+) {
+  rows = List.filled_by(5, row => {
+    "#######" + (if row == 1 { "#" } else { "." }).repeat(2 * bar) + "#".repeat(2 * slab + 1)
+  })
+
+  settings = Settings { ..usual, tries: Size.largest(), effort: Size.largest(), seed }
+  expect run(drawn(rows.join("\n")), settings) fails :no_path
+}
