@@ -85,6 +85,10 @@ fn collect(solid: Frozen<Solid>, finder: Finder, rater: Rater, settings: Setting
     }
   }
 
+  // If one try shows that there's no path, they all do, and a batch doesn't stop at its first
+  // failure. So make one try by itself first.
+  _ = find_one(finder, random.stream(settings.seed, 0), settings.effort)
+
   var seen_chains = Set<u64>(), rated: Size = 0, kept = Selection {}
   for first in 0..settings.tries by batch_size {
     invariant every puzzle in kept.puzzles { puzzle.solid.value == solid.value }
