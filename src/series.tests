@@ -40,6 +40,11 @@ test "the series grows to reach a harder solid in small steps" {
   expect arranged(all_up_to(40) + " b60 b70", 2) == "a1 a2 a4 a8 a16 a32 b60"
 }
 
+test "it doesn't grow if small steps can reach every solid without that" {
+  expect arranged("a100 a120 a150 a180 b225", 4) == "a100 a120 a150 b225"
+  expect arranged(all_up_to(40) + " b41", 8, max_step: 100_000).words().count() == 8
+}
+
 test "ties, a short pool and an empty one" {
   expect arranged("a5 b5 c5 a5", 9) == "a5 b5 c5"
   expect arranged("a9 a0 a3", 9) == "a0 a3 a9"
