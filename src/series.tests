@@ -1,7 +1,8 @@
+import random
 import ./samples { puzzle_of }
 
 type SolidName = a | b | c
-type Length = Int where 1 <= it <= 8
+type Length = Int where 1 <= it <= 30
 type Step = Int where 1 <= it <= 300
 
 // Takes and returns puzzles in the form "a1 a20 b7", with a solid's name and a difficulty in each.
@@ -73,4 +74,67 @@ test "every series keeps the guide's rules" (
       expect not pool.any(item => low < item.1 < high)
     }
   }
+}
+
+// Makes a pool like a real one: each solid's difficulties spread upward from an easiest of its own,
+// and some solids have many chains, and others just one.
+fn shelf(seed: u64) -> List<Puzzle> {
+  var rng = random.new(seed), puzzles = List<Puzzle>()
+  for solid in SolidName.all {
+    easiest = rng.below(1 << rng.below(12))
+    for _ in 0..1 << rng.below(6) {
+      puzzles.push(puzzle_of(solid.name, easiest + rng.below(4 << rng.below(9))))
+    }
+  }
+
+  puzzles
+}
+
+table Limit | max_step: Size {
+  fine      | 10
+  usual     | 100
+  loose     | 750
+  endless   | 1_000_000
+}
+
+// Returns the fewest and the most puzzles that a series from the easiest of these can have. It
+// tries every step that's small or has nothing in between, and that passes no solid's easiest.
+fn possible_lengths(puzzles: [Puzzle], max_step: Size) -> (Int, Int) {
+  levels = Set.of(puzzles.map(puzzle => puzzle.difficulty())).keys().sorted()
+  easiest = SolidName.all.filter_map(solid => {
+    puzzles
+      .filter(puzzle => puzzle.solid_name() == solid.name)
+      .map(puzzle => puzzle.difficulty())
+      .min()
+  })
+
+  var fewest_to = List<Int>(), fewest = 0, most = 0
+  for at, high in levels {
+    var before = if at == 0 { 0 } else { fewest_to[at - 1] }
+    for from, low in levels[..at] {
+      if 100 * high <= (100 + max_step) * max(low, 1)
+          and not easiest.any(level => low < level < high) {
+        before = min(before, fewest_to[from])
+      }
+    }
+
+    here = max(easiest.count(level => level == high), 1)
+    fewest_to.push(before + here)
+    most += here
+    if easiest.has(high) { fewest = before + here }
+  }
+
+  (fewest, most)
+}
+
+test "a series is as near to the length that was asked for as small steps and the pool allow" (
+  seed: u64,
+  limit: Limit,
+  length: Length,
+) {
+  puzzles = shelf(seed)
+  series = arrange(puzzles, Goal { length, max_step: limit.max_step })
+  usable = puzzles.filter(puzzle => puzzle.difficulty() >= series[0].difficulty())
+  (fewest, most) = possible_lengths(usable, limit.max_step)
+  expect series.size == length.clamp(fewest, most)
 }
