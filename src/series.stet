@@ -31,7 +31,7 @@ pub fn arrange(puzzles: [Puzzle], goal: Goal) -> List<Puzzle> {
   claim has_no_needless_leap(result, puzzles, goal.max_step)
 
   sorted = puzzles.sorted_by(puzzle => puzzle.difficulty())
-  var best = climb(sorted, goal.length, goal.max_step)
+  var best = climb(sorted, goal)
 
   // A few chains are often far easier than all the rest, so it may be better to start above them.
   for start in 0..min(goal.length, sorted.size) {
@@ -39,15 +39,11 @@ pub fn arrange(puzzles: [Puzzle], goal: Goal) -> List<Puzzle> {
     rest = sorted[start..]
     if not keeps_every_solid(rest, sorted) { break }
 
+    // The longest steps take the fewest puzzles to reach every solid.
+    length = max(goal.length, climb(rest, goal).size)
     for size in 0..step_sizes + 1 {
-      series = climb(rest, goal.length, goal.max_step * size / step_sizes)
-      proof leaps_carry_over(
-        series,
-        sorted,
-        start,
-        goal.max_step * size / step_sizes,
-        goal.max_step,
-      )
+      series = climb_gently(rest, Goal { ..goal, length }, goal.max_step * size / step_sizes)
+      proof leaps_carry_over(series, sorted, start, goal.max_step)
       if faults(series, goal) < faults(best, goal) { best = series }
     }
   }
@@ -55,13 +51,36 @@ pub fn arrange(puzzles: [Puzzle], goal: Goal) -> List<Puzzle> {
   best
 }
 
-// Goes up from the easiest puzzle by the longest steps of at most `max_step`, or by the shortest
-// where there's no such step. It stops at each solid's easiest puzzle on the way.
-fn climb(sorted: [Puzzle], length: Size, max_step: Int) -> List<Puzzle> {
+// Keeps to steps of at most `step` for as long as that doesn't make the series too long.
+fn climb_gently(sorted: [Puzzle], goal: Goal, step: Int) -> List<Puzzle> {
+  proved require step <= goal.max_step
   claim if is_rising(sorted) { is_rising(result) }
   claim every puzzle in result { sorted.has(puzzle) }
   claim has_every_solid(result, sorted)
-  claim if is_rising(sorted) { has_no_needless_leap(result, sorted, max_step) }
+  claim if is_rising(sorted) { has_no_needless_leap(result, sorted, goal.max_step) }
+
+  var gentle = GentlePart { step, length: goal.length }
+  loop {
+    series = climb(sorted, goal, gentle)
+    excess = series.size - goal.length
+    if excess <= 0 or gentle.length <= 0 { return series }
+
+    // Each gentle step that's given up saves at most one puzzle, so this never saves too many.
+    gentle.length -= excess
+  }
+}
+
+// The first `length` puzzles of a series have a smaller limit on their steps.
+data GentlePart { step: Int = 0, length: Int = 0 }
+
+// Goes up from the easiest puzzle by the longest steps that are allowed, or by the shortest where
+// there's no such step. It stops at each solid's easiest puzzle on the way.
+fn climb(sorted: [Puzzle], goal: Goal, gentle: GentlePart = GentlePart {}) -> List<Puzzle> {
+  proved require gentle.step <= goal.max_step
+  claim if is_rising(sorted) { is_rising(result) }
+  claim every puzzle in result { sorted.has(puzzle) }
+  claim has_every_solid(result, sorted)
+  claim if is_rising(sorted) { has_no_needless_leap(result, sorted, goal.max_step) }
 
   var series = List<Puzzle>(), solids_to_come = solid_names(sorted)
   for at, puzzle in sorted {
@@ -71,14 +90,15 @@ fn climb(sorted: [Puzzle], length: Size, max_step: Int) -> List<Puzzle> {
     }
 
     invariant if is_rising(sorted) and at < sorted.size and series.last() is some(last) {
-      not is_needless_leap(last, sorted[at], sorted, max_step)
+      not is_needless_leap(last, sorted[at], sorted, goal.max_step)
     }
 
-    if series.size >= length and solids_to_come.is_empty() { break }
+    if series.size >= goal.length and solids_to_come.is_empty() { break }
 
     if solids_to_come.swap_remove(puzzle.solid_name()) {
       series.push(puzzle)
     } else if series.last() is some(last) and puzzle.difficulty() > last.difficulty() {
+      max_step: Int = if series.size < gentle.length { gentle.step } else { goal.max_step }
       is_next_as_good = sorted.get(at + 1) is some(next)
         and (step_between(last, next) <= max_step or next.difficulty() == puzzle.difficulty())
       if not is_next_as_good { series.push(puzzle) }
@@ -151,15 +171,9 @@ pub spec fn has_solid(series: [Puzzle], name: Str) -> Bool {
 }
 
 // The puzzles that were passed over are too easy to lie within any step.
-proof fn leaps_carry_over(
-  series: [Puzzle],
-  sorted: [Puzzle],
-  start: Int,
-  step: Int,
-  max_step: Int,
-) {
-  require 0 <= start <= sorted.size, step <= max_step, is_rising(sorted)
+proof fn leaps_carry_over(series: [Puzzle], sorted: [Puzzle], start: Int, max_step: Int) {
+  require 0 <= start <= sorted.size, is_rising(sorted)
   require every puzzle in series { sorted[start..].has(puzzle) }
-  require has_no_needless_leap(series, sorted[start..], step)
+  require has_no_needless_leap(series, sorted[start..], max_step)
   claim has_no_needless_leap(series, sorted, max_step)
 }
