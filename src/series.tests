@@ -31,6 +31,11 @@ test "steps shrink evenly when the hardest chain is near" {
   expect arranged("a100 a101 a102 a110 a120 a121 a132 a133", 4) == "a100 a110 a121 a133"
 }
 
+test "they shrink just the same under a very large limit" {
+  expect arranged("a100 a101 a102 a110 a120 a121 a132 a133", 4, max_step: 10_000)
+    == "a100 a110 a121 a133"
+}
+
 test "a lone chain that's far easier than the rest is passed over, if there are enough others" {
   expect arranged("a1 a50 a90 a150", 3) == "a50 a90 a150"
   expect arranged("a1 a50 a90", 3) == "a1 a50 a90"
