@@ -143,3 +143,24 @@ test "a series is as near to the length that was asked for as small steps and th
   (fewest, most) = possible_lengths(usable, limit.max_step)
   expect series.size == length.clamp(fewest, most)
 }
+
+type GentleStep = Int where 1 <= it <= 100
+
+test "allowing larger steps never makes a series of the same start and length stop lower" (
+  seed: u64,
+  step: GentleStep,
+  extra: Limit,
+  is_one_solid: Bool,
+) {
+  puzzles = shelf(seed).map(puzzle => {
+    puzzle_of(if is_one_solid { "a" } else { puzzle.solid_name() }, puzzle.difficulty())
+  })
+
+  for length in 2..=12 {
+    strict = arrange(puzzles, Goal { length, max_step: step })
+    loose = arrange(puzzles, Goal { length, max_step: step + extra.max_step })
+    if loose[0].difficulty() == strict[0].difficulty() and loose.size == strict.size {
+      expect loose[loose.size - 1].difficulty() >= strict[strict.size - 1].difficulty()
+    }
+  }
+}
