@@ -6,9 +6,6 @@ pub data Goal {
   max_step: Size,  // A small step makes the difficulty at most this many percent greater.
 }
 
-// How many step sizes to try, from none at all up to the largest that's small.
-const step_sizes = 100
-
 // Returns how many percent harder `to` is, rounded up. A difficulty of 0 counts as 1 here, since
 // any step up from nothing would be endless.
 pub fn step_between(from: Puzzle, to: Puzzle) -> Int {
@@ -41,14 +38,28 @@ pub fn arrange(puzzles: [Puzzle], goal: Goal) -> List<Puzzle> {
 
     // The longest steps take the fewest puzzles to reach every solid.
     length = max(goal.length, climb(rest, goal).size)
-    for size in 0..step_sizes + 1 {
-      series = climb_gently(rest, Goal { ..goal, length }, goal.max_step * size / step_sizes)
+    for step in step_sizes(goal.max_step) {
+      series = climb_gently(rest, Goal { ..goal, length }, step)
       proof leaps_carry_over(series, sorted, start, goal.max_step)
       if faults(series, goal) < faults(best, goal) { best = series }
     }
   }
 
   best
+}
+
+// Returns the step sizes to try, from none at all up to `max_step`. They include each whole percent
+// up to 200, and are then about a hundredth apart.
+fn step_sizes(max_step: Size) -> List<Int> {
+  claim every step in result { step <= max_step }
+
+  var steps = List<Int>(), step = 0
+  while step < max_step {
+    steps.push(step)
+    step += max(step / 100, 1)
+  }
+
+  steps + [max_step]
 }
 
 // Keeps to steps of at most `step` for as long as that doesn't make the series too long.
