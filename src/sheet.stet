@@ -40,23 +40,36 @@ pub fn write(puzzle: Puzzle, number: Int, out_of: Int) -> Text {
   claim before drillings(chain) { chain == puzzle.route.folding.chain }
   claim before layers.draw(drawn) { drawn == puzzle.route.folding }
 
+  // They're all on the sheet, and so is its difficulty.
+  claim result.contains(drilling_list(drillings(puzzle.route.folding.chain)))
+  claim result.contains(threading_list(drillings(puzzle.route.folding.chain)))
+  claim any layers.draw returned drawings { result.contains(drawings) }
+  claim result.contains(difficulty_line(puzzle))
+
   folding = puzzle.folding()
   cubes = drillings(folding.chain)
-  body = """
-    PUZZLE {number} OF {out_of}: {printf.replace_control_chars(puzzle.solid_name())}
-    Difficulty {puzzle.difficulty().with_commas()}, from {counts(puzzle)}.
+  page_of([
+    "PUZZLE {number} OF {out_of}: {printf.replace_control_chars(puzzle.solid_name())}",
+    difficulty_line(puzzle),
+    "\nDRILLING LIST",
+    drilling_list(cubes),
+    "THREADING LIST",
+    "Thread the cubes in this order. The cord is {cubes.size} cubes long, plus two knots.",
+    threading_list(cubes),
+    "LAYER DRAWINGS\n{layers.key}\n",
+    layers.draw(folding),
+  ])
+}
 
-    DRILLING LIST
-    {drilling_list(cubes)}
-    THREADING LIST
-    Thread the cubes in this order. The cord is {cubes.size} cubes long, plus two knots.
-    {threading_list(cubes)}
-    LAYER DRAWINGS
-    {layers.key}
+fn page_of(parts: [Text]) -> Text {
+  claim result.ends_with("{clearance_warning}\n")
+  claim every part in parts { result.contains(part) }
 
-    {layers.draw(folding)}
-    """
-  "{body}\n{clearance_warning}\n"
+  parts.join("\n") + "\n{clearance_warning}\n"
+}
+
+fn difficulty_line(puzzle: Puzzle) -> Text {
+  "Difficulty {puzzle.difficulty().with_commas()}, from {counts(puzzle)}."
 }
 
 fn counts(puzzle: Puzzle) -> Text {
