@@ -157,6 +157,9 @@ fn report(exit_code: u8, message: Str) -> u8 {
 fn name_left_out(left_out: [LeftOut]) -> u8 {
   claim result == if left_out.is_empty() { 0 } else { solid_left_out }
   claim every solid in left_out { is_named_as_left_out(solid.solid_name) }
+  claim before report(_, message) {
+    any solid in left_out { message == solid.message() }
+  }
 
   var exit_code: u8 = 0
   for at, solid in left_out {
@@ -178,6 +181,7 @@ spec fn has_printed_sheet(name: Str) -> Bool {
 
 fn main() -> u8 {
   // Each solid in the file gets a sheet, or else it's named and the exit code isn't 0.
+  claim cli.read<Options> called
   claim after cli.read<Options> returned _ { read_solids called }
   claim if result != lost_output {
     after read_solids returned solids {
@@ -192,6 +196,43 @@ fn main() -> u8 {
   claim before print_sheets(puzzles, goal, surveys, left_out) {
     puzzles == pick_series(surveys, goal)
       and any survey_all returned outcomes { outcomes.0 == surveys and outcomes.1 == left_out }
+  }
+
+  // The solids that are surveyed are the ones in the file, and the reasons that are given for
+  // leaving any out are the surveys' own.
+  claim before survey_all(solids, _) { read_solids returned solids }
+  claim before name_left_out(left_out) {
+    any survey_all returned outcomes { outcomes.1 == left_out }
+  }
+
+  // Once the file has been read, the exit code only tells of trouble that there really was.
+  claim every survey_all returned outcomes {
+    result
+      == if print_sheets failed _ {
+        lost_output
+      } else if outcomes.1.is_empty() {
+        0
+      } else {
+        solid_left_out
+      }
+  }
+
+  claim after read_solids returned _ { survey_all returned _ }
+
+  // Each option sets what it says.
+  claim before survey_all(_, settings) {
+    any cli.read<Options> returned given {
+      settings.tries == given.tries
+        and settings.effort == given.effort
+        and settings.easiest == given.easiest
+        and settings.seed == given.seed
+    }
+  }
+
+  claim before print_sheets(_, goal, _, _) {
+    any cli.read<Options> returned given {
+      goal.length == given.puzzles and goal.max_step == given.step
+    }
   }
 
   options = cli.read<Options>("cubechains") catch e { return cli.report(e) }
