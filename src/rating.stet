@@ -13,6 +13,7 @@ import ./copies { Copies, Symmetries }
 import ./explorer { Explorer, Position, Turn, Workspace }
 import ./runs { Runs, head_of, stance_of }
 import ./solid { Solid, max_cubes }
+import ./symmetry
 
 // Both counts take rotated, mirrored and end-for-end copies as one.
 pub data Rating { foldings: Size, wrong_turns: Size }
@@ -23,6 +24,7 @@ pub type Rater {
   by_length: List<Runs>,  // from runs of one cube, up to the shortest that don't fit anywhere
   copies: Copies,
 }
+  claim @copies.symmetries == symmetry.all_of(@explorer.board.solid)
 
 pub fn Rater.new(explorer: Explorer) -> Rater {
   claim result.solid() == explorer.board.solid
