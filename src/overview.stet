@@ -89,7 +89,7 @@ fn shortcomings(puzzles: [Puzzle], goal: Goal) -> List<Text> {
   if puzzles.size < goal.length {
     notes.push(
       bullet(
-        "The series has only {counted(puzzles.size, "puzzle")} of the {goal.length} asked for, since no more difficulties were found."
+        "The series has only {counted(puzzles.size, "puzzle")} of the {goal.length} asked for, since no more difficulties were found that --easiest allows."
       )
     )
   }

@@ -29,7 +29,7 @@ test "the overview gives the order, and owns up to a big step, a short series an
     - Pair\u{fffd} is left out: no chain can fill it, since its cubes aren't all joined
       face to face.
     - The series has only 3 puzzles of the 4 asked for, since no more difficulties
-      were found.
+      were found that --easiest allows.
     - Puzzle 3 is a big step, of over 100%. No chain was found to go before it, but
       more --tries or another solid may give one.
     - Rod: 2 chains found and rated.
