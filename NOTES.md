@@ -7,6 +7,18 @@
   what children find hard.
 - **How small is a small step?** Here a puzzle should be at most twice as hard as the one before,
   unless the guide asks for another size.
+- **Should a chain that's the same both ways be rated from both ends?** Its two ends are end-for-end
+  copies, so its wrong turns count once, where another chain's two ends are added up. If its folding
+  is the same both ways too, it gets half the difficulty of a chain that's just as hard from each
+  end, and so may come too early. The brick's chains of difficulty 9, 15 and 24 are such.
+- **Should more doubtful drawings be refused?** Layers that are drawn one below another, with only a
+  comment such as `// top` between them, are read as one flat layer. A row that's shifted by spaces,
+  and not by periods, is read as if it weren't. Either gives sheets for another shape, with no
+  warning. Refusing them would also refuse harmless comments and ragged indents.
+- **Should a shape that's drawn twice count once?** Solids with different names are surveyed apart,
+  so a lying brick and a standing one give the same puzzle twice. The second could be refused.
+- **Should a wide solid be turned to fit the page?** A layer of more than 16 columns is drawn whole,
+  as the guide drew it, though it's wider than a page of 80 characters.
 
 ## Rules that must always hold
 1. The folding that's drawn fills my solid exactly: one cube in every place, and none outside it.
@@ -23,7 +35,9 @@
 - A solid comes into the series with its easiest chain. Only such a first puzzle can be just as hard
   as the one before it.
 - The series starts with the easiest chain, but may pass over a few to avoid a big step. It climbs
-  as far as small steps allow, and takes smaller ones if that would run out of chains.
+  as far as small steps allow, and takes smaller ones if that would run out of chains. Those all
+  keep to one limit, in whole percent, so it may stop short of the hardest chain. Its last steps are
+  longer, but still small, if that limit would add puzzles.
 - A step is only big when no rated chain lies in between, and the overview then says so. It also
   says so if there are fewer puzzles than were asked for. Neither changes the exit code.
 - Steps are rounded up to a whole percent, and a difficulty of 0 counts as 1 in working one out.
@@ -32,5 +46,4 @@
 - A search that runs out of effort says that a chain may exist, and never that there's none.
 - Solids need different names. A solid's layers all have the same width, and a blank line between
   its rows is refused, since the layers may have been drawn one below another.
-- A sheet draws one folding, even if the chain has more. A layer of more than 16 columns is drawn
-  whole, though it's wider than a page of 80 characters.
+- A sheet draws one folding, even if the chain has more.
