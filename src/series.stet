@@ -38,14 +38,24 @@ pub fn arrange(puzzles: [Puzzle], goal: Goal) -> List<Puzzle> {
 
     // The longest steps take the fewest puzzles to reach every solid.
     length = max(goal.length, climb(rest, goal).size)
-    for step in step_sizes(goal.max_step) {
-      series = climb_gently(rest, Goal { ..goal, length }, step)
-      proof leaps_carry_over(series, sorted, start, goal.max_step)
-      if faults(series, goal) < faults(best, goal) { best = series }
-    }
+    series = climb_gently(rest, Goal { ..goal, length }, best_step(rest, goal))
+    proof leaps_carry_over(series, sorted, start, goal.max_step)
+    if faults(series, goal) < faults(best, goal) { best = series }
   }
 
   best
+}
+
+// Returns the smallest limit on every step that gives the best series.
+fn best_step(sorted: [Puzzle], goal: Goal) -> Int {
+  claim result <= goal.max_step
+
+  steps = step_sizes(goal.max_step)
+  best = steps.min_by(step => {
+    faults(climb(sorted, goal, GentlePart { step, length: sorted.size }), goal)
+  })
+
+  best else panic("the goal's own limit is always tried")
 }
 
 // Returns the step sizes to try, from none at all up to `max_step`. They include each whole percent

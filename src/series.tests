@@ -51,6 +51,10 @@ test "it doesn't grow if small steps can reach every solid without that" {
   expect arranged(all_up_to(40) + " b41", 8, max_step: 100_000).words().count() == 8
 }
 
+test "its steps stay even where that doesn't add a puzzle" {
+  expect arranged("a10 a20 a21 a22 a25 a31 b39", 5) == "a10 a20 a25 a31 b39"
+}
+
 test "ties, a short pool and an empty one" {
   expect arranged("a5 b5 c5 a5", 9) == "a5 b5 c5"
   expect arranged("a9 a0 a3", 9) == "a0 a3 a9"
