@@ -129,3 +129,140 @@ test "a reader that goes away ends the tool with 141" with scenarios {
     expect process.wait_for_exit(1m) == 141
   })
 }
+
+test "comments around a solid's rows, and white space that they share, are fine" with scenarios {
+  input = "// A first puzzle\r\nsolid Steps\r\n\r\n  // bottom, middle, top\r\n  ###\t##.  #..  \r\n  ###\t##.  #..\r\n// the end\r\n"
+  with_tool(() => {
+    result = run_command("-n 1", input: input)
+    expect result.exit_code == 0 and result.stderr == ""
+    expect result.stdout == """
+      FOLDING CHAINS OF CUBES, FROM EASY TO HARD
+
+      No.  Solid  Cubes  Wrong turns  Foldings  Difficulty  Step
+        1  Steps     12           14         1          14
+
+      A wrong turn fits in the solid, but leads to no folding. Difficulty is the wrong
+      turns for each folding. Rotated, mirrored and end-for-end copies count once.
+
+      DRILLING LIST FOR THE WHOLE SERIES
+      End       2  Drill right through, and widen one opening to hide a knot.
+      Straight  2  Drill right through, from one face to the opposite one.
+      Elbow     8  Drill to the center from two faces that share an edge.
+
+      NOTES
+      - Steps: 12 chains found and rated.
+
+      Clearance while folding hasn't been checked and should be tried by hand:
+      cubes that fit in the finished solid may block each other on the way there.
+
+      \u{c}PUZZLE 1 OF 1: Steps
+      Difficulty 14, from 14 wrong turns and 1 folding.
+
+      DRILLING LIST
+      End       2  Drill right through, and widen one opening to hide a knot.
+      Straight  2  Drill right through, from one face to the opposite one.
+      Elbow     8  Drill to the center from two faces that share an edge.
+
+      THREADING LIST
+      Thread the cubes in this order. The cord is 12 cubes long, plus two knots.
+       1 end          2 straight     3 elbow        4 elbow        5 elbow
+       6 elbow        7 elbow        8 elbow        9 elbow       10 elbow
+      11 straight    12 end
+
+      LAYER DRAWINGS
+      Seen from above, bottom layer first. Lines show the cord within a layer.
+      After a cube marked ^ it goes up a layer, and after one marked v it goes down.
+
+      Layer 1          Layer 2          Layer 3
+       1--- 2--- 3      8^-- 7    .      9    .    .
+                 |           |           |
+      12    5^-- 4     11v   6    .     10v   .    .
+
+      Clearance while folding hasn't been checked and should be tried by hand:
+      cubes that fit in the finished solid may block each other on the way there.
+
+      """
+  })
+}
+
+test "two shapes can have the same box and the same number of cubes, and different indents"
+    with scenarios {
+  input = "solid Ell\n###\n#..\n// the same number of cubes, in the same box\nsolid Zigzag\n    ##.\n    .##\n"
+  with_tool(() => {
+    result = run_command("-n 2", input: input)
+    expect result.exit_code == 0 and result.stderr == ""
+    expect result.stdout == """
+      FOLDING CHAINS OF CUBES, FROM EASY TO HARD
+
+      No.  Solid   Cubes  Wrong turns  Foldings  Difficulty   Step
+        1  Zigzag      4            1         1           1
+        2  Ell         4            7         1           7  +600%
+
+      A wrong turn fits in the solid, but leads to no folding. Difficulty is the wrong
+      turns for each folding. Rotated, mirrored and end-for-end copies count once.
+
+      DRILLING LIST FOR THE WHOLE SERIES
+      End       4  Drill right through, and widen one opening to hide a knot.
+      Straight  1  Drill right through, from one face to the opposite one.
+      Elbow     3  Drill to the center from two faces that share an edge.
+
+      NOTES
+      - Puzzle 2 is a big step, of over 100%. No chain was found to go before it, but
+        more --tries or another solid may give one.
+      - Ell: 1 chain found and rated.
+      - Zigzag: 1 chain found and rated.
+
+      Clearance while folding hasn't been checked and should be tried by hand:
+      cubes that fit in the finished solid may block each other on the way there.
+
+      \u{c}PUZZLE 1 OF 2: Zigzag
+      Difficulty 1, from 1 wrong turn and 1 folding.
+
+      DRILLING LIST
+      End       2  Drill right through, and widen one opening to hide a knot.
+      Straight  0  Drill right through, from one face to the opposite one.
+      Elbow     2  Drill to the center from two faces that share an edge.
+
+      THREADING LIST
+      Thread the cubes in this order. The cord is 4 cubes long, plus two knots.
+       1 end          2 elbow        3 elbow        4 end
+
+      LAYER DRAWINGS
+      Seen from above, bottom layer first. Lines show the cord within a layer.
+      After a cube marked ^ it goes up a layer, and after one marked v it goes down.
+
+      Layer 1
+       1--- 2    .
+            |
+       .    3--- 4
+
+      Clearance while folding hasn't been checked and should be tried by hand:
+      cubes that fit in the finished solid may block each other on the way there.
+
+      \u{c}PUZZLE 2 OF 2: Ell
+      Difficulty 7, from 7 wrong turns and 1 folding.
+
+      DRILLING LIST
+      End       2  Drill right through, and widen one opening to hide a knot.
+      Straight  1  Drill right through, from one face to the opposite one.
+      Elbow     1  Drill to the center from two faces that share an edge.
+
+      THREADING LIST
+      Thread the cubes in this order. The cord is 4 cubes long, plus two knots.
+       1 end          2 straight     3 elbow        4 end
+
+      LAYER DRAWINGS
+      Seen from above, bottom layer first. Lines show the cord within a layer.
+      After a cube marked ^ it goes up a layer, and after one marked v it goes down.
+
+      Layer 1
+       3--- 2--- 1
+       |
+       4    .    .
+
+      Clearance while folding hasn't been checked and should be tried by hand:
+      cubes that fit in the finished solid may block each other on the way there.
+
+      """
+  })
+}
