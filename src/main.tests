@@ -112,6 +112,13 @@ test "bad input is refused, and nothing is printed" with scenarios {
   })
 }
 
+test "layers that are drawn one below another are refused" with scenarios {
+  with_tool(() => {
+    expect run_command("", input: "solid Steps\n// bottom\n###\n###\n// top\n##.\n##.\n")
+      == refusal("line 6: draw a solid's layers side by side, with no comment between its rows")
+  })
+}
+
 test "the largest options don't overflow" with scenarios {
   most = Size.largest()
   with_tool(() => {
