@@ -32,18 +32,19 @@ type Drawing {
 }
 
 pub fn parse(text: Str) -> List<Solid> {
-  // There's a solid for each heading, in order, and no two have the same name.
-  claim if succeeds {
-    names_of(result) == names_in(text.trim_prefix("\u{feff}").lines())
-  }
+  spec lines = text.trim_prefix("\u{feff}").lines()
 
+  // There's a solid for each heading, in order, and no two have the same name.
+  claim if succeeds { names_of(result) == names_in(lines) }
   claim if succeeds { have_different_names(result) }
+
+  claim if succeeds { has_consecutive_rows(lines) }
 
   var solids = List<Solid>(), current: Drawing? = none
   for index, whole_line in text.trim_prefix("\u{feff}").lines() {
     spec names = names_of(solids) + if current is some(drawing) { [drawing.name] } else { [] }
 
-    invariant names == names_in(text.trim_prefix("\u{feff}").lines()[..index])
+    invariant names == names_in(lines[..index])
     invariant if current is some(drawing) {
       every earlier in solids { earlier.name != drawing.name }
     }
@@ -77,12 +78,29 @@ spec fn names_of(solids: [Solid]) -> [[u8]] { solids.map(each => each.name.bytes
 
 spec fn names_in(lines: [Str]) -> [[u8]] {
   lines.flat_map(line => {
-    if line.trim().words().first() == "solid" {
-      [line.trim().trim_prefix("solid").trim()]
-    } else {
-      []
-    }
+    if is_heading(line) { [line.trim().trim_prefix("solid").trim()] } else { [] }
   })
+}
+
+spec fn is_heading(line: Str) -> Bool { line.trim().words().first() == "solid" }
+
+spec fn is_row(line: Str) -> Bool {
+  not (line.trim().is_empty() or line.trim().starts_with("//") or is_heading(line))
+}
+
+spec fn are_rows_of_one_solid(lines: [Str], above: Int, below: Int) -> Bool {
+  0 <= above < below < lines.size
+    and is_row(lines[above])
+    and is_row(lines[below])
+    and every i in above..below { not is_heading(lines[i]) }
+}
+
+spec fn has_consecutive_rows(lines: [Str]) -> Bool {
+  every below in 0..lines.size {
+    every above in 0..below {
+      if are_rows_of_one_solid(lines, above, below) { is_row(lines[below - 1]) }
+    }
+  }
 }
 
 pub spec fn have_different_names(solids: [Solid]) -> Bool {

@@ -28,6 +28,29 @@ test "any drawing gives a cube for each # and no others" (is_cube: [Bool; 60]) {
   }
 }
 
+table Line | text: Str {
+  row      | "##"
+  gaps     | ".."
+  blank    | ""
+  spaces   | " \t"
+  comment  | "// top"
+  indented | "  //##"
+}
+
+type Lines = List<Line> where it.size <= 8
+
+test "a solid's rows have nothing between them, whatever comes before and after" (lines: Lines) {
+  text = "solid A\n###\n// Next\nsolid B\n" + lines.map(line => "{line.text}\n").join("")
+  rows = List.filled_by(lines.size, i => i).filter(i => lines[i] is :row | :gaps)
+  if rows.first_where(i => i != rows[0] and not rows.has(i - 1)) is some(stray) {
+    expect parse(text) fails mistake
+      and mistake.line_number == 5 + stray
+      and mistake.problem.message.contains("side by side")
+  } else if lines.has(:row) {
+    expect parse(text)[1].size() == 2 * lines.count(line => line is :row)
+  }
+}
+
 test "a file from a Windows editor reads the same" {
   expect parse("\u{feff}solid A\r\n##\t#.\r\n") == parse("solid A\n## #.")
 }
