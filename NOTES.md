@@ -44,6 +44,7 @@
 - A solid with no usable chain is named, with the reason, on standard error and in the overview, and
   the others go ahead. If no solid is left, there are no sheets.
 - A search that runs out of effort says that a chain may exist, and never that there's none.
-- Solids need different names. A solid's layers all have the same width, and a blank line between
-  its rows is refused, since the layers may have been drawn one below another.
+- Solids need different names. A solid's layers all have the same width.
+- A blank line or a comment between a solid's rows is refused, at the row after it, since the layers
+  may have been drawn one below another.
 - A sheet draws one folding, even if the chain has more.

@@ -6,16 +6,17 @@
 //     ###  ##.  #..
 import ./solid { Place, Solid, max_cubes, min_cubes }
 
-pub table Problem | message: Str {
-  no_solids       | "there are no solids: begin one with a line such as `solid Cube`"
-  no_heading      | "a drawing needs a line such as `solid Cube` above it"
-  no_name         | "a solid needs a name, as in `solid Cube`"
-  repeated_name   | "an earlier solid has the same name"
-  unknown_symbol  | "draw a cube as # and a gap as a period"
-  uneven_rows     | "every row of a solid needs the same number of layers, all of one width"
-  split_drawing   | "draw a solid's layers side by side, with no blank line between its rows"
-  too_few_cubes   | "a solid needs at least 2 cubes"
-  too_many_cubes  | "a solid can have at most 64 cubes"
+pub table Problem  | message: Str {
+  no_solids        | "there are no solids: begin one with a line such as `solid Cube`"
+  no_heading       | "a drawing needs a line such as `solid Cube` above it"
+  no_name          | "a solid needs a name, as in `solid Cube`"
+  repeated_name    | "an earlier solid has the same name"
+  unknown_symbol   | "draw a cube as # and a gap as a period"
+  uneven_rows      | "every row of a solid needs the same number of layers, all of one width"
+  split_drawing    | "draw a solid's layers side by side, with no blank line between its rows"
+  split_by_comment | "draw a solid's layers side by side, with no comment between its rows"
+  too_few_cubes    | "a solid needs at least 2 cubes"
+  too_many_cubes   | "a solid can have at most 64 cubes"
 }
 
 pub data Mistake { line_number: Int, problem: Problem }
@@ -28,7 +29,7 @@ type Drawing {
   row_count: Size = 0,
   layer_count: Size = 0,
   width: Size = 0,
-  has_ended: Bool = false,
+  ended: Problem? = none,  // what to say of another row, once a blank line or a comment has come
 }
 
 pub fn parse(text: Str) -> List<Solid> {
@@ -38,7 +39,7 @@ pub fn parse(text: Str) -> List<Solid> {
   claim if succeeds { names_of(result) == names_in(lines) }
   claim if succeeds { have_different_names(result) }
 
-  claim if succeeds { has_consecutive_rows(lines) }
+  claim if succeeds { has_consecutive_rows(lines, lines.size) }
 
   var solids = List<Solid>(), current: Drawing? = none
   for index, whole_line in text.trim_prefix("\u{feff}").lines() {
@@ -49,9 +50,22 @@ pub fn parse(text: Str) -> List<Solid> {
       every earlier in solids { earlier.name != drawing.name }
     }
 
+    invariant has_consecutive_rows(lines, index)
+    invariant if current is some(drawing) {
+      drawing.follows(lines, index)
+    } else {
+      every i in 0..index { not is_row(lines[i]) }
+    }
+
     line_number = index + 1
     line = whole_line.trim()
-    if line.starts_with("//") { continue }
+    prove is_heading(lines[index]) == (line.words().first() == "solid")
+    prove is_row(lines[index])
+      == not (line.is_empty() or line.starts_with("//") or is_heading(lines[index]))
+    if line.starts_with("//") {
+      if edit current is some(drawing) { drawing.end_rows(:split_by_comment) }
+      continue
+    }
 
     if line.words().first() == "solid" {
       if current is some(drawing) { solids.push(drawing.finish()) }
@@ -82,9 +96,18 @@ spec fn names_in(lines: [Str]) -> [[u8]] {
   })
 }
 
-spec fn is_heading(line: Str) -> Bool { line.trim().words().first() == "solid" }
+spec fn is_heading(line: Str) -> Bool {
+  opaque
+
+  claim if result {
+    not line.trim().starts_with("//") and not line.trim().is_empty()
+  }
+
+  line.trim().words().first() == "solid"
+}
 
 spec fn is_row(line: Str) -> Bool {
+  opaque
   not (line.trim().is_empty() or line.trim().starts_with("//") or is_heading(line))
 }
 
@@ -95,8 +118,8 @@ spec fn are_rows_of_one_solid(lines: [Str], above: Int, below: Int) -> Bool {
     and every i in above..below { not is_heading(lines[i]) }
 }
 
-spec fn has_consecutive_rows(lines: [Str]) -> Bool {
-  every below in 0..lines.size {
+spec fn has_consecutive_rows(lines: [Str], count: Int) -> Bool {
+  every below in 0..count {
     every above in 0..below {
       if are_rows_of_one_solid(lines, above, below) { is_row(lines[below - 1]) }
     }
@@ -109,19 +132,43 @@ pub spec fn have_different_names(solids: [Solid]) -> Bool {
   }
 }
 
+// It's where it should be, after reading these lines.
+spec fn Drawing.follows(self, lines: [Str], count: Int) -> Bool {
+  1 <= @heading_line <= count <= lines.size
+    and is_heading(lines[@heading_line - 1])
+    and if @row_count == 0 {
+      every i in @heading_line..count { not is_row(lines[i]) }
+    } else {
+      @ended is not none or is_row(lines[count - 1])
+    }
+}
+
+// Someone who draws layers one below another would otherwise get a flat solid, with no warning.
+fn Drawing.end_rows(edit self, problem: Problem) {
+  if @row_count > 0 { @ended = problem }
+}
+
 fn Drawing.add_line(edit self, line: Str) {
-  layers = line.words().list()
-  if layers.is_empty() {
-    @has_ended = @row_count > 0
+  claim @heading_line == old @heading_line
+  claim if succeeds and line.is_empty() {
+    @row_count == old @row_count and (@row_count == 0 or @ended is not none)
+  }
+
+  claim if succeeds and not line.is_empty() {
+    @row_count == old @row_count + 1 and old @ended is none
+  }
+
+  if line.is_empty() {
+    @end_rows(:split_drawing)
     return
   }
 
+  layers = line.words().list()
   if layers.any(layer => layer.bytes.any(symbol => symbol is not '#' | '.')) {
     fail Problem.unknown_symbol
   }
 
-  // Someone who draws layers one below another would otherwise get a flat solid, with no warning.
-  if @has_ended { fail Problem.split_drawing }
+  if @ended is some(problem) { fail problem }
 
   if @row_count == 0 { (@layer_count, @width) = (layers.size, layers[0].size) }
   if layers.size != @layer_count or layers.any(layer => layer.size != @width) {
