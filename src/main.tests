@@ -119,6 +119,15 @@ test "layers that are drawn one below another are refused" with scenarios {
   })
 }
 
+test "a row that's shifted by spaces is refused" with scenarios {
+  advice = "a solid's rows must line up, with the same spaces and tabs, and a period for each gap"
+  with_tool(() => {
+    expect run_command("", input: "solid Zigzag\n###\n ###\n") == refusal("line 3: {advice}")
+    expect run_command("", input: "solid Porch\n###  ##.\n###  ##.\n###   ##.\n")
+      == refusal("line 4: {advice}")
+  })
+}
+
 test "the largest options don't overflow" with scenarios {
   most = Size.largest()
   with_tool(() => {
