@@ -40,6 +40,7 @@ pub fn parse(text: Str) -> List<Solid> {
   claim if succeeds { have_different_names(result) }
 
   claim if succeeds { has_consecutive_rows(lines, lines.size) }
+  claim if succeeds { has_aligned_rows(lines, lines.size) }
 
   var solids = List<Solid>(), current: Drawing? = none
   for index, whole_line in text.trim_prefix("\u{feff}").lines() {
@@ -123,6 +124,23 @@ spec fn has_consecutive_rows(lines: [Str], count: Int) -> Bool {
     every above in 0..below {
       if are_rows_of_one_solid(lines, above, below) { is_row(lines[below - 1]) }
     }
+  }
+}
+
+spec fn has_aligned_rows(lines: [Str], count: Int) -> Bool {
+  every below in 0..count {
+    every above in 0..below {
+      if are_rows_of_one_solid(lines, above, below) {
+        have_same_spacing(lines[above].trim_end(), lines[below].trim_end())
+      }
+    }
+  }
+}
+
+// Wherever one has white space, the other has the very same character.
+spec fn have_same_spacing(a: [u8], b: [u8]) -> Bool {
+  a.size == b.size and every i in 0..a.size {
+    if a[i].is_space() or b[i].is_space() { a[i] == b[i] }
   }
 }
 

@@ -51,6 +51,40 @@ test "a solid's rows have nothing between them, whatever comes before and after"
   }
 }
 
+table Space | text: Str {
+  one       | " "
+  two       | "  "
+  tab       | "\t"
+  one_tab   | " \t"
+  tab_one   | "\t "
+  form_feed | "\u{c}"
+}
+
+fn spaced(layers: [Str], spaces: [Space]) -> Text {
+  List.filled_by(layers.size, i => "{spaces[i].text}{layers[i]}").join("")
+}
+
+test "rows need the same white space before each layer, and any after the last" (
+  spaces: [Space; 3],
+  other: Space,
+  ending: Space,
+) {
+  row = each(0..3)
+  layer = each(0..3)
+  var rows = List.filled(3, spaced(["#.", ".#", "##"], spaces)), changed = spaces
+  changed[layer] = other
+  rows[row] = spaced([".#", "##", ".."], changed) + ending.text
+  text = "solid A\n###\nsolid B\n{rows.join("\n")}"
+
+  if changed == spaces {
+    expect parse(text)[1].size() == 11
+  } else {
+    expect parse(text) fails mistake
+      and mistake.line_number == 4 + max(row, 1)
+      and mistake.problem.message.contains("must line up")
+  }
+}
+
 test "a file from a Windows editor reads the same" {
   expect parse("\u{feff}solid A\r\n##\t#.\r\n") == parse("solid A\n## #.")
 }
