@@ -11,10 +11,6 @@
   copies, so its wrong turns count once, where another chain's two ends are added up. If its folding
   is the same both ways too, it gets half the difficulty of a chain that's just as hard from each
   end, and so may come too early. The brick's chains of difficulty 9, 15 and 24 are such.
-- **Should more doubtful drawings be refused?** Layers that are drawn one below another, with only a
-  comment such as `// top` between them, are read as one flat layer. A row that's shifted by spaces,
-  and not by periods, is read as if it weren't. Either gives sheets for another shape, with no
-  warning. Refusing them would also refuse harmless comments and ragged indents.
 - **Should a shape that's drawn twice count once?** Solids with different names are surveyed apart,
   so a lying brick and a standing one give the same puzzle twice. The second could be refused.
 - **Should a wide solid be turned to fit the page?** A layer of more than 16 columns is drawn whole,
@@ -27,6 +23,8 @@
 4. No puzzle in a series is easier than the one before it, and I'm told of any step that isn't small.
 5. I'm never told that a solid can't be filled when it can, and no solid is dropped in silence.
 6. Every sheet says that clearance while folding hasn't been checked and should be tried by hand.
+7. If my file is accepted, each solid's rows are on consecutive lines and line up, and its sheets
+   have a cube just where I drew a `#`.
 
 ## Other rules
 - Counting stops after a turn that splits the empty space, or leaves a dead end that the last cube
@@ -47,4 +45,6 @@
 - Solids need different names. A solid's layers all have the same width.
 - A blank line or a comment between a solid's rows is refused, at the row after it, since the layers
   may have been drawn one below another.
+- A row is refused unless it has the same white space as its solid's first row, character for
+  character, before the first layer and between layers. White space at its end doesn't matter.
 - A sheet draws one folding, even if the chain has more.

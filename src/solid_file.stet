@@ -13,6 +13,7 @@ pub table Problem  | message: Str {
   repeated_name    | "an earlier solid has the same name"
   unknown_symbol   | "draw a cube as # and a gap as a period"
   uneven_rows      | "every row of a solid needs the same number of layers, all of one width"
+  shifted_row      | "a solid's rows must line up, with the same spaces and tabs, and a period for each gap"
   split_drawing    | "draw a solid's layers side by side, with no blank line between its rows"
   split_by_comment | "draw a solid's layers side by side, with no comment between its rows"
   too_few_cubes    | "a solid needs at least 2 cubes"
@@ -29,6 +30,7 @@ type Drawing {
   row_count: Size = 0,
   layer_count: Size = 0,
   width: Size = 0,
+  spacing: List<u8> = [],
   ended: Problem? = none,  // what to say of another row, once a blank line or a comment has come
 }
 
@@ -52,6 +54,7 @@ pub fn parse(text: Str) -> List<Solid> {
     }
 
     invariant has_consecutive_rows(lines, index)
+    invariant has_aligned_rows(lines, index)
     invariant if current is some(drawing) {
       drawing.follows(lines, index)
     } else {
@@ -78,7 +81,7 @@ pub fn parse(text: Str) -> List<Solid> {
 
       current = Drawing { name, heading_line: line_number }
     } else if edit current is some(drawing) {
-      drawing.add_line(line) catch problem { fail Mistake { line_number, problem } }
+      drawing.add_line(whole_line) catch problem { fail Mistake { line_number, problem } }
     } else if not line.is_empty() {
       fail Mistake { line_number, problem: :no_heading }
     }
@@ -154,6 +157,9 @@ pub spec fn have_different_names(solids: [Solid]) -> Bool {
 spec fn Drawing.follows(self, lines: [Str], count: Int) -> Bool {
   1 <= @heading_line <= count <= lines.size
     and is_heading(lines[@heading_line - 1])
+    and (every i in @heading_line..count {
+      if is_row(lines[i]) { is_spacing_of(@spacing, lines[i].trim_end()) }
+    })
     and if @row_count == 0 {
       every i in @heading_line..count { not is_row(lines[i]) }
     } else {
@@ -168,15 +174,18 @@ fn Drawing.end_rows(edit self, problem: Problem) {
 
 fn Drawing.add_line(edit self, line: Str) {
   claim @heading_line == old @heading_line
-  claim if succeeds and line.is_empty() {
+  claim if succeeds and line.trim().is_empty() {
     @row_count == old @row_count and (@row_count == 0 or @ended is not none)
   }
 
-  claim if succeeds and not line.is_empty() {
+  claim if succeeds and not line.trim().is_empty() {
     @row_count == old @row_count + 1 and old @ended is none
   }
 
-  if line.is_empty() {
+  claim if succeeds and not line.trim().is_empty() { is_spacing_of(@spacing, line.trim_end()) }
+  claim if old @row_count > 0 { @spacing == old @spacing }
+
+  if line.trim().is_empty() {
     @end_rows(:split_drawing)
     return
   }
@@ -188,10 +197,16 @@ fn Drawing.add_line(edit self, line: Str) {
 
   if @ended is some(problem) { fail problem }
 
-  if @row_count == 0 { (@layer_count, @width) = (layers.size, layers[0].size) }
+  spacing = spacing_of(line.trim_end())
+  if @row_count == 0 {
+    (@layer_count, @width, @spacing) = (layers.size, layers[0].size, spacing)
+  }
+
   if layers.size != @layer_count or layers.any(layer => layer.size != @width) {
     fail Problem.uneven_rows
   }
+
+  if spacing != @spacing { fail Problem.shifted_row }
 
   for layer, symbols in layers {
     for column, symbol in symbols.bytes {
@@ -202,6 +217,19 @@ fn Drawing.add_line(edit self, line: Str) {
   }
 
   @row_count += 1
+}
+
+// Returns the row with all of its cubes rubbed out.
+fn spacing_of(row: [u8]) -> List<u8> {
+  claim is_spacing_of(result, row)
+
+  row.map(symbol => if symbol.is_space() { symbol } else { '.' })
+}
+
+spec fn is_spacing_of(spacing: [u8], row: [u8]) -> Bool {
+  spacing.size == row.size and every i, symbol in row {
+    spacing[i] == if symbol.is_space() { symbol } else { '.' }
+  }
 }
 
 fn Drawing.finish(self) -> Solid {
