@@ -128,6 +128,23 @@ test "a row that's shifted by spaces is refused" with scenarios {
   })
 }
 
+fn repeat_of(name: Str) -> Text {
+  "this solid has the same shape as {name}, once it's moved, rotated or mirrored"
+}
+
+test "a shape that's drawn twice is refused" with scenarios {
+  bricks = "solid Lying\n###  ###\n###  ###\n\nsolid Standing\n##  ##  ##\n##  ##  ##\n"
+  left = "solid Left\n##  ..\n#.  #.\n"
+  right = "solid Right\n....  ....  ....\n....  .##.  ....\n....  ..#.  ..#.\n"
+  with_tool(() => {
+    expect run_command("", input: bricks) == refusal("line 5: {repeat_of("Lying")}")
+    expect run_command("", input: "{left}\nsolid Rod\n###\n\n{right}")
+      == refusal("line 8: {repeat_of("Left")}")
+    expect run_command("", input: "{tee}solid Nail\n.#\n##\n.#\n{brick}")
+      == refusal("line 4: {repeat_of("Tee")}")
+  })
+}
+
 test "the largest options don't overflow" with scenarios {
   most = Size.largest()
   with_tool(() => {
