@@ -4,6 +4,7 @@
 //     solid Steps
 //     ###  ##.  #..
 //     ###  ##.  #..
+import ./shape { are_alike }
 import ./solid { Place, Solid, max_cubes, min_cubes }
 
 pub table Problem  | message: Str {
@@ -37,9 +38,10 @@ type Drawing {
 pub fn parse(text: Str) -> List<Solid> {
   spec lines = text.trim_prefix("\u{feff}").lines()
 
-  // There's a solid for each heading, in order, and no two have the same name.
+  // There's a solid for each heading, in order, and no two have the same name or shape.
   claim if succeeds { names_of(result) == names_in(lines) }
   claim if succeeds { have_different_names(result) }
+  claim if succeeds { have_different_shapes(result) }
 
   claim if succeeds { has_consecutive_rows(lines, lines.size) }
   claim if succeeds { has_aligned_rows(lines, lines.size) }
@@ -150,6 +152,12 @@ spec fn have_same_spacing(a: [u8], b: [u8]) -> Bool {
 pub spec fn have_different_names(solids: [Solid]) -> Bool {
   every i in 0..solids.size {
     every j in 0..i { solids[i].name != solids[j].name }
+  }
+}
+
+spec fn have_different_shapes(solids: [Solid]) -> Bool {
+  every i in 0..solids.size {
+    every j in 0..i { not are_alike(solids[j], solids[i]) }
   }
 }
 

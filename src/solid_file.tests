@@ -1,3 +1,6 @@
+import random
+import ./model
+
 fn place(layer: Size, row: Size, column: Size) -> Place { Place { layer, row, column } }
 
 test "layers are read from left to right, and solids in order" {
@@ -82,6 +85,60 @@ test "rows need the same white space before each layer, and any after the last" 
     expect parse(text) fails mistake
       and mistake.line_number == 4 + max(row, 1)
       and mistake.problem.message.contains("must line up")
+  }
+}
+
+// Draws the places in a box of 7 by 7 by 7, with this many empty layers, rows and columns first.
+fn boxed(places: [Place], margin: Place) -> Text {
+  moved = Set.of(
+    places.map(at => place(at.layer + margin.layer, at.row + margin.row, at.column + margin.column))
+  )
+
+  var text = ""
+  for row in 0..7 {
+    for layer in 0..7 {
+      for column in 0..7 {
+        text.add(if moved.has(place(layer, row, column)) { "#" } else { "." })
+      }
+
+      text.add(if layer < 6 { " " } else { "\n" })
+    }
+  }
+
+  text
+}
+
+type Side = Int where 2 <= it <= 5
+
+test "a file is refused just when a solid is an earlier one, moved, rotated or mirrored" (
+  seed: u64,
+  side: Side,
+  size: u8,
+) {
+  var rng = random.new(seed)
+  var box = List.filled_by(side.pow(3), i => place(i / side / side, i / side % side, i % side))
+  rng.shuffle(edit box)
+  count = 2 + Int(size) % min(box.size - 2, 63)
+
+  // The solids differ in two cubes at most, so they're often alike, or nearly so.
+  var text = "", drawn = List<List<Place>>()
+  for number in 0..4 {
+    var cubes = copy box[..count + 1]
+    _ = cubes.remove(rng.below(min(cubes.size, 5)))
+    poses = model.poses(cubes)
+    drawn.push(poses[rng.below(poses.size)])
+    text.add(
+      "solid S{number}\n{boxed(drawn[number], place(rng.below(3), rng.below(3), rng.below(3)))}"
+    )
+
+    if drawn[..number].find_where(earlier => poses.has(earlier)) is some(earlier) {
+      expect parse(text) fails mistake
+        and mistake.line_number == 8 * number + 1
+        and mistake.problem.message.contains("same shape as S{earlier},")
+      return
+    }
+
+    expect parse(text).size == number + 1
   }
 }
 

@@ -45,7 +45,7 @@ spec fn Motion.number(self) -> Int {
 }
 
 // Returns how far along the axis the place lies, once it's been moved.
-fn Motion.along(self, axis: Axis, place: Place) -> Int {
+pub fn Motion.along(self, axis: Axis, place: Place) -> Int {
   distance = coordinate(place, @order[axis])
   if @is_reversed[axis] { -distance } else { distance }
 }
