@@ -11,8 +11,6 @@
   copies, so its wrong turns count once, where another chain's two ends are added up. If its folding
   is the same both ways too, it gets half the difficulty of a chain that's just as hard from each
   end, and so may come too early. The brick's chains of difficulty 9, 15 and 24 are such.
-- **Should a shape that's drawn twice count once?** Solids with different names are surveyed apart,
-  so a lying brick and a standing one give the same puzzle twice. The second could be refused.
 - **Should a wide solid be turned to fit the page?** A layer of more than 16 columns is drawn whole,
   as the guide drew it, though it's wider than a page of 80 characters.
 
@@ -25,6 +23,8 @@
 6. Every sheet says that clearance while folding hasn't been checked and should be tried by hand.
 7. If my file is accepted, each solid's rows are on consecutive lines and line up, and its sheets
    have a cube just where I drew a `#`.
+8. A file is refused for a repeated shape just when two of its solids are the same but for moving,
+   rotating or mirroring.
 
 ## Other rules
 - Counting stops after a turn that splits the empty space, or leaves a dead end that the last cube
@@ -47,4 +47,6 @@
   may have been drawn one below another.
 - A row is refused unless it has the same white space as its solid's first row, character for
   character, before the first layer and between layers. White space at its end doesn't matter.
+- A repeated shape is refused at its `solid` line, with the earlier solid's name, whether or not a
+  chain can fill it. Empty rows, columns and layers around a solid are no part of its shape.
 - A sheet draws one folding, even if the chain has more.

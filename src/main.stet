@@ -48,7 +48,7 @@ fn read_solids(file: cli.File?) -> List<Solid> {
   bytes = io.reader_or_stdin(file?.path()).read_all() catch e { fail BadInput { message: "{e}" } }
   text = bytes.utf8() else fail BadInput { message: "the drawings have to be plain text, in UTF-8" }
   solid_file.parse(text) catch mistake {
-    fail BadInput { message: "line {mistake.line_number}: {mistake.problem.message}" }
+    fail BadInput { message: "line {mistake.line_number}: {mistake.problem.message()}" }
   }
 }
 

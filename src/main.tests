@@ -73,21 +73,32 @@ table Sample | drawing: Str               | can_be_filled: Bool {
 
 type Samples = List<Sample> where 1 <= it.size <= 5
 
+fn file_of(samples: [Sample]) -> Text {
+  List.filled_by(samples.size, i => "solid S{i}\n{samples[i].drawing}\n").join("")
+}
+
 test "in any file, each solid gets a sheet or is named, and each big step is noted" (
   samples: Samples,
   effort: u8,
   step: u8,
   skips_easy: Bool,
 ) with scenarios {
-  input = List.filled_by(samples.size, i => "solid S{i}\n{samples[i].drawing}\n").join("")
+  different = Set.of(samples).keys()
   max_step = Int(step) + 1
   options = "--effort {4 * Int(effort) + 1} --step {max_step} --easiest {15 * Int(skips_easy)}"
   with_tool(() => {
-    result = run_command("--tries 12 {options}", input: input)
+    if different != samples {
+      refused = run_command(options, input: file_of(samples))
+      expect refused.exit_code == 2
+        and refused.stdout == ""
+        and refused.stderr.contains("same shape")
+    }
+
+    result = run_command("--tries 12 {options}", input: file_of(different))
     printed = if result.stdout.is_empty() { List<(Text, Int)>() } else { series_in(result.stdout) }
     expect result.exit_code == u8(not result.stderr.is_empty())
 
-    for i, sample in samples {
+    for i, sample in different {
       has_sheet = printed.any(puzzle => puzzle.0 == "S{i}")
       expect result.stderr.contains("S{i} is left out") == not has_sheet
       expect result.stdout.contains("- S{i} is left out") == not (has_sheet or printed.is_empty())

@@ -175,7 +175,8 @@ pub fn count_wrong_turns(solid: Solid, chain: Chain) -> Int {
 // Returns every way that the places can lie against the origin. It mirrors them and turns them a
 // quarter at a time, until that gives nothing new.
 pub fn poses(places: [Place]) -> List<List<Place>> {
-  var found: List<List<Place>> = [settled(places.map(at => (at.layer, at.row, at.column)))], done = 0
+  var found: List<List<Place>> = [settled(places.map(at => (at.layer, at.row, at.column)))]
+  var done = 0
   while done < found.size {
     pose = found[done]
     found.push_unique(settled(pose.map(at => (at.layer, at.row, -at.column))))
@@ -191,7 +192,6 @@ fn settled(points: [Point]) -> List<Place> {
   layer = points.map(point => point.0).sorted()[0]
   row = points.map(point => point.1).sorted()[0]
   column = points.map(point => point.2).sorted()[0]
-  points
-    .sorted()
+  points.sorted()
     .map(point => Place { layer: point.0 - layer, row: point.1 - row, column: point.2 - column })
 }

@@ -10,7 +10,7 @@ import ./solid { Place, Solid }
 import ./solid_file
 
 pub fn drawn(drawing: Str) -> Solid {
-  solids = solid_file.parse("solid Sample\n{drawing}") catch e { panic("{e.problem.message}") }
+  solids = solid_file.parse("solid Sample\n{drawing}") catch e { panic("{e.problem.message()}") }
   solids[0]
 }
 

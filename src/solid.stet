@@ -6,6 +6,8 @@ pub const max_cubes = 64
 // Rows run from the back to the front, and layers from the bottom up.
 pub data Place { layer: Size, row: Size, column: Size }
 
+Place is Ordered
+
 pub data Solid { name: Text, places: List<Place> }
   where min_cubes <= places.size <= max_cubes, has_no_repeats(places)
 

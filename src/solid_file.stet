@@ -4,21 +4,40 @@
 //     solid Steps
 //     ###  ##.  #..
 //     ###  ##.  #..
-import ./shape { are_alike }
+import ./shape { Shape, are_alike, is_shape_of }
 import ./solid { Place, Solid, max_cubes, min_cubes }
 
-pub table Problem  | message: Str {
-  no_solids        | "there are no solids: begin one with a line such as `solid Cube`"
-  no_heading       | "a drawing needs a line such as `solid Cube` above it"
-  no_name          | "a solid needs a name, as in `solid Cube`"
-  repeated_name    | "an earlier solid has the same name"
-  unknown_symbol   | "draw a cube as # and a gap as a period"
-  uneven_rows      | "every row of a solid needs the same number of layers, all of one width"
-  shifted_row      | "a solid's rows must line up, with the same spaces and tabs, and a period for each gap"
-  split_drawing    | "draw a solid's layers side by side, with no blank line between its rows"
-  split_by_comment | "draw a solid's layers side by side, with no comment between its rows"
-  too_few_cubes    | "a solid needs at least 2 cubes"
-  too_many_cubes   | "a solid can have at most 64 cubes"
+pub type Problem =
+  | no_solids
+  | no_heading
+  | no_name
+  | repeated_name
+  | repeated_shape(earlier_name: Text)
+  | unknown_symbol
+  | uneven_rows
+  | shifted_row
+  | split_drawing
+  | split_by_comment
+  | too_few_cubes
+  | too_many_cubes
+
+pub fn Problem.message(self) -> Text {
+  match self {
+    :no_solids => "there are no solids: begin one with a line such as `solid Cube`"
+    :no_heading => "a drawing needs a line such as `solid Cube` above it"
+    :no_name => "a solid needs a name, as in `solid Cube`"
+    :repeated_name => "an earlier solid has the same name"
+    :repeated_shape(earlier_name) =>
+      "this solid has the same shape as {earlier_name}, once it's moved, rotated or mirrored"
+    :unknown_symbol => "draw a cube as # and a gap as a period"
+    :uneven_rows => "every row of a solid needs the same number of layers, all of one width"
+    :shifted_row =>
+      "a solid's rows must line up, with the same spaces and tabs, and a period for each gap"
+    :split_drawing => "draw a solid's layers side by side, with no blank line between its rows"
+    :split_by_comment => "draw a solid's layers side by side, with no comment between its rows"
+    :too_few_cubes => "a solid needs at least 2 cubes"
+    :too_many_cubes => "a solid can have at most 64 cubes"
+  }
 }
 
 pub data Mistake { line_number: Int, problem: Problem }
@@ -35,6 +54,16 @@ type Drawing {
   ended: Problem? = none,  // what to say of another row, once a blank line or a comment has come
 }
 
+// The solids that have been read.
+type Shelf { solids: List<Solid> = [], names: Map<Shape, Text> = Map() }
+  claim have_different_shapes(@solids)
+  claim every solid in @solids {
+    any key, _ in @names { is_shape_of(key, solid) }
+  }
+  claim every key, name in @names {
+    any solid in @solids { is_shape_of(key, solid) and solid.name == name }
+  }
+
 pub fn parse(text: Str) -> List<Solid> {
   spec lines = text.trim_prefix("\u{feff}").lines()
 
@@ -46,13 +75,13 @@ pub fn parse(text: Str) -> List<Solid> {
   claim if succeeds { has_consecutive_rows(lines, lines.size) }
   claim if succeeds { has_aligned_rows(lines, lines.size) }
 
-  var solids = List<Solid>(), current: Drawing? = none
+  var shelf = Shelf {}, current: Drawing? = none
   for index, whole_line in text.trim_prefix("\u{feff}").lines() {
-    spec names = names_of(solids) + if current is some(drawing) { [drawing.name] } else { [] }
+    spec names = names_of(shelf.solids) + if current is some(drawing) { [drawing.name] } else { [] }
 
     invariant names == names_in(lines[..index])
     invariant if current is some(drawing) {
-      every earlier in solids { earlier.name != drawing.name }
+      every earlier in shelf.solids { earlier.name != drawing.name }
     }
 
     invariant has_consecutive_rows(lines, index)
@@ -74,10 +103,10 @@ pub fn parse(text: Str) -> List<Solid> {
     }
 
     if line.words().first() == "solid" {
-      if current is some(drawing) { solids.push(drawing.finish()) }
+      if current is some(drawing) { shelf.add(drawing.finish(), drawing.heading_line) }
       name = line.trim_prefix("solid").trim()
       if name.is_empty() { fail Mistake { line_number, problem: :no_name } }
-      if solids.any(earlier => earlier.name == name) {
+      if shelf.solids.any(earlier => earlier.name == name) {
         fail Mistake { line_number, problem: :repeated_name }
       }
 
@@ -90,8 +119,8 @@ pub fn parse(text: Str) -> List<Solid> {
   }
 
   last = current else fail Mistake { line_number: 1, problem: :no_solids }
-  solids.push(last.finish())
-  solids
+  shelf.add(last.finish(), last.heading_line)
+  shelf.solids
 }
 
 spec fn names_of(solids: [Solid]) -> [[u8]] { solids.map(each => each.name.bytes) }
@@ -157,7 +186,7 @@ pub spec fn have_different_names(solids: [Solid]) -> Bool {
 
 spec fn have_different_shapes(solids: [Solid]) -> Bool {
   every i in 0..solids.size {
-    every j in 0..i { not are_alike(solids[j], solids[i]) }
+    every j in 0..i { not are_alike(solids[j].places, solids[i].places) }
   }
 }
 
@@ -248,4 +277,30 @@ fn Drawing.finish(self) -> Solid {
   }
 
   Solid { name: @name, places: @places.sorted_by(place => (place.layer, place.row, place.column)) }
+}
+
+fn Shelf.add(edit self, solid: Solid, line_number: Int) {
+  claim if succeeds { @solids == old @solids + [solid] }
+
+  // A solid is only refused if the one that's named really is like it.
+  claim if fails mistake {
+    mistake.line_number == line_number
+      and mistake.problem is :repeated_shape(name)
+      and any earlier in old @solids {
+        earlier.name == name and are_alike(earlier.places, solid.places)
+      }
+  }
+
+  key = shape.of(solid)
+  prove every earlier in @solids {
+    every other, _ in @names {
+      if is_shape_of(other, earlier) { (other == key) == are_alike(earlier.places, solid.places) }
+    }
+  } by {
+    shape.tells_apart(earlier, other, solid, key)
+  }
+
+  if @names.get(key) is some(name) { fail Mistake { line_number, problem: :repeated_shape(name) } }
+  @names[key] = solid.name
+  @solids.push(solid)
 }

@@ -48,7 +48,7 @@ test "a solid's rows have nothing between them, whatever comes before and after"
   if rows.first_where(i => i != rows[0] and not rows.has(i - 1)) is some(stray) {
     expect parse(text) fails mistake
       and mistake.line_number == 5 + stray
-      and mistake.problem.message.contains("side by side")
+      and mistake.problem.message().contains("side by side")
   } else if lines.has(:row) {
     expect parse(text)[1].size() == 2 * lines.count(line => line is :row)
   }
@@ -84,7 +84,7 @@ test "rows need the same white space before each layer, and any after the last" 
   } else {
     expect parse(text) fails mistake
       and mistake.line_number == 4 + max(row, 1)
-      and mistake.problem.message.contains("must line up")
+      and mistake.problem.message().contains("must line up")
   }
 }
 
@@ -134,7 +134,7 @@ test "a file is refused just when a solid is an earlier one, moved, rotated or m
     if drawn[..number].find_where(earlier => poses.has(earlier)) is some(earlier) {
       expect parse(text) fails mistake
         and mistake.line_number == 8 * number + 1
-        and mistake.problem.message.contains("same shape as S{earlier},")
+        and mistake.problem.message().contains("same shape as S{earlier},")
       return
     }
 

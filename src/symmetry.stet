@@ -5,8 +5,8 @@ import ./solid { Place, Solid }
 // Item i is the cell that cell i is moved to.
 pub type Symmetry = List<Cell>
 
-type Axis = Int where 0 <= it < 3
-type Point = [Int; 3]
+pub type Axis = Int where 0 <= it < 3
+pub type Point = [Int; 3]
 
 // A grid has 48 symmetries: each order of its axes, with any of them reversed.
 pub data Motion { order: [Axis; 3], is_reversed: [Bool; 3] }
@@ -21,18 +21,18 @@ const axis_orders: [[Axis; 3]; 6] = [
   [2, 1, 0],
 ]
 
-const motion_count = 48
-type MotionNumber = Int where 0 <= it < motion_count
+pub const motion_count = 48
+pub type MotionNumber = Int where 0 <= it < motion_count
 
 // Motion 0 leaves everything where it is.
-fn Motion.numbered(number: MotionNumber) -> Motion {
+pub fn Motion.numbered(number: MotionNumber) -> Motion {
   Motion {
     order: axis_orders[number / 8],
     is_reversed: [number & 1 != 0, number & 2 != 0, number & 4 != 0],
   }
 }
 
-spec fn Motion.number(self) -> Int {
+pub spec fn Motion.number(self) -> Int {
   opaque
 
   claim 0 <= result < motion_count and Motion.numbered(result) == self
@@ -183,7 +183,7 @@ fn look_up(points: [Point], among: [Point]) -> List<Cell>? {
 }
 
 // Moves the places, and slides them against the origin.
-fn Motion.apply(self, places: [Place]) -> List<Point> {
+pub fn Motion.apply(self, places: [Place]) -> List<Point> {
   claim result.size == places.size and every axis in 0..3 { @gives(result, places, axis) }
 
   corner = [@lowest(0, places), @lowest(1, places), @lowest(2, places)]
@@ -201,7 +201,7 @@ fn Motion.lowest(self, axis: Axis, places: [Place]) -> Int {
   places.map(place => @along(axis, place)).min() else panic("a solid has cubes")
 }
 
-spec fn Motion.gives(self, points: [Point], places: [Place], axis: Axis) -> Bool {
+pub spec fn Motion.gives(self, points: [Point], places: [Place], axis: Axis) -> Bool {
   points.size == places.size
     and (every point in points { point[axis] >= 0 })
     and (any point in points { point[axis] == 0 })
@@ -266,7 +266,7 @@ spec fn inverse(symmetry: Symmetry) -> [Cell] {
     .map(cell => Cell.of(symmetry.find_where(to => to == cell) else 0) else 0)
 }
 
-spec fn Motion.inverse(self) -> Motion {
+pub spec fn Motion.inverse(self) -> Motion {
   opaque
 
   claim every axis in 0..3 {
