@@ -1,6 +1,6 @@
 // A solid's shape, which stays the same however the solid is moved, rotated or mirrored.
 import ./solid { Place, Solid }
-import ./symmetry { Axis, Motion, motion_count }
+import ./symmetry { Axis, Motion, coordinate, motion_count }
 
 // A solid's places in order, once it's been rotated or mirrored and slid against the origin.
 type Pose = List<Place>
@@ -38,25 +38,106 @@ spec fn takes(motion: Motion, slide: Slide, from: Place, to: Place) -> Bool {
 pub fn of(solid: Solid) -> Shape {
   claim is_shape_of(result, solid)
 
-  poses = List.filled_by(motion_count, number => pose_after(Motion.numbered(number), solid))
-  prove every pose: Pose {
-    every motion: Motion {
-      if is_pose_after(pose, motion, solid) { poses[motion.number()] == pose }
+  // Making all 48 poses would take longer than the survey of a solid that can't be filled. Their
+  // totals are quick to work out, and usually rule out all but one or two.
+  totals = totals_of_poses(solid)
+  least = totals.min() else panic("there are motions")
+  var poses = List<Pose>()
+  for number in 0..motion_count {
+    invariant every pose in poses {
+      has_totals(pose, least) and any motion: Motion { is_pose_after(pose, motion, solid) }
     }
-  } by {
-    only_pose(motion, solid, pose, poses[motion.number()])
+
+    invariant every i in 0..number {
+      if totals[i] == least {
+        any pose in poses { is_pose_after(pose, Motion.numbered(i), solid) }
+      }
+    }
+
+    if totals[number] == least { poses.push(pose_after(Motion.numbered(number), solid)) }
   }
 
-  poses.min() else panic("there are motions")
+  first = poses.min() else panic("some pose has the least totals")
+  prove every pose: Pose {
+    every motion: Motion {
+      if is_pose_after(pose, motion, solid) { not comes_before(pose, first) }
+    }
+  } by {
+    prove has_totals(pose, totals[motion.number()])
+    prove not totals[motion.number()] < least
+    prove every other in poses {
+      if is_pose_after(other, motion, solid) { other == pose }
+    } by {
+      only_pose(motion, solid, pose, other)
+    }
+  }
+
+  first
 }
 
 pub spec fn is_shape_of(shape: Shape, solid: Solid) -> Bool {
   opaque
   (any motion: Motion { is_pose_after(shape, motion, solid) }) and every pose: Pose {
     every motion: Motion {
-      if is_pose_after(pose, motion, solid) { not pose < shape }
+      if is_pose_after(pose, motion, solid) { not comes_before(pose, shape) }
     }
   }
+}
+
+spec fn comes_before(a: Pose, b: Pose) -> Bool {
+  (total(a, 0), total(a, 1), total(a, 2), a) < (total(b, 0), total(b, 1), total(b, 2), b)
+}
+
+// The sums of a pose's layers, rows and columns.
+type Totals = (Int, Int, Int)
+
+spec fn total(places: [Place], axis: Axis) -> Int { places.sum(place => coordinate(place, axis)) }
+
+spec fn has_totals(pose: [Place], totals: Totals) -> Bool {
+  totals.0 == total(pose, 0) and totals.1 == total(pose, 1) and totals.2 == total(pose, 2)
+}
+
+// Returns the totals of each motion's pose, without making it.
+fn totals_of_poses(solid: Solid) -> List<Totals> {
+  claim result.size == motion_count
+  claim every number in 0..motion_count {
+    every pose: Pose {
+      if is_pose_after(pose, Motion.numbered(number), solid) { has_totals(pose, result[number]) }
+    }
+  } by {
+    adds_up(Motion.numbered(number), solid, pose, 0)
+    adds_up(Motion.numbered(number), solid, pose, 1)
+    adds_up(Motion.numbered(number), solid, pose, 2)
+  }
+
+  ends = [from_ends(solid, 0), from_ends(solid, 1), from_ends(solid, 2)]
+  List.filled_by(motion_count, number => {
+    Motion { order, is_reversed } = Motion.numbered(number)
+    (
+      ends[order[0]][Int(is_reversed[0])],
+      ends[order[1]][Int(is_reversed[1])],
+      ends[order[2]][Int(is_reversed[2])],
+    )
+  })
+}
+
+// Adds up how far the cubes are from the solid's low end along the axis, and from its high end.
+fn from_ends(solid: Solid, axis: Axis) -> [Int; 2] {
+  claim result[0] == total_from_end(solid.places, axis, false)
+  claim result[1] == total_from_end(solid.places, axis, true)
+
+  along = solid.places.map(place => Int(coordinate(place, axis)))
+  low = along.min() else panic("a solid has cubes")
+  high = along.max() else panic("a solid has cubes")
+  [along.sum(at => at - low), along.sum(at => high - at)]
+}
+
+spec fn total_from_end(places: [Place], axis: Axis, is_reversed: Bool) -> Int {
+  opaque
+  along = places.map(place => Int(coordinate(place, axis)))
+  low = along.min() else 0
+  high = along.max() else 0
+  if is_reversed { along.sum(at => high - at) } else { along.sum(at => at - low) }
 }
 
 fn pose_after(motion: Motion, solid: Solid) -> Pose {
@@ -128,6 +209,46 @@ proof fn poses_are_alike(solid: Solid, pose: Pose) {
         is_pose_after(pose, motion, solid)
       }
     }
+  }
+}
+
+proof fn adds_up(motion: Motion, solid: Solid, pose: Pose, axis: Axis) {
+  require is_pose_after(pose, motion, solid)
+  claim total(pose, axis)
+    == total_from_end(solid.places, motion.order[axis], motion.is_reversed[axis])
+
+  prove every slide: Slide {
+    if lays_on(motion, slide, solid.places, pose) {
+      total(pose, axis)
+        == total_from_end(solid.places, motion.order[axis], motion.is_reversed[axis])
+    }
+  } by {
+    unfold is_settled(pose)
+    spec distance = [slide.layers, slide.rows, slide.columns][axis]
+    spec along = solid.places.map(place => Int(coordinate(place, motion.order[axis])))
+    prove every from in solid.places { motion.along(axis, from) + distance >= 0 }
+    prove any from in solid.places { motion.along(axis, from) + distance == 0 }
+    prove distance
+      == if motion.is_reversed[axis] { along.max() else 0 } else { -(along.min() else 0) }
+    prove solid.places.all_distinct(x => x)
+    prove pose.all_distinct(x => x)
+    same_total(motion, slide, solid.places, pose, axis)
+  }
+}
+
+proof fn same_total(motion: Motion, slide: Slide, a: [Place], b: [Place], axis: Axis) {
+  require lays_on(motion, slide, a, b), a.all_distinct(x => x), b.all_distinct(x => x)
+  decreases a.size
+  claim total(b, axis)
+    == a.sum(from => motion.along(axis, from) + [slide.layers, slide.rows, slide.columns][axis])
+
+  if a.last() is some(from) and b.find_where(to => takes(motion, slide, from, to)) is some(at) {
+    prove every i in 0..a.size - 1 { not takes(motion, slide, a[i], b[at]) } by {
+      keeps_apart(motion, slide, a[i], from, b[at])
+    }
+
+    prove every to in b.without(at) { not takes(motion, slide, from, to) }
+    same_total(motion, slide, a[..a.size - 1], b.without(at), axis)
   }
 }
 

@@ -50,7 +50,7 @@ pub fn Motion.along(self, axis: Axis, place: Place) -> Int {
   if @is_reversed[axis] { -distance } else { distance }
 }
 
-fn coordinate(place: Place, axis: Axis) -> Size { [place.layer, place.row, place.column][axis] }
+pub fn coordinate(place: Place, axis: Axis) -> Size { [place.layer, place.row, place.column][axis] }
 
 // The motion, and then one slide, takes each cell to where the symmetry says.
 pub spec fn Motion.makes(self, symmetry: [Cell], solid: Solid) -> Bool {
