@@ -75,6 +75,11 @@ pub fn parse(text: Str) -> List<Solid> {
   claim if succeeds { has_consecutive_rows(lines, lines.size) }
   claim if succeeds { has_aligned_rows(lines, lines.size) }
 
+  // Each solid has a cube just where a # was drawn under its heading.
+  claim if succeeds {
+    every i, solid in result { shows(drawings_in(lines, lines.size)[i], solid.places) }
+  }
+
   var shelf = Shelf {}, current: Drawing? = none
   for index, whole_line in text.trim_prefix("\u{feff}").lines() {
     spec names = names_of(shelf.solids) + if current is some(drawing) { [drawing.name] } else { [] }
@@ -90,6 +95,15 @@ pub fn parse(text: Str) -> List<Solid> {
       drawing.follows(lines, index)
     } else {
       every i in 0..index { not is_row(lines[i]) }
+    }
+
+    spec drawings = drawings_in(lines, index)
+
+    invariant drawings.size == shelf.solids.size + Int(current is not none)
+    invariant every i, solid in shelf.solids { shows(drawings[i], solid.places) }
+    invariant if current is some(drawing) {
+      drawing.row_count == drawings[drawings.size - 1].size
+        and shows(drawings[drawings.size - 1], drawing.places)
     }
 
     line_number = index + 1
@@ -178,6 +192,29 @@ spec fn have_same_spacing(a: [u8], b: [u8]) -> Bool {
   }
 }
 
+// Returns the rows under each heading, in the first `count` lines.
+spec fn drawings_in(lines: [Str], count: Int) -> List<List<Str>> {
+  decreases count
+
+  line = lines.get(count - 1) else return []
+  earlier = drawings_in(lines, count - 1)
+  if is_heading(line) { return earlier + [[]] }
+  if not is_row(line) or earlier.is_empty() { return earlier }
+  earlier.with_item_at(earlier.size - 1, earlier[earlier.size - 1] + [line])
+}
+
+spec fn shows(rows: [Str], places: [Place]) -> Bool {
+  opaque
+  every place: Place {
+    places.has(place) == (place.row < rows.size and has_cube(rows[place.row], place))
+  }
+}
+
+spec fn has_cube(row: Str, place: Place) -> Bool {
+  opaque
+  row.word_list().get(place.layer) is some(layer) and layer.get(place.column) == '#'
+}
+
 pub spec fn have_different_names(solids: [Solid]) -> Bool {
   every i in 0..solids.size {
     every j in 0..i { solids[i].name != solids[j].name }
@@ -221,6 +258,13 @@ fn Drawing.add_line(edit self, line: Str) {
 
   claim if succeeds and not line.trim().is_empty() { is_spacing_of(@spacing, line.trim_end()) }
   claim if old @row_count > 0 { @spacing == old @spacing }
+  claim if succeeds and line.trim().is_empty() { @places == old @places }
+  claim if succeeds and not line.trim().is_empty() {
+    every place: Place {
+      @places.has(place)
+        == ((old @places).has(place) or (place.row == old @row_count and has_cube(line, place)))
+    }
+  }
 
   if line.trim().is_empty() {
     @end_rows(:split_drawing)
@@ -246,7 +290,21 @@ fn Drawing.add_line(edit self, line: Str) {
   if spacing != @spacing { fail Problem.shifted_row }
 
   for layer, symbols in layers {
+    invariant every place: Place {
+      @places.has(place)
+        == ((old @places).has(place)
+          or (place.row == @row_count and place.layer < layer and has_cube(line, place)))
+    }
+
     for column, symbol in symbols.bytes {
+      invariant every place: Place {
+        @places.has(place)
+          == ((old @places).has(place)
+            or (place.row == @row_count
+              and (place.layer, place.column) < (layer, column)
+              and has_cube(line, place)))
+      }
+
       if symbol != '#' { continue }
       if @places.size == max_cubes { fail Problem.too_many_cubes }
       @places.push(Place { layer, row: @row_count, column })
@@ -271,6 +329,9 @@ spec fn is_spacing_of(spacing: [u8], row: [u8]) -> Bool {
 
 fn Drawing.finish(self) -> Solid {
   claim if succeeds { result.name == @name }
+  claim if succeeds {
+    every place: Place { result.places.has(place) == @places.has(place) }
+  }
 
   if @places.size < min_cubes {
     fail Mistake { line_number: @heading_line, problem: :too_few_cubes }
