@@ -53,6 +53,7 @@ type Drawing {
   spacing: List<u8> = [],
   ended: Problem? = none,  // what to say of another row, once a blank line or a comment has come
 }
+  claim @ended is none | some(:split_drawing | :split_by_comment)
 
 // The solids that have been read.
 type Shelf { solids: List<Solid> = [], names: Map<Shape, Text> = Map() }
@@ -78,6 +79,13 @@ pub fn parse(text: Str) -> List<Solid> {
   // Each solid has a cube just where a # was drawn under its heading.
   claim if succeeds {
     every i, solid in result { shows(drawings_in(lines, lines.size)[i], solid.places) }
+  }
+
+  // A file is only refused for a repeated shape if a whole drawing is like an earlier one.
+  claim if fails mistake and mistake.problem is :repeated_shape(_) {
+    any end in 0..=lines.size {
+      (end == lines.size or is_heading(lines[end])) and ends_with_repeat(drawings_in(lines, end))
+    }
   }
 
   var shelf = Shelf {}, current: Drawing? = none
@@ -117,7 +125,12 @@ pub fn parse(text: Str) -> List<Solid> {
     }
 
     if line.words().first() == "solid" {
-      if current is some(drawing) { shelf.add(drawing.finish(), drawing.heading_line) }
+      if current is some(drawing) {
+        solid = drawing.finish()
+        proof repeats_an_earlier(drawings, shelf.solids, solid)
+        shelf.add(solid, drawing.heading_line)
+      }
+
       name = line.trim_prefix("solid").trim()
       if name.is_empty() { fail Mistake { line_number, problem: :no_name } }
       if shelf.solids.any(earlier => earlier.name == name) {
@@ -133,7 +146,9 @@ pub fn parse(text: Str) -> List<Solid> {
   }
 
   last = current else fail Mistake { line_number: 1, problem: :no_solids }
-  shelf.add(last.finish(), last.heading_line)
+  solid = last.finish()
+  proof repeats_an_earlier(drawings_in(lines, lines.size), shelf.solids, solid)
+  shelf.add(solid, last.heading_line)
   shelf.solids
 }
 
@@ -203,6 +218,27 @@ spec fn drawings_in(lines: [Str], count: Int) -> List<List<Str>> {
   earlier.with_item_at(earlier.size - 1, earlier[earlier.size - 1] + [line])
 }
 
+spec fn ends_with_repeat(drawings: [List<Str>]) -> Bool {
+  opaque
+  any i in 0..drawings.size - 1 {
+    any a: Solid {
+      any b: Solid {
+        shows(drawings[i], a.places)
+          and shows(drawings[drawings.size - 1], b.places)
+          and are_alike(a.places, b.places)
+      }
+    }
+  }
+}
+
+proof fn repeats_an_earlier(drawings: [List<Str>], solids: [Solid], last: Solid) {
+  require drawings.size == solids.size + 1, shows(drawings[solids.size], last.places)
+  require every i, solid in solids { shows(drawings[i], solid.places) }
+  claim if any earlier in solids { are_alike(earlier.places, last.places) } {
+    ends_with_repeat(drawings)
+  }
+}
+
 spec fn shows(rows: [Str], places: [Place]) -> Bool {
   opaque
   every place: Place {
@@ -243,10 +279,13 @@ spec fn Drawing.follows(self, lines: [Str], count: Int) -> Bool {
 
 // Someone who draws layers one below another would otherwise get a flat solid, with no warning.
 fn Drawing.end_rows(edit self, problem: Problem) {
+  proved require problem is :split_drawing | :split_by_comment
+
   if @row_count > 0 { @ended = problem }
 }
 
 fn Drawing.add_line(edit self, line: Str) {
+  claim if fails problem { problem is not :repeated_shape(_) }
   claim @heading_line == old @heading_line
   claim if succeeds and line.trim().is_empty() {
     @row_count == old @row_count and (@row_count == 0 or @ended is not none)
@@ -329,6 +368,7 @@ spec fn is_spacing_of(spacing: [u8], row: [u8]) -> Bool {
 
 fn Drawing.finish(self) -> Solid {
   claim if succeeds { result.name == @name }
+  claim if fails mistake { mistake.problem is :too_few_cubes }
   claim if succeeds {
     every place: Place { result.places.has(place) == @places.has(place) }
   }
