@@ -1,18 +1,7 @@
 # Notes
 
 ## Open questions
-- **What is a wrong turn?** SPEC.md orders chains by "the wrong turns each chain allows", and doesn't
-  define one. Here it's any choice that fits but leads to no folding, as a careful folder would meet
-  them, and a chain's difficulty is its wrong turns for each folding. Nobody has compared that with
-  what children find hard.
-- **How small is a small step?** Here a puzzle should be at most twice as hard as the one before,
-  unless the guide asks for another size.
-- **Should a chain that's the same both ways be rated from both ends?** Its two ends are end-for-end
-  copies, so its wrong turns count once, where another chain's two ends are added up. If its folding
-  is the same both ways too, it gets half the difficulty of a chain that's just as hard from each
-  end, and so may come too early. The brick's chains of difficulty 9, 15 and 24 are such.
-- **Should a wide solid be turned to fit the page?** A layer of more than 16 columns is drawn whole,
-  as the guide drew it, though it's wider than a page of 80 characters.
+None.
 
 ## Rules that must always hold
 1. The folding that's drawn fills my solid exactly: one cube in every place, and none outside it.
