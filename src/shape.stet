@@ -5,7 +5,7 @@ import ./symmetry { Axis, Motion, coordinate, motion_count }
 // A solid's places in order, once it's been rotated or mirrored and slid against the origin.
 type Pose = List<Place>
 
-// Of a solid's poses, the one that stands for them all.
+// The first of a solid's poses, in the order of `comes_before`. It stands for them all.
 pub type Shape = Pose
 
 // One of the grid's rotations and mirrorings, and then a slide, lays `a` exactly on `b`.
@@ -64,7 +64,6 @@ pub fn of(solid: Solid) -> Shape {
     }
   } by {
     prove has_totals(pose, totals[motion.number()])
-    prove not totals[motion.number()] < least
     prove every other in poses {
       if is_pose_after(other, motion, solid) { other == pose }
     } by {
@@ -157,14 +156,11 @@ fn pose_after(motion: Motion, solid: Solid) -> Pose {
   prove every i, from in solid.places { takes(motion, slide, from, moved[i]) }
   prove every j in 0..moved.size {
     every i in 0..j { moved[i] != moved[j] }
-  } by {
-    keeps_apart(motion, slide, solid.places[i], solid.places[j], moved[i])
   }
 
   pose = moved.sorted()
   prove lays_on(motion, slide, solid.places, pose)
   prove pose.strictly_sorted((a, b) => a < b)
-  prove is_settled(pose)
   pose
 }
 
@@ -187,29 +183,22 @@ pub proof fn tells_apart(a: Solid, shape_of_a: Shape, b: Solid, shape_of_b: Shap
 
   unfold is_shape_of(shape_of_a, a)
   unfold is_shape_of(shape_of_b, b)
-  poses_are_alike(a, shape_of_a)
-  poses_are_alike(b, shape_of_a)
-  poses_are_alike(a, shape_of_b)
-  poses_are_alike(b, shape_of_b)
-  goes_both_ways(a.places, b.places)
+
+  // Solids that share a pose are alike.
   goes_both_ways(b.places, shape_of_b)
   carries_over(a.places, shape_of_b, b.places)
+
+  // If they're alike, each one's shape is a pose of the other, so neither comes first.
+  goes_both_ways(a.places, b.places)
   carries_over(a.places, b.places, shape_of_b)
   carries_over(b.places, a.places, shape_of_a)
+  poses_are_alike(b, shape_of_a)
+  poses_are_alike(a, shape_of_b)
 }
 
 proof fn poses_are_alike(solid: Solid, pose: Pose) {
   claim (any motion: Motion { is_pose_after(pose, motion, solid) })
     == (is_settled(pose) and are_alike(solid.places, pose))
-
-  unfold are_alike(solid.places, pose)
-  prove every motion: Motion {
-    every slide: Slide {
-      if is_settled(pose) and lays_on(motion, slide, solid.places, pose) {
-        is_pose_after(pose, motion, solid)
-      }
-    }
-  }
 }
 
 proof fn adds_up(motion: Motion, solid: Solid, pose: Pose, axis: Axis) {
@@ -243,17 +232,10 @@ proof fn same_total(motion: Motion, slide: Slide, a: [Place], b: [Place], axis: 
     == a.sum(from => motion.along(axis, from) + [slide.layers, slide.rows, slide.columns][axis])
 
   if a.last() is some(from) and b.find_where(to => takes(motion, slide, from, to)) is some(at) {
-    prove every i in 0..a.size - 1 { not takes(motion, slide, a[i], b[at]) } by {
-      keeps_apart(motion, slide, a[i], from, b[at])
-    }
+    prove every i in 0..a.size - 1 { not takes(motion, slide, a[i], b[at]) }
 
-    prove every to in b.without(at) { not takes(motion, slide, from, to) }
     same_total(motion, slide, a[..a.size - 1], b.without(at), axis)
   }
-}
-
-proof fn keeps_apart(motion: Motion, slide: Slide, a: Place, b: Place, to: Place) {
-  claim if takes(motion, slide, a, to) and takes(motion, slide, b, to) { a == b }
 }
 
 // Both lie against the origin, so they've been slid just as far.
@@ -270,7 +252,6 @@ proof fn only_pose(motion: Motion, solid: Solid, a: Pose, b: Pose) {
   } by {
     slid_least(motion, one, other, solid.places, a, b)
     slid_least(motion, other, one, solid.places, b, a)
-    prove one == other
     same_members_sorted(a, b, (x, y) => x < y)
   }
 }
@@ -326,7 +307,7 @@ proof fn carries_over(a: [Place], b: [Place], c: [Place]) {
       }
     }
   } by {
-    spec both = then(first, second)
+    spec both = combined(first, second)
     spec slide = Slide {
       layers: one.along(second, 0) + other.layers,
       rows: one.along(second, 1) + other.rows,
@@ -347,7 +328,7 @@ proof fn carries_over(a: [Place], b: [Place], c: [Place]) {
   }
 }
 
-spec fn then(first: Motion, second: Motion) -> Motion {
+spec fn combined(first: Motion, second: Motion) -> Motion {
   (x, y, z) = (second.order[0], second.order[1], second.order[2])
   Motion {
     order: [first.order[x], first.order[y], first.order[z]],

@@ -50,7 +50,7 @@ type Drawing {
   row_count: Size = 0,
   layer_count: Size = 0,
   width: Size = 0,
-  spacing: List<u8> = [],
+  spacing: List<u8> = [],  // the first row, with its cubes rubbed out
   ended: Problem? = none,  // what to say of another row, once a blank line or a comment has come
 }
   claim @ended is none | some(:split_drawing | :split_by_comment)
@@ -329,12 +329,6 @@ fn Drawing.add_line(edit self, line: Str) {
   if spacing != @spacing { fail Problem.shifted_row }
 
   for layer, symbols in layers {
-    invariant every place: Place {
-      @places.has(place)
-        == ((old @places).has(place)
-          or (place.row == @row_count and place.layer < layer and has_cube(line, place)))
-    }
-
     for column, symbol in symbols.bytes {
       invariant every place: Place {
         @places.has(place)
