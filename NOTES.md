@@ -1,7 +1,9 @@
 # Notes
 
 ## Open questions
-None.
+- Should `--easiest` give way between two of my puzzles? It doesn't: no new chain is easier than it,
+  even where one would avoid a big step up from a puzzle of mine. The note on that step is the usual
+  one, which suggests more `--tries`, though a lower `--easiest` may be what helps.
 
 ## Rules that must always hold
 1. The folding that's drawn fills my solid exactly: one cube in every place, and none outside it.
@@ -14,22 +16,35 @@ None.
    have a cube just where I drew a `#`.
 8. A file is refused for a repeated shape just when two of its solids are the same but for moving,
    rotating or mirroring.
+9. Each chain that I list gets just one sheet or one note for every solid of its size, or else the
+   note that there's none.
+10. I'm never told that my chain doesn't fold into a solid when it does.
 
 ## Other rules
 - Counting stops after a turn that splits the empty space, or leaves a dead end that the last cube
   can't fill: a second one, or one of the wrong chessboard color. That turn is one wrong turn, and
   so is a start on the wrong color. Stronger pruning would therefore change every difficulty.
-- A solid comes into the series with its easiest chain. Only such a first puzzle can be just as hard
-  as the one before it.
-- The series starts with the easiest chain, but may pass over a few to avoid a big step. It climbs
-  as far as small steps allow, and takes smaller ones if that would run out of chains. Those all
-  keep to one limit, in whole percent, so it may stop short of the hardest chain. Its last steps are
-  longer, but still small, if that limit would add puzzles.
-- A step is only big when no rated chain lies in between, and the overview then says so. It also
-  says so if there are fewer puzzles than were asked for. Neither changes the exit code.
+- A solid comes into the series with its easiest puzzle, mine or new, and mine wins a tie. Only such
+  a first puzzle, or one of mine, can be just as hard as the one before it.
+- All my puzzles are in the series, and count toward `-n`. Among equal difficulties they come first,
+  by chain and then solid, in file order. None of my chains, either way round, is offered as new.
+- The series starts with the easiest chain, but may pass over a few new ones to avoid a big step. It
+  climbs as far as small steps allow, and takes smaller ones if that would run out of chains. Those
+  all keep to one limit, in whole percent, so it may stop short of the hardest new chain. Its last
+  steps are longer, but still small, if that limit would add puzzles.
+- A step is only big when no rated chain that `--easiest` allows lies in between, and the overview
+  then says so. It also says so if there are fewer puzzles than were asked for, even with
+  `--tries 0`. Neither changes the exit code.
 - Steps are rounded up to a whole percent, and a difficulty of 0 counts as 1 in working one out.
 - A solid with no usable chain is named, with the reason, on standard error and in the overview, and
   the others go ahead. If no solid is left, there are no sheets.
+- A solid with a puzzle of mine is never left out. It has its note on chains found, even if that's 0,
+  which counts a chain of mine only if the search found it too.
+- With `--tries 0` there are no notes on chains found, and the reason for leaving a solid out is
+  always `none of your chains gave a puzzle in it`, even if no chain at all could fill it.
+- My chain is only said not to fold once it's been rated in full, from both ends, within `--effort`.
+- The notes on my chains come last, by chain and then solid. Those of a chain with no puzzle go to
+  standard error too, after the solids that are left out.
 - A search that runs out of effort says that a chain may exist, and never that there's none.
 - Solids need different names. A solid's layers all have the same width.
 - A blank line or a comment between a solid's rows is refused, at the row after it, since the layers
@@ -38,4 +53,8 @@ None.
   character, before the first layer and between layers. White space at its end doesn't matter.
 - A repeated shape is refused at its `solid` line, with the earlier solid's name, whether or not a
   chain can fill it. Empty rows, columns and layers around a solid are no part of its shape.
-- A sheet draws one folding, even if the chain has more.
+- A chain's cubes run up to the next `solid` or `chain` line. A wrong word or number is refused at
+  its own line, as is a number with no cube after it. Any other mistake in a chain is refused at its
+  `chain` line. A chain may have a solid's name.
+- A sheet draws one folding, even if the chain has more. For my chain, cube 1 is the one that I wrote
+  first, and lies as early as it can by layer, then row, then column. Cube 2 breaks a tie, and so on.
