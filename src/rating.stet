@@ -11,8 +11,9 @@ import ./board { Board, Cell, Cells, direction_count, only }
 import ./chain { Chain }
 import ./copies { Copies, Symmetries }
 import ./explorer { Explorer, Position, Turn, Workspace }
+import ./folding { Folding }
 import ./runs { Runs, head_of, stance_of }
-import ./solid { Solid, max_cubes }
+import ./solid { Place, Solid, max_cubes }
 import ./symmetry
 
 // Both counts take rotated, mirrored and end-for-end copies as one.
@@ -42,13 +43,82 @@ pub spec fn Rater.solid(self) -> Solid { @explorer.board.solid }
 
 // Returns none if it would take more than `max_turns` turns to try everything.
 pub fn Rater.rate(self, edit space: Workspace, chain: Chain, max_turns: Size) -> Rating? {
+  @rate_with(edit space, chain, max_turns, _ => {})
+}
+
+// Rates the chain in just the same way, and also returns a folding if it has any. Of all the ways
+// that it can lie, that's the one whose first cube is in the earliest place, and then its second.
+pub fn Rater.rate_and_fold(
+  self,
+  edit space: Workspace,
+  chain: Chain,
+  max_turns: Size,
+) -> (Rating, Folding?)? {
+  claim if result is some((rating, folding)) { (folding is none) == (rating.foldings == 0) }
+  claim if result is some((_, some(folding))) {
+    folding.solid == @solid() and folding.chain == chain
+  }
+
+  // Two runs of one length from one place end in the order in which they begin, so it's enough to
+  // compare corners.
+  var earliest = List<Place>()
+  rating = try @rate_with(edit space, chain, max_turns, corners => {
+    places = @earliest_copy(corners)
+    if earliest.is_empty() or places < earliest { earliest = places }
+  })
+
+  if rating.foldings == 0 { return (rating, none) }
+  folding = Folding.along(@explorer.board.solid, path_through(earliest))
+    else panic("a path didn't fill its solid")
+  if folding.chain != chain { panic("a path isn't that of its chain") }
+  (rating, folding)
+}
+
+fn Rater.earliest_copy(self, corners: [Cell]) -> List<Place> {
+  places = @explorer.board.solid.places
+  var earliest = corners.map(cell => places[cell])
+  for moved_to in @copies.symmetries {
+    image = corners.map(cell => places[moved_to[cell]])
+    if image < earliest { earliest = image }
+  }
+
+  earliest
+}
+
+fn path_through(corners: [Place]) -> List<Place> {
+  var head = corners[0], path: List<Place> = [head]
+  for corner in corners {
+    while head != corner {
+      head = Place {
+        layer: head.layer + (corner.layer - head.layer).sign(),
+        row: head.row + (corner.row - head.row).sign(),
+        column: head.column + (corner.column - head.column).sign(),
+      }
+
+      path.push(head)
+    }
+  }
+
+  path
+}
+
+// `on_folding` gets the corners of each way that the chain lies, from its first cube, but only one
+// of those that are rotated or mirrored copies.
+fn Rater.rate_with(
+  self,
+  edit space: Workspace,
+  chain: Chain,
+  max_turns: Size,
+  on_folding: fn([Cell]),
+) -> Rating? {
   require chain.cube_count() == @explorer.board.solid.size()
 
-  from_first = try @count_from_first_cube(edit space, chain, max_turns)
+  from_first = try @count_from_first_cube(edit space, chain, max_turns, on_folding)
   if chain.is_same_both_ways() { return from_first.rating() }
 
   // A child may pick the chain up by either end, and one end can be far harder than the other.
-  from_last = try @count_from_first_cube(edit space, chain.reversed(), max_turns - from_first.turns)
+  turns_left = max_turns - from_first.turns
+  from_last = try @count_from_first_cube(edit space, chain.reversed(), turns_left, _ => {})
   if from_last.foldings != from_first.foldings {
     panic("a chain's two ends gave different foldings")
   }
@@ -67,23 +137,27 @@ fn Rater.count_from_first_cube(
   edit space: Workspace,
   chain: Chain,
   max_turns: Size,
+  on_folding: fn([Cell]),
 ) -> Counts? {
   runs = chain.runs().map(length => @runs_of(length))
   is_same_both_ways = chain.is_same_both_ways()
 
   var opening = Search { rater: self, runs, is_same_both_ways, max_turns }
   var first_turns = List<Turn>()
-  opening.run(turn => {
-    first_turns.push(turn)
-    false
-  })
+  opening.run(
+    _ => {},
+    turn => {
+      first_turns.push(turn)
+      false
+    },
+  )
 
   symmetric_turns = opening.counts.turns - first_turns.size
   findings = try @explorer.explore(edit space, runs, first_turns, max_turns - symmetric_turns)
 
   // This takes only turns that have been counted, so it can't run out.
   var retracing = Search { rater: self, runs, is_same_both_ways, max_turns }
-  retracing.run(turn => findings.promising.has(Position {
+  retracing.run(on_folding, turn => findings.promising.has(Position {
     head: head_of(turn.stance),
     free: turn.free,
   }))
@@ -105,7 +179,7 @@ type Search {
 }
 
 // A turn that leaves the path with no symmetry is only followed if `is_wanted` says so.
-fn Search.run(edit self, is_wanted: fn(Turn) -> Bool) {
+fn Search.run(edit self, on_folding: fn([Cell]), is_wanted: fn(Turn) -> Bool) {
   board = @rater.explorer.board
   every_symmetry = @rater.copies.every_symmetry()
   for start in 0..board.solid.size() {
@@ -114,7 +188,7 @@ fn Search.run(edit self, is_wanted: fn(Turn) -> Bool) {
     @corners[0] = start
     @ends = board.ends_by_parity(start)
     if board.is_open_start(start)
-        and @lay_run(0, board.all & ~only(start), 0, symmetries, is_wanted) {
+        and @lay_run(0, board.all & ~only(start), 0, symmetries, on_folding, is_wanted) {
       @counts.right_turns += 1
     }
   }
@@ -129,6 +203,7 @@ fn Search.lay_run(
   free: Cells,
   barred: u32,
   symmetries: Symmetries,
+  on_folding: fn([Cell]),
   is_wanted: fn(Turn) -> Bool,
 ) -> Bool {
   proved require 0 <= index < max_cubes and @rater.copies.leads(@corners[..index + 1], symmetries)
@@ -166,10 +241,11 @@ fn Search.lay_run(
 
     if not is_followed { continue }
     if still_free == 0 {
+      on_folding(@corners[..index + 2])
       if rater.copies.is_counted(@corners[..index + 2], @is_same_both_ways) {
         @counts.foldings += 1
       }
-    } else if not @lay_run(index + 1, still_free, 1 << direction, left, is_wanted) {
+    } else if not @lay_run(index + 1, still_free, 1 << direction, left, on_folding, is_wanted) {
       continue
     }
 

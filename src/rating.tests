@@ -265,3 +265,73 @@ test "the 3 by 3 by 3 cube has 11,487 chains and 51,704 foldings, and 3,658 chai
   expect (foldings.size, foldings.sum(), foldings.count(count => count == 1))
     == (11_487, 51_704, 3658)
 }
+
+// `paths` are all the ways that the chain can lie, as the model has them.
+fn expect_earliest_of(paths: [List<Place>], rater: Rater, chain: Chain) {
+  var space = Workspace.new()
+  (rating, folding) =
+    rater.rate_and_fold(edit space, chain, plenty) else panic("it ran out of turns")
+  expect rater.rate(edit space, chain, plenty) == rating
+  expect folding?.path == paths.min()
+}
+
+// Tries every chain of the solid's size, whether or not it folds.
+fn expect_folded_as_in_model(solid: Solid) {
+  explorer = Explorer.new(Board.new(solid))
+  rater = Rater.new(explorer)
+  var by_chain = model.whole_paths(solid).group_by(path => model.chain_along(path))
+  for elbows in 0..1 << (solid.size() - 2) {
+    joints = List.filled_by(solid.size() - 2, i => Joint.all[(elbows >> i) & 1])
+    expect_earliest_of(by_chain.get_or_insert(Chain { joints }, []), rater, Chain { joints })
+  }
+}
+
+test "any chain gets its earliest folding in an irregular solid, if it has one" (
+  seed: u64,
+  size: SmallCount,
+) {
+  expect_folded_as_in_model(grown(seed, size, 3))
+}
+
+test "so it does in a symmetric solid, or in one that can't be filled" {
+  expect_folded_as_in_model(
+    each(
+      block(1, 1, 2),
+      block(5, 1, 1),
+      block(2, 2, 2),
+      block(2, 2, 3),
+      block(3, 2, 2),
+      block(3, 1, 4),
+      drawn("###\n#.#\n###"),
+      drawn("### ##. #..\n### ##. #.."),
+      drawn("#.#"),
+      drawn("##.##\n##.##"),
+      drawn("###\n.#."),
+    )
+  )
+}
+
+test "so it does in a large solid, from either end or with one joint changed" (
+  seed: u64,
+  size: LargeCount,
+  likeness: Likeness?,
+  joint: u8,
+) {
+  set_time_limit(120s)
+  path = if likeness is some(halves) {
+    doubled(winding(seed, size / 2, 4), 4, halves)
+  } else {
+    winding(seed, size, 5)
+  }
+
+  (solid, wound) = (filled_by(path), model.chain_along(path))
+  var joints = copy wound.joints
+  at = Int(joint) % joints.size
+  joints[at] = if joints[at] is :elbow { :straight } else { :elbow }
+
+  explorer = Explorer.new(Board.new(solid))
+  for chain in [wound, wound.reversed(), Chain { joints }] {
+    paths = model.foldings_of(solid, chain, 300_000) else continue
+    expect_earliest_of(paths, Rater.new(explorer), chain)
+  }
+}
