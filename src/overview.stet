@@ -42,6 +42,7 @@ fn page_of(top: Str, notes: [Text]) -> Text {
 }
 
 fn lists(puzzles: [Puzzle]) -> Text {
+  to_make = puzzles.filter(puzzle => not puzzle.is_own())
   """
     FOLDING CHAINS OF CUBES, FROM EASY TO HARD
 
@@ -50,7 +51,7 @@ fn lists(puzzles: [Puzzle]) -> Text {
     turns for each folding. Rotated, mirrored and end-for-end copies count once.
 
     DRILLING LIST FOR THE WHOLE SERIES
-    {sheet.drilling_list(puzzles.flat_map(puzzle => sheet.drillings(puzzle.folding().chain)))}
+    {sheet.drilling_list(to_make.flat_map(puzzle => sheet.drillings(puzzle.folding().chain)))}
     """
 }
 
@@ -61,7 +62,7 @@ fn order_table(puzzles: [Puzzle]) -> Text {
   for at, puzzle in puzzles {
     var row: List<Text> = [
       "{at + 1}",
-      puzzle.solid_name(),
+      puzzle.title(),
       "{puzzle.solid.places.size}",
       puzzle.rating.wrong_turns.with_commas(),
       puzzle.rating.foldings.with_commas(),

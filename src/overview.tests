@@ -1,6 +1,6 @@
 import ./folding { Folding }
 import ./rating { Rating }
-import ./samples { filled_by, places, puzzle_of, puzzle_with }
+import ./samples { filled_by, own_puzzle_of, places, puzzle_of, puzzle_with }
 
 test "the overview gives the order, and owns up to a big step, a short series and a lost solid" {
   puzzles = [puzzle_of("Rod", 10), puzzle_of("Rod", 20), puzzle_of("Tall tower", 1041)]
@@ -56,4 +56,10 @@ test "the series' drilling list adds up its different chains" {
 
   text = write(puzzles, Goal { length: 3, max_step: 100 }, [], [])
   expect ["End       6 ", "Straight  4 ", "Elbow     2 "].all(row => text.contains(row))
+}
+
+test "the guide's own chain is named in the table, and isn't drilled again" {
+  text = lists([puzzle_of("Rod", 1), own_puzzle_of("Rod", 2, "Red\u{1b}")])
+  expect text.contains("  2  Rod, with Red") and not text.has(0x1b)
+  expect text.contains("End       2 ")
 }

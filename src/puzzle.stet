@@ -9,14 +9,20 @@ pub type Puzzle {
   pub readonly solid: Frozen<Solid>,
   pub readonly route: Route,
   pub readonly rating: Rating,
+  pub readonly chain_name: Text?,  // Only a chain that the guide already owns has a name.
 } where rating.foldings >= 1
   claim @solid.value == @route.folding.solid
 
-pub fn Puzzle.new(solid: Frozen<Solid>, route: Route, rating: Rating) -> Puzzle {
+pub fn Puzzle.new(
+  solid: Frozen<Solid>,
+  route: Route,
+  rating: Rating,
+  chain_name: Text? = none,
+) -> Puzzle {
   proved require solid.value == route.folding.solid
-  claim result.route == route and result.rating == rating
+  claim result.route == route and result.rating == rating and result.chain_name == chain_name
 
-  Puzzle { solid, route, rating }
+  Puzzle { solid, route, rating, chain_name }
 }
 
 pub fn Puzzle.folding(self) -> Folding {
@@ -34,3 +40,9 @@ pub fn Puzzle.difficulty(self) -> Size {
 }
 
 pub fn Puzzle.solid_name(self) -> Str { @solid.name }
+
+pub fn Puzzle.is_own(self) -> Bool { @chain_name is not none }
+
+pub fn Puzzle.title(self) -> Text {
+  if @chain_name is some(name) { "{@solid.name}, with {name}" } else { @solid.name }
+}

@@ -111,6 +111,11 @@ pub fn puzzle_of(solid_name: Str, difficulty: Size) -> Puzzle {
   puzzle_with(folding, Rating { foldings: 1, wrong_turns: difficulty })
 }
 
+pub fn own_puzzle_of(solid_name: Str, difficulty: Size, chain_name: Text) -> Puzzle {
+  plain = puzzle_of(solid_name, difficulty)
+  Puzzle.new(plain.solid, plain.route, plain.rating, chain_name)
+}
+
 pub fn puzzle_with(folding: Folding, rating: Rating) -> Puzzle {
   Puzzle.new(Frozen.of(copy folding.solid), Route.new(folding), rating)
 }

@@ -49,7 +49,7 @@ pub fn write(puzzle: Puzzle, number: Int, out_of: Int) -> Text {
   folding = puzzle.folding()
   cubes = drillings(folding.chain)
   page_of([
-    "PUZZLE {number} OF {out_of}: {printf.replace_control_chars(puzzle.solid_name())}",
+    "PUZZLE {number} OF {out_of}: {printf.replace_control_chars(puzzle.title())}",
     difficulty_line(puzzle),
     "\nDRILLING LIST",
     drilling_list(cubes),

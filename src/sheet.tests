@@ -5,7 +5,7 @@ import ./explorer { Explorer, Workspace }
 import ./folding { Folding }
 import ./model
 import ./rating { Rating }
-import ./samples { block, grown, places, puzzle_of, puzzle_with }
+import ./samples { block, grown, own_puzzle_of, places, puzzle_of, puzzle_with }
 import ./solid { Place, Solid }
 
 type CubeCount = Int where 2 <= it <= 40
@@ -44,6 +44,12 @@ test "a whole sheet" {
 
 test "a solid's name can't send commands to the terminal" {
   expect not write(puzzle_of("a\u{1b}[2J", 1), 1, 1).has(0x1b)
+}
+
+test "the title names the guide's own chain, which can't send commands either" {
+  expect write(own_puzzle_of("Brick", 1, "Red"), 1, 2)
+    .starts_with("PUZZLE 1 OF 2: Brick, with Red\n")
+  expect not write(own_puzzle_of("Brick", 1, "a\u{1b}[2J"), 1, 1).has(0x1b)
 }
 
 fn between(text: Str, from: Str, to: Str) -> Text {
