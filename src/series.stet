@@ -2,7 +2,9 @@
 import ./puzzle { Puzzle }
 
 pub data Goal {
-  length: Size,  // There are more puzzles than this if small steps need more to reach every solid.
+  // There are more puzzles than this if small steps need more to reach every solid, and every
+  // puzzle of the guide's own.
+  length: Size,
   max_step: Size,  // A small step makes the difficulty at most this many percent greater.
 }
 
@@ -24,10 +26,14 @@ pub fn arrange(puzzles: [Puzzle], goal: Goal) -> List<Puzzle> {
   claim every puzzle in result { puzzles.has(puzzle) }
   claim has_every_solid(result, puzzles)
 
+  // Each of the guide's own puzzles is there, just once.
+  claim is_permutation(own_among(result), own_among(puzzles))
+
   // A step is only big when none of the puzzles lies in between.
   claim has_no_needless_leap(result, puzzles, goal.max_step)
 
-  sorted = puzzles.sorted_by(puzzle => puzzle.difficulty())
+  // The guide's own puzzles win ties, and stay in the order in which they were given.
+  sorted = puzzles.sorted_by(puzzle => (puzzle.difficulty(), not puzzle.is_own()))
   var best = climb(sorted, goal)
 
   // A few chains are often far easier than all the rest, so it may be better to start above them.
@@ -35,6 +41,7 @@ pub fn arrange(puzzles: [Puzzle], goal: Goal) -> List<Puzzle> {
     if start > 0 and step_between(sorted[start - 1], sorted[start]) <= goal.max_step { continue }
     rest = sorted[start..]
     if not keeps_every_solid(rest, sorted) { break }
+    if sorted[..start].any(puzzle => puzzle.is_own()) { break }
 
     // The longest steps take the fewest puzzles to reach every solid.
     length = max(goal.length, climb(rest, goal).size)
@@ -78,6 +85,7 @@ fn climb_gently(sorted: [Puzzle], goal: Goal, step: Int) -> List<Puzzle> {
   claim if is_rising(sorted) { is_rising(result) }
   claim every puzzle in result { sorted.has(puzzle) }
   claim has_every_solid(result, sorted)
+  claim own_among(result) == own_among(sorted)
   claim if is_rising(sorted) { has_no_needless_leap(result, sorted, goal.max_step) }
 
   var gentle = GentlePart { step, length: goal.length }
@@ -95,16 +103,20 @@ fn climb_gently(sorted: [Puzzle], goal: Goal, step: Int) -> List<Puzzle> {
 data GentlePart { step: Int = 0, length: Int = 0 }
 
 // Goes up from the easiest puzzle by the longest steps that are allowed, or by the shortest where
-// there's no such step. It stops at each solid's easiest puzzle on the way.
+// there's no such step. On the way, it stops at each solid's easiest puzzle, and at each of the
+// guide's own.
 fn climb(sorted: [Puzzle], goal: Goal, gentle: GentlePart = GentlePart {}) -> List<Puzzle> {
   proved require gentle.step <= goal.max_step
   claim if is_rising(sorted) { is_rising(result) }
   claim every puzzle in result { sorted.has(puzzle) }
   claim has_every_solid(result, sorted)
+  claim own_among(result) == own_among(sorted)
   claim if is_rising(sorted) { has_no_needless_leap(result, sorted, goal.max_step) }
 
   var series = List<Puzzle>(), solids_to_come = solid_names(sorted)
+  last_own = sorted.find_last_where(puzzle => puzzle.is_own())
   for at, puzzle in sorted {
+    invariant own_among(series) == own_among(sorted[..at])
     invariant every i in 0..sorted.size {
       has_solid(series, sorted[i].solid_name())
         or (i >= at and solids_to_come.has(sorted[i].solid_name()))
@@ -114,9 +126,11 @@ fn climb(sorted: [Puzzle], goal: Goal, gentle: GentlePart = GentlePart {}) -> Li
       not is_needless_leap(last, sorted[at], sorted, goal.max_step)
     }
 
-    if series.size >= goal.length and solids_to_come.is_empty() { break }
+    has_own_to_come = last_own is some(index) and index >= at
+    if series.size >= goal.length and solids_to_come.is_empty() and not has_own_to_come { break }
 
-    if solids_to_come.swap_remove(puzzle.solid_name()) {
+    brings_in_solid = solids_to_come.swap_remove(puzzle.solid_name())
+    if brings_in_solid or puzzle.is_own() {
       series.push(puzzle)
     } else if series.last() is some(last) and puzzle.difficulty() > last.difficulty() {
       max_step: Int = if series.size < gentle.length { gentle.step } else { goal.max_step }
@@ -182,6 +196,8 @@ spec fn is_needless_leap(from: Puzzle, to: Puzzle, puzzles: [Puzzle], max_step: 
   is_big_step(from, to, max_step)
     and any puzzle in puzzles { from.difficulty() < puzzle.difficulty() < to.difficulty() }
 }
+
+pub spec fn own_among(puzzles: [Puzzle]) -> [Puzzle] { puzzles.filter(puzzle => puzzle.is_own()) }
 
 spec fn has_every_solid(series: [Puzzle], puzzles: [Puzzle]) -> Bool {
   every puzzle in puzzles { has_solid(series, puzzle.solid_name()) }

@@ -1,16 +1,25 @@
 import random
-import ./samples { puzzle_of }
+import ./samples { own_puzzle_of, puzzle_of }
 
 type SolidName = a | b | c
 type Length = Int where 1 <= it <= 30
 type Step = Int where 1 <= it <= 300
 
 // Takes and returns puzzles in the form "a1 a20 b7", with a solid's name and a difficulty in each.
+// One of the guide's own also has its chain's name, as in "a20/Red".
 fn arranged(pool: Str, length: Size, max_step: Size = 100) -> Text {
-  puzzles =
-    pool.words().map(word => puzzle_of(word[..1], word[1..].to_int() else panic("no number")))
+  puzzles = pool.words().map(word => {
+    (digits, chain_name) = word[1..].cut('/')
+    difficulty = digits.to_int() else panic("no number")
+    name = chain_name else return puzzle_of(word[..1], difficulty)
+    own_puzzle_of(word[..1], difficulty, name)
+  })
+
   arrange(puzzles, Goal { length, max_step })
-    .map(puzzle => "{puzzle.solid_name()}{puzzle.difficulty()}")
+    .map(puzzle => {
+      ending = if puzzle.chain_name is some(name) { "/{name}" } else { "" }
+      "{puzzle.solid_name()}{puzzle.difficulty()}{ending}"
+    })
     .join(" ")
 }
 
@@ -61,6 +70,60 @@ test "ties, a short pool and an empty one" {
   expect arranged("", 9) == ""
 }
 
+test "the guide's own puzzles are all there, and count toward the length" {
+  expect arranged("a9/Red a5/Blue a7/Oak a6 a8", 1) == "a5/Blue a7/Oak a9/Red"
+  expect arranged(all_up_to(100) + " a3/Red", 5) == "a1 a2 a3/Red a6 a12"
+}
+
+test "the series grows to reach the hardest of them in small steps" {
+  expect arranged(all_up_to(100) + " a30/Red", 2) == "a1 a2 a4 a8 a16 a30/Red"
+}
+
+test "a new chain may be passed over, but never the guide's own" {
+  expect arranged("a1 a50/Red a90 a150", 3) == "a50/Red a90 a150"
+  expect arranged("a1/Red a50 a90 a150", 3) == "a1/Red a50 a90"
+  expect arranged("a1/Red a2 a50 a90 a150", 3) == "a1/Red a2 a50"
+}
+
+test "the guide's own puzzles win ties, and a new one only ties to bring in its solid" {
+  expect arranged("c5 a5 b5 b5/Red a5/Blue b5/Blue", 9) == "b5/Red a5/Blue b5/Blue c5"
+  expect arranged("a3 a5 b5/Red", 9) == "a3 b5/Red"
+  expect arranged("a4 a5/Red", 1) == "a4 a5/Red"
+}
+
+type Level = Int where 0 <= it <= 40
+
+test "every series round the guide's own puzzles keeps the rules" (
+  pool: List<(SolidName, Level, Bool)>,
+  length: Length,
+  max_step: Step,
+) {
+  puzzles = List.filled_by(pool.size, i => {
+    (solid, level, is_own) = pool[i]
+    if is_own { own_puzzle_of(solid.name, level, "{i}") } else { puzzle_of(solid.name, level) }
+  })
+
+  series = arrange(puzzles, Goal { length, max_step })
+  expect series.filter_map(puzzle => puzzle.chain_name)
+    == puzzles.sorted_by(puzzle => puzzle.difficulty()).filter_map(puzzle => puzzle.chain_name)
+  expect pool.all(item => series.any(puzzle => puzzle.solid_name() == item.0.name))
+
+  for i in 1..series.size {
+    (low, high, solid) =
+      (series[i - 1].difficulty(), series[i].difficulty(), series[i].solid_name())
+    is_new_solid = series[..i].all(earlier => earlier.solid_name() != solid)
+    may_tie = if series[i].is_own() { series[i - 1].is_own() } else { is_new_solid }
+    expect low < high or (low == high and may_tie)
+    if is_new_solid {
+      expect not pool.any(item => item.0.name == solid and series[0].difficulty() <= item.1 < high)
+    }
+
+    if 100 * high > (100 + max_step) * max(low, 1) {
+      expect not pool.any(item => low < item.1 < high)
+    }
+  }
+}
+
 test "every series keeps the guide's rules" (
   pool: List<(SolidName, u8)>,
   length: Length,
@@ -107,30 +170,33 @@ table Limit | max_step: Size {
 }
 
 // Returns the fewest and the most puzzles that a series from the easiest of these can have. It
-// tries every step that's small or has nothing in between, and that passes no solid's easiest.
+// tries every step that's small or has nothing in between, and that passes no solid's easiest,
+// and none of the guide's own.
 fn possible_lengths(puzzles: [Puzzle], max_step: Size) -> (Int, Int) {
   levels = Set.of(puzzles.map(puzzle => puzzle.difficulty())).keys().sorted()
-  easiest = SolidName.all.filter_map(solid => {
-    puzzles
-      .filter(puzzle => puzzle.solid_name() == solid.name)
-      .map(puzzle => puzzle.difficulty())
-      .min()
-  })
+  var needed = puzzles.filter(puzzle => puzzle.is_own()).map(puzzle => puzzle.difficulty())
+  for solid in SolidName.all {
+    in_solid = puzzles.filter(puzzle => puzzle.solid_name() == solid.name)
+    easiest = in_solid.map(puzzle => puzzle.difficulty()).min() else continue
+    if not in_solid.any(puzzle => puzzle.is_own() and puzzle.difficulty() == easiest) {
+      needed.push(easiest)
+    }
+  }
 
   var fewest_to = List<Int>(), fewest = 0, most = 0
   for at, high in levels {
     var before = if at == 0 { 0 } else { fewest_to[at - 1] }
     for from, low in levels[..at] {
       if 100 * high <= (100 + max_step) * max(low, 1)
-          and not easiest.any(level => low < level < high) {
+          and not needed.any(level => low < level < high) {
         before = min(before, fewest_to[from])
       }
     }
 
-    here = max(easiest.count(level => level == high), 1)
+    here = max(needed.count(level => level == high), 1)
     fewest_to.push(before + here)
     most += here
-    if easiest.has(high) { fewest = before + here }
+    if needed.has(high) { fewest = before + here }
   }
 
   (fewest, most)
@@ -141,7 +207,12 @@ test "a series is as near to the length that was asked for as small steps and th
   limit: Limit,
   length: Length,
 ) {
-  puzzles = shelf(seed)
+  var rng = random.new(seed), puzzles = shelf(seed)
+  for i in 0..each(0, 1, 5) {
+    difficulty = puzzles[rng.below(puzzles.size)].difficulty() + rng.below(3)
+    puzzles.push(own_puzzle_of(SolidName.all[rng.below(3)].name, difficulty, "{i}"))
+  }
+
   series = arrange(puzzles, Goal { length, max_step: limit.max_step })
   usable = puzzles.filter(puzzle => puzzle.difficulty() >= series[0].difficulty())
   (fewest, most) = possible_lengths(usable, limit.max_step)
