@@ -8,11 +8,22 @@ pub type Joint = straight | elbow
 // There's a joint for each cube but the two at the ends, so joints[0] is the second cube's.
 pub data Chain { joints: List<Joint> } where joints.size <= max_cubes - 2
 
+// A chain that the guide already has. Its first cube is the one that was written first.
+pub data OwnChain { name: Text, chain: Chain }
+
 pub fn Chain.cube_count(self) -> Int { @joints.size + 2 }
 
 pub fn Chain.reversed(self) -> Chain { Chain { joints: @joints.reversed() } }
 
 pub fn Chain.is_same_both_ways(self) -> Bool { self == @reversed() }
+
+pub fn Chain.is_like(self, other: Chain) -> Bool {
+  claim result == (@joints == other.joints or @joints == other.joints.reversed())
+
+  size = @joints.size
+  size == other.joints.size
+    and (@joints == other.joints or every i in 0..size { @joints[i] == other.joints[size - 1 - i] })
+}
 
 // Returns a number that two chains of one length share just when they're the same, or would be if
 // one were turned end for end.

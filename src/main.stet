@@ -11,7 +11,7 @@ import ./puzzle { Puzzle }
 import ./series { Goal }
 import ./sheet
 import ./solid { Solid }
-import ./solid_file
+import ./solid_file { Contents }
 import ./survey { Settings, Survey }
 
 // Designs chains of wooden cubes that fold into the solids drawn in FILE, or on standard input.
@@ -40,7 +40,7 @@ claim never uses Puzzle.new except [survey.rate_few]
 
 type BadInput { message: Text }
 
-fn read_solids(file: cli.File?) -> List<Solid> {
+fn read_solids(file: cli.File?) -> Contents {
   claim if succeeds {
     any solid_file.parse returned parsed { parsed == result }
   }
@@ -184,8 +184,8 @@ fn main() -> u8 {
   claim cli.read<Options> called
   claim after cli.read<Options> returned _ { read_solids called }
   claim if result != lost_output {
-    after read_solids returned solids {
-      every solid in solids {
+    after read_solids returned file {
+      every solid in file.solids {
         has_printed_sheet(solid.name)
           or (is_named_as_left_out(solid.name) and result == solid_left_out)
       }
@@ -200,7 +200,10 @@ fn main() -> u8 {
 
   // The solids that are surveyed are the ones in the file, and the reasons that are given for
   // leaving any out are the surveys' own.
-  claim before survey_all(solids, _) { read_solids returned solids }
+  claim before survey_all(solids, _) {
+    any read_solids returned file { file.solids == solids }
+  }
+
   claim before name_left_out(left_out) {
     any survey_all returned outcomes { outcomes.1 == left_out }
   }
@@ -236,7 +239,7 @@ fn main() -> u8 {
   }
 
   options = cli.read<Options>("cubechains") catch e { return cli.report(e) }
-  solids = read_solids(options.file) catch e { return report(bad_input, e.message) }
+  contents = read_solids(options.file) catch e { return report(bad_input, e.message) }
   settings = Settings {
     tries: options.tries,
     effort: options.effort,
@@ -244,7 +247,7 @@ fn main() -> u8 {
     seed: options.seed,
   }
 
-  (surveys, left_out) = survey_all(solids, settings)
+  (surveys, left_out) = survey_all(contents.solids, settings)
   exit_code = name_left_out(left_out)
   if surveys.is_empty() { return exit_code }
 

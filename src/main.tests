@@ -156,6 +156,18 @@ test "a shape that's drawn twice is refused" with scenarios {
   })
 }
 
+test "a mistake in a chain is refused" with scenarios {
+  red = "chain Red\nend straight elbow elbow straight elbow straight elbow elbow\nelbow elbow end\n"
+  crimson =
+    "chain Crimson\nend elbow elbow elbow elbow straight elbow straight elbow\nelbow straight end\n"
+  with_tool(() => {
+    expect run_command("", input: steps + red + crimson)
+      == refusal("line 7: this chain is the same as Red, one way round or the other")
+    expect run_command("", input: "{steps}chain Red\n1 end  2 straight  3 elbow\n5 elbow  6 end\n")
+      == refusal("line 6: a number in a chain has to be that of the next cube, counting from 1")
+  })
+}
+
 test "the largest options don't overflow" with scenarios {
   most = Size.largest()
   with_tool(() => {

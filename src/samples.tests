@@ -10,8 +10,8 @@ import ./solid { Place, Solid }
 import ./solid_file
 
 pub fn drawn(drawing: Str) -> Solid {
-  solids = solid_file.parse("solid Sample\n{drawing}") catch e { panic("{e.problem.message()}") }
-  solids[0]
+  file = solid_file.parse("solid Sample\n{drawing}") catch e { panic("{e.problem.message()}") }
+  file.solids[0]
 }
 
 pub fn block(layers: Size, rows: Size, columns: Size) -> Solid {

@@ -4,7 +4,12 @@
 //     solid Steps
 //     ###  ##.  #..
 //     ###  ##.  #..
+//
+// The guide's own chains may be listed among them.
+import ./chain { OwnChain }
+import ./listing { Listing, cubes_on, is_threaded_as }
 import ./shape { Shape, are_alike, is_shape_of }
+import ./sheet { Drilling }
 import ./solid { Place, Solid, max_cubes, min_cubes }
 
 pub type Problem =
@@ -20,6 +25,13 @@ pub type Problem =
   | split_by_comment
   | too_few_cubes
   | too_many_cubes
+  | no_chain_name
+  | repeated_chain_name
+  | repeated_chain(earlier_name: Text)
+  | unknown_word
+  | wrong_number
+  | wrong_chain_length
+  | misplaced_ends
 
 pub fn Problem.message(self) -> Text {
   match self {
@@ -37,10 +49,23 @@ pub fn Problem.message(self) -> Text {
     :split_by_comment => "draw a solid's layers side by side, with no comment between its rows"
     :too_few_cubes => "a solid needs at least 2 cubes"
     :too_many_cubes => "a solid can have at most 64 cubes"
+    :no_chain_name => "a chain needs a name, as in `chain Red`"
+    :repeated_chain_name => "an earlier chain has the same name"
+    :repeated_chain(earlier_name) =>
+      "this chain is the same as {earlier_name}, one way round or the other"
+    :unknown_word => "each cube of a chain is `end`, `straight` or `elbow`"
+    :wrong_number => "a number in a chain has to be that of the next cube, counting from 1"
+    :wrong_chain_length => "a chain needs from 2 to 64 cubes"
+    :misplaced_ends => "a chain needs `end` first, last and nowhere else"
   }
 }
 
 pub data Mistake { line_number: Int, problem: Problem }
+
+pub data Contents { solids: List<Solid>, chains: List<OwnChain> }
+
+// What the latest heading began.
+type Section = nothing | drawing(Drawing) | listing(Listing)
 
 // A solid whose rows are still being read.
 type Drawing {
@@ -65,91 +90,125 @@ type Shelf { solids: List<Solid> = [], names: Map<Shape, Text> = Map() }
     any solid in @solids { is_shape_of(key, solid) and solid.name == name }
   }
 
-pub fn parse(text: Str) -> List<Solid> {
+pub fn parse(text: Str) -> Contents {
   spec lines = text.trim_prefix("\u{feff}").lines()
 
   // There's a solid for each heading, in order, and no two have the same name or shape.
-  claim if succeeds { names_of(result) == names_in(lines) }
-  claim if succeeds { have_different_names(result) }
-  claim if succeeds { have_different_shapes(result) }
+  claim if succeeds { names_of(result.solids) == names_in(lines) }
+  claim if succeeds { have_different_names(result.solids) }
+  claim if succeeds { have_different_shapes(result.solids) }
 
   claim if succeeds { has_consecutive_rows(lines, lines.size) }
   claim if succeeds { has_aligned_rows(lines, lines.size) }
 
   // Each solid has a cube just where a # was drawn under its heading.
   claim if succeeds {
-    every i, solid in result { shows(drawings_in(lines, lines.size)[i], solid.places) }
+    every i, solid in result.solids { shows(drawings_in(lines, lines.size)[i], solid.places) }
   }
 
   // A file is only refused for a repeated shape if a whole drawing is like an earlier one.
   claim if fails mistake and mistake.problem is :repeated_shape(_) {
     any end in 0..=lines.size {
-      (end == lines.size or is_heading(lines[end])) and ends_with_repeat(drawings_in(lines, end))
+      (end == lines.size or is_heading(lines[end]) or is_chain_heading(lines[end]))
+        and ends_with_repeat(drawings_in(lines, end))
     }
   }
 
-  var shelf = Shelf {}, current: Drawing? = none
+  // There's a chain for each `chain` line, in order, with the cubes that are listed under it.
+  claim if succeeds { are_as_listed(result.chains, listings_in(lines, lines.size)) }
+  claim if succeeds { result.chains.size == listings_in(lines, lines.size).size }
+  claim if succeeds { are_different_chains(result.chains) }
+
+  var shelf = Shelf {}, chains = List<OwnChain>(), current = Section.nothing
   for index, whole_line in text.trim_prefix("\u{feff}").lines() {
-    spec names = names_of(shelf.solids) + if current is some(drawing) { [drawing.name] } else { [] }
+    spec names = names_of(shelf.solids)
+      + if current is :drawing(drawing) { [drawing.name] } else { [] }
 
     invariant names == names_in(lines[..index])
-    invariant if current is some(drawing) {
+    invariant if current is :drawing(drawing) {
       every earlier in shelf.solids { earlier.name != drawing.name }
     }
 
     invariant has_consecutive_rows(lines, index)
     invariant has_aligned_rows(lines, index)
-    invariant if current is some(drawing) {
-      drawing.follows(lines, index)
-    } else {
-      every i in 0..index { not is_row(lines[i]) }
-    }
+    invariant if current is :drawing(drawing) { drawing.follows(lines, index) }
 
     spec drawings = drawings_in(lines, index)
 
-    invariant drawings.size == shelf.solids.size + Int(current is not none)
+    invariant drawings.size == shelf.solids.size + Int(current is :drawing(_))
     invariant every i, solid in shelf.solids { shows(drawings[i], solid.places) }
-    invariant if current is some(drawing) {
+    invariant if current is :drawing(drawing) {
       drawing.row_count == drawings[drawings.size - 1].size
         and shows(drawings[drawings.size - 1], drawing.places)
     }
 
+    spec listings = listings_in(lines, index)
+
+    invariant (current is :listing(_)) == ends_in_chain(lines, index)
+    invariant listings.size == chains.size + Int(current is :listing(_))
+    invariant are_as_listed(chains, listings) and are_different_chains(chains)
+    invariant if current is :listing(listed) {
+      listed.name == listings[chains.size].name
+        and listed.cubes == listings[chains.size].cubes
+        and every earlier in chains { earlier.name != listed.name }
+    }
+
     line_number = index + 1
     line = whole_line.trim()
-    prove is_heading(lines[index]) == (line.words().first() == "solid")
-    prove is_row(lines[index])
-      == not (line.is_empty() or line.starts_with("//") or is_heading(lines[index]))
+    word = line.words().first()
+    prove is_heading(lines[index]) == (word == "solid")
+    prove is_chain_heading(lines[index]) == (word == "chain")
+    prove is_body(lines[index])
+      == not (line.is_empty() or line.starts_with("//") or word == "solid" or word == "chain")
     if line.starts_with("//") {
-      if edit current is some(drawing) { drawing.end_rows(:split_by_comment) }
+      if edit current is :drawing(drawing) { drawing.end_rows(:split_by_comment) }
       continue
     }
 
-    if line.words().first() == "solid" {
-      if current is some(drawing) {
+    if word == "solid" or word == "chain" {
+      if current is :drawing(drawing) {
         solid = drawing.finish()
         proof repeats_an_earlier(drawings, shelf.solids, solid)
         shelf.add(solid, drawing.heading_line)
       }
 
+      if current is :listing(listed) { chains.push(listed.finish(chains)) }
+    }
+
+    if word == "solid" {
       name = line.trim_prefix("solid").trim()
       if name.is_empty() { fail Mistake { line_number, problem: :no_name } }
       if shelf.solids.any(earlier => earlier.name == name) {
         fail Mistake { line_number, problem: :repeated_name }
       }
 
-      current = Drawing { name, heading_line: line_number }
-    } else if edit current is some(drawing) {
+      current = :drawing(Drawing { name, heading_line: line_number })
+    } else if word == "chain" {
+      name = line.trim_prefix("chain").trim()
+      if name.is_empty() { fail Mistake { line_number, problem: :no_chain_name } }
+      if chains.any(earlier => earlier.name == name) {
+        fail Mistake { line_number, problem: :repeated_chain_name }
+      }
+
+      current = :listing(Listing { name, heading_line: line_number })
+    } else if edit current is :listing(listed) {
+      if not line.is_empty() { listed.add_line(whole_line, line_number) }
+    } else if edit current is :drawing(drawing) {
       drawing.add_line(whole_line) catch problem { fail Mistake { line_number, problem } }
     } else if not line.is_empty() {
       fail Mistake { line_number, problem: :no_heading }
     }
   }
 
-  last = current else fail Mistake { line_number: 1, problem: :no_solids }
-  solid = last.finish()
-  proof repeats_an_earlier(drawings_in(lines, lines.size), shelf.solids, solid)
-  shelf.add(solid, last.heading_line)
-  shelf.solids
+  if current is :drawing(last) {
+    solid = last.finish()
+    proof repeats_an_earlier(drawings_in(lines, lines.size), shelf.solids, solid)
+    shelf.add(solid, last.heading_line)
+  }
+
+  if current is :listing(last) { chains.push(last.finish(chains)) }
+  if shelf.solids.is_empty() { fail Mistake { line_number: 1, problem: :no_solids } }
+  Contents { solids: shelf.solids, chains }
 }
 
 spec fn names_of(solids: [Solid]) -> [[u8]] { solids.map(each => each.name.bytes) }
@@ -170,22 +229,80 @@ spec fn is_heading(line: Str) -> Bool {
   line.trim().words().first() == "solid"
 }
 
-spec fn is_row(line: Str) -> Bool {
+spec fn is_chain_heading(line: Str) -> Bool {
   opaque
-  not (line.trim().is_empty() or line.trim().starts_with("//") or is_heading(line))
+
+  claim if result {
+    not line.trim().starts_with("//") and not line.trim().is_empty()
+  }
+
+  line.trim().words().first() == "chain"
+}
+
+// It's a row of a solid, or a line of a chain.
+spec fn is_body(line: Str) -> Bool {
+  opaque
+  not (line.trim().is_empty()
+    or line.trim().starts_with("//")
+    or is_heading(line)
+    or is_chain_heading(line))
+}
+
+// The last heading in the first `count` lines is a chain's.
+spec fn ends_in_chain(lines: [Str], count: Int) -> Bool {
+  decreases count
+
+  line = lines.get(count - 1) else return false
+  is_chain_heading(line) or (not is_heading(line) and ends_in_chain(lines, count - 1))
+}
+
+spec fn is_row(lines: [Str], at: Int) -> Bool {
+  opaque
+  0 <= at < lines.size and is_body(lines[at]) and not ends_in_chain(lines, at)
+}
+
+spec data Listed { name: Str, cubes: List<Drilling> }
+
+// Returns the name and the cubes of each chain in the first `count` lines.
+spec fn listings_in(lines: [Str], count: Int) -> List<Listed> {
+  decreases count
+
+  line = lines.get(count - 1) else return []
+  earlier = listings_in(lines, count - 1)
+  if is_chain_heading(line) {
+    return earlier + [Listed { name: line.trim().trim_prefix("chain").trim(), cubes: [] }]
+  }
+
+  if not is_body(line) or not ends_in_chain(lines, count - 1) { return earlier }
+  last = earlier.last() else return earlier
+  earlier.with_item_at(earlier.size - 1, Listed { ..last, cubes: last.cubes + cubes_on(line) })
+}
+
+spec fn are_as_listed(chains: [OwnChain], listings: [Listed]) -> Bool {
+  chains.size <= listings.size and every i, own in chains {
+    own.name == listings[i].name and is_threaded_as(own.chain, listings[i].cubes)
+  }
+}
+
+pub spec fn are_different_chains(chains: [OwnChain]) -> Bool {
+  every i in 0..chains.size {
+    every j in 0..i {
+      chains[j].name != chains[i].name and not chains[j].chain.is_like(chains[i].chain)
+    }
+  }
 }
 
 spec fn are_rows_of_one_solid(lines: [Str], above: Int, below: Int) -> Bool {
   0 <= above < below < lines.size
-    and is_row(lines[above])
-    and is_row(lines[below])
+    and is_row(lines, above)
+    and is_row(lines, below)
     and every i in above..below { not is_heading(lines[i]) }
 }
 
 spec fn has_consecutive_rows(lines: [Str], count: Int) -> Bool {
   every below in 0..count {
     every above in 0..below {
-      if are_rows_of_one_solid(lines, above, below) { is_row(lines[below - 1]) }
+      if are_rows_of_one_solid(lines, above, below) { is_row(lines, below - 1) }
     }
   }
 }
@@ -214,7 +331,7 @@ spec fn drawings_in(lines: [Str], count: Int) -> List<List<Str>> {
   line = lines.get(count - 1) else return []
   earlier = drawings_in(lines, count - 1)
   if is_heading(line) { return earlier + [[]] }
-  if not is_row(line) or earlier.is_empty() { return earlier }
+  if not is_row(lines, count - 1) or earlier.is_empty() { return earlier }
   earlier.with_item_at(earlier.size - 1, earlier[earlier.size - 1] + [line])
 }
 
@@ -268,12 +385,12 @@ spec fn Drawing.follows(self, lines: [Str], count: Int) -> Bool {
   1 <= @heading_line <= count <= lines.size
     and is_heading(lines[@heading_line - 1])
     and (every i in @heading_line..count {
-      if is_row(lines[i]) { is_spacing_of(@spacing, lines[i].trim_end()) }
+      if is_row(lines, i) { is_spacing_of(@spacing, lines[i].trim_end()) }
     })
     and if @row_count == 0 {
-      every i in @heading_line..count { not is_row(lines[i]) }
+      every i in @heading_line..count { not is_row(lines, i) }
     } else {
-      @ended is not none or is_row(lines[count - 1])
+      @ended is not none or is_row(lines, count - 1)
     }
 }
 

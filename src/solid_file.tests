@@ -4,7 +4,7 @@ import ./model
 fn place(layer: Size, row: Size, column: Size) -> Place { Place { layer, row, column } }
 
 test "layers are read from left to right, and solids in order" {
-  solids = parse("// Two shapes\n\nsolid Low  step\n\n##  #.\n.#  ..\n\nsolid Rod\n  ###\n")
+  solids = parse("// Two shapes\n\nsolid Low  step\n\n##  #.\n.#  ..\n\nsolid Rod\n  ###\n").solids
   expect solids.map(solid => solid.name) == ["Low  step", "Rod"]
   expect solids[0].places == [place(0, 0, 0), place(0, 0, 1), place(0, 1, 1), place(1, 0, 0)]
   expect solids[1].places == [place(0, 0, 0), place(0, 0, 1), place(0, 0, 2)]
@@ -27,7 +27,7 @@ test "any drawing gives a cube for each # and no others" (is_cube: [Bool; 60]) {
   if expected.size < 2 {
     expect parse(text) fails Mistake { line_number: 1, problem: :too_few_cubes }
   } else {
-    expect Set.of(parse(text)[0].places) == expected
+    expect Set.of(parse(text).solids[0].places) == expected
   }
 }
 
@@ -50,7 +50,7 @@ test "a solid's rows have nothing between them, whatever comes before and after"
       and mistake.line_number == 5 + stray
       and mistake.problem.message().contains("side by side")
   } else if lines.has(:row) {
-    expect parse(text)[1].size() == 2 * lines.count(line => line is :row)
+    expect parse(text).solids[1].size() == 2 * lines.count(line => line is :row)
   }
 }
 
@@ -80,7 +80,7 @@ test "rows need the same white space before each layer, and any after the last" 
   text = "solid A\n###\nsolid B\n{rows.join("\n")}"
 
   if changed == spaces {
-    expect parse(text)[1].size() == 11
+    expect parse(text).solids[1].size() == 11
   } else {
     expect parse(text) fails mistake
       and mistake.line_number == 4 + max(row, 1)
@@ -138,7 +138,7 @@ test "a file is refused just when a solid is an earlier one, moved, rotated or m
       return
     }
 
-    expect parse(text).size == number + 1
+    expect parse(text).solids.size == number + 1
   }
 }
 
@@ -147,8 +147,8 @@ test "a file from a Windows editor reads the same" {
 }
 
 test "a solid has from 2 to 64 cubes" {
-  expect parse("solid A\n##")[0].size() == 2
-  expect parse("solid A\n" + "########\n".repeat(8))[0].size() == 64
+  expect parse("solid A\n##").solids[0].size() == 2
+  expect parse("solid A\n" + "########\n".repeat(8)).solids[0].size() == 64
   expect parse("\nsolid A\n.#") fails Mistake { line_number: 2, problem: :too_few_cubes }
   expect parse("solid A\nsolid B\n##") fails Mistake { line_number: 1, problem: :too_few_cubes }
   expect parse("solid A\n" + "#####\n".repeat(13)) fails Mistake {
