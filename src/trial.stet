@@ -1,0 +1,114 @@
+// Tries each of the guide's own chains in every solid that has as many cubes.
+import parallel
+import ./board { Board }
+import ./chain { OwnChain }
+import ./explorer { Explorer, Workspace }
+import ./puzzle { Puzzle }
+import ./rating { Rater }
+import ./route { Route }
+import ./solid { Solid }
+
+pub type Reason = no_folding(solid_name: Text) | not_rated(solid_name: Text) | no_solid(cubes: Int)
+
+pub data Miss { chain_name: Text, reason: Reason }
+
+pub fn Miss.message(self) -> Text {
+  match @reason {
+    :no_folding(solid_name) => "{@chain_name} doesn't fold into {solid_name}."
+    :not_rated(solid_name) =>
+      "{@chain_name} wasn't rated in {solid_name}, but may fold into it: try a larger --effort."
+    :no_solid(cubes) => "{@chain_name} has {cubes} cubes, and no solid has that many."
+  }
+}
+
+pub type Outcome = puzzle(Puzzle) | miss(Miss)
+
+// What came of one chain.
+pub data Trial { outcomes: List<Outcome> }
+
+// There's one outcome for each solid of the chain's size, in order, or else one that says there's
+// no such solid.
+pub spec fn Trial.is_of(self, own: OwnChain, solids: [Solid]) -> Bool {
+  opaque
+  same_size = solids.filter(solid => solid.size() == own.chain.cube_count())
+  if same_size.is_empty() {
+    return @outcomes is [:miss(miss)]
+      and miss.chain_name == own.name
+      and miss.reason == :no_solid(own.chain.cube_count())
+  }
+
+  @outcomes.size == same_size.size
+    and every i, solid in same_size { @outcomes[i].is_of(own, solid) }
+}
+
+spec fn Outcome.is_of(self, own: OwnChain, solid: Solid) -> Bool {
+  match self {
+    :puzzle(puzzle) => puzzle.chain_name == own.name
+      and puzzle.route.folding.chain == own.chain
+      and puzzle.solid.value == solid
+    :miss(miss) => miss.chain_name == own.name
+      and miss.reason is :no_folding(name) | :not_rated(name)
+      and name == solid.name
+  }
+}
+
+pub fn run_all(chains: [OwnChain], solids: [Solid], effort: Size) -> List<Trial> {
+  claim result.size == chains.size and every i, own in chains { result[i].is_of(own, solids) }
+
+  parallel.map(chains, own => run(own, solids, effort))
+}
+
+fn run(own: OwnChain, solids: [Solid], effort: Size) -> Trial {
+  claim result.is_of(own, solids)
+
+  same_size = solids.filter(solid => solid.size() == own.chain.cube_count())
+  if same_size.is_empty() {
+    return Trial { outcomes: [miss_of(own, :no_solid(own.chain.cube_count()))] }
+  }
+
+  Trial { outcomes: parallel.map(same_size, solid => fold_into(own, solid, effort)) }
+}
+
+fn fold_into(own: OwnChain, solid: Solid, effort: Size) -> Outcome {
+  claim result.is_of(own, solid)
+
+  // The outcome is the rater's, for this chain in this solid. A chain is only said not to fold if
+  // the rater finished, and counted no folding.
+  claim last Rater.rate_and_fold(rater, _, rated, max_turns) returned answer
+    and rater.solid() == solid
+    and rated == own.chain
+    and max_turns == effort
+    and match result {
+      :puzzle(puzzle) => answer is some((rating, some(folding)))
+        and puzzle.rating == rating
+        and puzzle.route.folding == folding
+      :miss(Miss { reason: :no_folding(_), .. }) =>
+        answer is some((rating, _)) and rating.foldings == 0
+      :miss(_) => answer is none
+    }
+
+  explorer = Explorer.new(Board.new(solid))
+  var space = Workspace.new()
+  match Rater.new(explorer).rate_and_fold(edit space, own.chain, effort) {
+    none => miss_of(own, :not_rated(solid.name))
+    some((_, none)) => miss_of(own, :no_folding(solid.name))
+    some((rating, some(folding))) =>
+      :puzzle(Puzzle.new(Frozen.of(copy solid), Route.new(folding), rating, own.name))
+  }
+}
+
+fn miss_of(own: OwnChain, take reason: Reason) -> Outcome {
+  :miss(Miss { chain_name: own.name, reason })
+}
+
+pub fn Trial.puzzles(self) -> List<Puzzle> {
+  @outcomes.filter_map(outcome => if outcome is :puzzle(puzzle) { some(copy puzzle) } else { none })
+}
+
+pub fn Trial.misses(self) -> List<Miss> {
+  claim every outcome in @outcomes {
+    if outcome is :miss(miss) { result.has(miss) }
+  }
+
+  @outcomes.filter_map(outcome => if outcome is :miss(miss) { some(copy miss) } else { none })
+}
