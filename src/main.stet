@@ -12,7 +12,8 @@ import ./series { Goal }
 import ./sheet
 import ./solid { Solid }
 import ./solid_file { Contents }
-import ./survey { Settings, Survey }
+import ./survey { Settings, Stock, Survey }
+import ./trial { Miss, Trial }
 
 // Designs chains of wooden cubes that fold into the solids drawn in FILE, or on standard input.
 data Options {
@@ -31,16 +32,16 @@ Options is cli.Cli {
 
 type Count = Int where 1 <= it <= Size.largest(), "has to be at least 1, and at most 2^56"
 
-const solid_left_out: u8 = 1
+const something_left_out: u8 = 1
 const bad_input: u8 = 2
 const lost_output: u8 = 3
 
 // Puzzles are only made where it's proved that each gets its own chain's rating.
-claim never uses Puzzle.new except [survey.rate_few]
+claim never uses Puzzle.new except [survey.rate_few, trial.fold_into]
 
 type BadInput { message: Text }
 
-fn read_solids(file: cli.File?) -> Contents {
+fn read_contents(file: cli.File?) -> Contents {
   claim if succeeds {
     any solid_file.parse returned parsed { parsed == result }
   }
@@ -54,13 +55,13 @@ fn read_solids(file: cli.File?) -> Contents {
 
 type Outcome = surveyed(Survey) | left_out(LeftOut)
 
-fn outcome_for(solid: Solid, settings: Settings) -> Outcome {
+fn outcome_for(solid: Solid, settings: Settings, stock: Stock) -> Outcome {
   claim match result {
-    :surveyed(found) => found.is_of(solid)
-    :left_out(named) => is_fair_to(solid, named)
+    :surveyed(found) => found.is_of(solid, stock)
+    :left_out(named) => is_fair_to(solid, named) and not stock.has_puzzle_in(solid)
   }
 
-  :surveyed(survey.run(solid, settings) catch obstacle {
+  :surveyed(survey.run(solid, settings, stock) catch obstacle {
     return :left_out(LeftOut { solid_name: solid.name, obstacle })
   })
 }
@@ -72,15 +73,19 @@ spec fn is_fair_to(solid: Solid, named: LeftOut) -> Bool {
 
 // A solid that has no puzzle doesn't stop the others. They're surveyed side by side, so that no
 // core has to wait for one solid's slowest search.
-fn survey_all(solids: [Solid], settings: Settings) -> (List<Survey>, List<LeftOut>) {
+fn survey_all(solids: [Solid], settings: Settings, stock: Stock) -> (List<Survey>, List<LeftOut>) {
   claim result.0.size + result.1.size == solids.size
-  claim every solid in solids { is_accounted_for(solid, result.0, result.1) }
+  claim every solid in solids { is_accounted_for(solid, result.0, result.1, stock) }
+  claim every found in result.0 {
+    any solid in solids { found.is_of(solid, stock) }
+  }
+
   claim every named in result.1 {
-    any solid in solids { is_fair_to(solid, named) }
+    any solid in solids { is_fair_to(solid, named) and not stock.has_puzzle_in(solid) }
   }
 
   var surveys = List<Survey>(), left_out = List<LeftOut>()
-  for outcome in take parallel.map(solids, solid => outcome_for(solid, settings)) {
+  for outcome in take parallel.map(solids, solid => outcome_for(solid, settings, stock)) {
     match take outcome {
       :surveyed(each_survey) => surveys.push(each_survey)
       :left_out(solid) => left_out.push(solid)
@@ -90,14 +95,19 @@ fn survey_all(solids: [Solid], settings: Settings) -> (List<Survey>, List<LeftOu
   (surveys, left_out)
 }
 
-spec fn is_accounted_for(solid: Solid, surveys: [Survey], left_out: [LeftOut]) -> Bool {
-  (any found in surveys { found.is_of(solid) })
+spec fn is_accounted_for(
+  solid: Solid,
+  surveys: [Survey],
+  left_out: [LeftOut],
+  stock: Stock,
+) -> Bool {
+  (any found in surveys { found.is_of(solid, stock) })
     or any named in left_out { named.solid_name == solid.name }
 }
 
-fn pick_series(surveys: [Survey], goal: Goal) -> List<Puzzle> {
+fn pick_series(surveys: [Survey], stock: Stock, goal: Goal) -> List<Puzzle> {
   claim every solid: Solid {
-    if any found in surveys { found.is_of(solid) } { series.has_solid(result, solid.name) }
+    if any found in surveys { found.is_of(solid, stock) } { series.has_solid(result, solid.name) }
   }
 
   claim series.is_rising(result)
@@ -105,11 +115,18 @@ fn pick_series(surveys: [Survey], goal: Goal) -> List<Puzzle> {
     series.has_no_needless_leap(result, found.puzzles, goal.max_step)
   }
 
+  claim series.has_no_needless_leap(result, stock.puzzles, goal.max_step)
   claim every puzzle in result {
-    any found in surveys { found.puzzles.has(puzzle) }
+    stock.puzzles.has(puzzle) or any found in surveys { found.puzzles.has(puzzle) }
   }
 
-  puzzles = surveys.flat_map(each_survey => each_survey.puzzles)
+  claim if every found in surveys {
+    every puzzle in found.puzzles { not puzzle.is_own() }
+  } {
+    is_permutation(series.own_among(result), series.own_among(stock.puzzles))
+  }
+
+  puzzles = stock.puzzles + surveys.flat_map(each_survey => each_survey.puzzles)
   prove every found in surveys {
     every puzzle in found.puzzles { puzzles.has(puzzle) }
   }
@@ -118,21 +135,33 @@ fn pick_series(surveys: [Survey], goal: Goal) -> List<Puzzle> {
   series.arrange(puzzles, goal)
 }
 
-fn print_sheets(puzzles: [Puzzle], goal: Goal, surveys: [Survey], left_out: [LeftOut]) {
+fn print_sheets(
+  puzzles: [Puzzle],
+  goal: Goal,
+  surveys: [Survey],
+  left_out: [LeftOut],
+  misses: [Miss],
+) {
   claim if succeeds {
-    io.printed() == write_sheets(puzzles, goal, surveys, left_out)
+    io.printed() == write_sheets(puzzles, goal, surveys, left_out, misses)
   }
 
-  sheets = write_sheets(puzzles, goal, surveys, left_out)
+  sheets = write_sheets(puzzles, goal, surveys, left_out, misses)
   io.with_stdout(add => add(sheets))
 }
 
 // A form feed starts each sheet on a new page.
-fn write_sheets(puzzles: [Puzzle], goal: Goal, surveys: [Survey], left_out: [LeftOut]) -> Text {
-  claim result.starts_with(overview.write(puzzles, goal, surveys, left_out))
+fn write_sheets(
+  puzzles: [Puzzle],
+  goal: Goal,
+  surveys: [Survey],
+  left_out: [LeftOut],
+  misses: [Miss],
+) -> Text {
+  claim result.starts_with(overview.write(puzzles, goal, surveys, left_out, misses))
   claim every at, puzzle in puzzles { result.contains(sheet.write(puzzle, at + 1, puzzles.size)) }
 
-  var text = overview.write(puzzles, goal, surveys, left_out)
+  var text = overview.write(puzzles, goal, surveys, left_out, misses)
   for at, puzzle in puzzles {
     add_page(edit text, sheet.write(puzzle, at + 1, puzzles.size))
   }
@@ -155,7 +184,7 @@ fn report(exit_code: u8, message: Str) -> u8 {
 }
 
 fn name_left_out(left_out: [LeftOut]) -> u8 {
-  claim result == if left_out.is_empty() { 0 } else { solid_left_out }
+  claim result == if left_out.is_empty() { 0 } else { something_left_out }
   claim every solid in left_out { is_named_as_left_out(solid.solid_name) }
   claim before report(_, message) {
     any solid in left_out { message == solid.message() }
@@ -165,7 +194,7 @@ fn name_left_out(left_out: [LeftOut]) -> u8 {
   for at, solid in left_out {
     invariant every i in 0..at { is_named_as_left_out(left_out[i].solid_name) }
 
-    exit_code = report(solid_left_out, solid.message())
+    exit_code = report(something_left_out, solid.message())
   }
 
   exit_code
@@ -175,33 +204,78 @@ spec fn is_named_as_left_out(name: Str) -> Bool {
   any report(_, message) returned _ { message.starts_with("{name} is left out") }
 }
 
+// Reports the notes of each chain that gave no puzzle, and tells whether there was such a chain.
+fn name_unused_chains(trials: [Trial]) -> Bool {
+  claim result == any tried in trials { not tried.has_puzzle() }
+  claim every tried in trials { tried.has_puzzle() or has_reported(tried.misses()) }
+
+  unused = trials.filter(tried => not tried.has_puzzle())
+  for miss in trial.misses_of(unused) { _ = report(something_left_out, miss.message()) }
+
+  not unused.is_empty()
+}
+
+spec fn has_reported(misses: [Miss]) -> Bool {
+  every miss in misses {
+    any report(_, message) returned _ { message == miss.message() }
+  }
+}
+
 spec fn has_printed_sheet(name: Str) -> Bool {
-  any print_sheets(puzzles, _, _, _) returned _ { series.has_solid(puzzles, name) }
+  any print_sheets(puzzles, _, _, _, _) returned _ { series.has_solid(puzzles, name) }
 }
 
 fn main() -> u8 {
   // Each solid in the file gets a sheet, or else it's named and the exit code isn't 0.
   claim cli.read<Options> called
-  claim after cli.read<Options> returned _ { read_solids called }
+  claim after cli.read<Options> returned _ { read_contents called }
   claim if result != lost_output {
-    after read_solids returned file {
+    after read_contents returned file {
       every solid in file.solids {
         has_printed_sheet(solid.name)
-          or (is_named_as_left_out(solid.name) and result == solid_left_out)
+          or (is_named_as_left_out(solid.name) and result == something_left_out)
       }
     }
   }
 
   // The series that's printed is the one that was picked, from all of the surveys.
-  claim before print_sheets(puzzles, goal, surveys, left_out) {
-    puzzles == pick_series(surveys, goal)
-      and any survey_all returned outcomes { outcomes.0 == surveys and outcomes.1 == left_out }
+  claim before print_sheets(puzzles, goal, surveys, left_out, _) {
+    any survey_all(_, _, stock) returned outcomes {
+      outcomes.0 == surveys
+        and outcomes.1 == left_out
+        and puzzles == pick_series(surveys, stock, goal)
+    }
   }
+
+  // Each chain in the file is tried in the file's solids, and the surveys are told what came of it.
+  claim before trial.run_all(chains, solids, _) {
+    any read_contents returned file { file.chains == chains and file.solids == solids }
+  }
+
+  claim before survey_all(_, _, stock) {
+    any trial.run_all(chains, _, _) returned trials {
+      stock.chains == chains and stock.puzzles == trial.puzzles_of(trials)
+    }
+  }
+
+  // Each puzzle that they gave gets just one sheet, and each miss gets just one note.
+  claim before print_sheets(puzzles, _, _, _, misses) {
+    any trial.run_all returned trials {
+      is_permutation(series.own_among(puzzles), series.own_among(trial.puzzles_of(trials)))
+        and misses == trial.misses_of(trials)
+    }
+  }
+
+  claim after trial.run_all returned trials {
+    print_sheets called or trial.puzzles_of(trials).is_empty()
+  }
+
+  claim after trial.run_all returned trials { name_unused_chains(trials) returned _ }
 
   // The solids that are surveyed are the ones in the file, and the reasons that are given for
   // leaving any out are the surveys' own.
-  claim before survey_all(solids, _) {
-    any read_solids returned file { file.solids == solids }
+  claim before survey_all(solids, _, _) {
+    any read_contents returned file { file.solids == solids }
   }
 
   claim before name_left_out(left_out) {
@@ -213,17 +287,17 @@ fn main() -> u8 {
     result
       == if print_sheets failed _ {
         lost_output
-      } else if outcomes.1.is_empty() {
+      } else if outcomes.1.is_empty() and name_unused_chains returned false {
         0
       } else {
-        solid_left_out
+        something_left_out
       }
   }
 
-  claim after read_solids returned _ { survey_all returned _ }
+  claim after read_contents returned _ { survey_all returned _ }
 
   // Each option sets what it says.
-  claim before survey_all(_, settings) {
+  claim before survey_all(_, settings, _) {
     any cli.read<Options> returned given {
       settings.tries == given.tries
         and settings.effort == given.effort
@@ -232,14 +306,18 @@ fn main() -> u8 {
     }
   }
 
-  claim before print_sheets(_, goal, _, _) {
+  claim before trial.run_all(_, _, effort) {
+    any cli.read<Options> returned given { effort == given.effort }
+  }
+
+  claim before print_sheets(_, goal, _, _, _) {
     any cli.read<Options> returned given {
       goal.length == given.puzzles and goal.max_step == given.step
     }
   }
 
   options = cli.read<Options>("cubechains") catch e { return cli.report(e) }
-  contents = read_solids(options.file) catch e { return report(bad_input, e.message) }
+  contents = read_contents(options.file) catch e { return report(bad_input, e.message) }
   settings = Settings {
     tries: options.tries,
     effort: options.effort,
@@ -247,12 +325,16 @@ fn main() -> u8 {
     seed: options.seed,
   }
 
-  (surveys, left_out) = survey_all(contents.solids, settings)
-  exit_code = name_left_out(left_out)
+  trials = trial.run_all(contents.chains, contents.solids, options.effort)
+  stock = Stock { chains: contents.chains, puzzles: trial.puzzles_of(trials) }
+  (surveys, left_out) = survey_all(contents.solids, settings, stock)
+  var exit_code = name_left_out(left_out)
+  if name_unused_chains(trials) { exit_code = something_left_out }
   if surveys.is_empty() { return exit_code }
 
   goal = Goal { length: options.puzzles, max_step: options.step }
-  print_sheets(pick_series(surveys, goal), goal, surveys, left_out) catch e {
+  puzzles = pick_series(surveys, stock, goal)
+  print_sheets(puzzles, goal, surveys, left_out, trial.misses_of(trials)) catch e {
     return report(lost_output, "the output is incomplete: {e.text()}")
   }
 

@@ -1,9 +1,14 @@
 // These tests run the real main on a simulated machine.
 import server/scenarios { CommandResult, run_command, start_command }
+import ./chain { Chain, Joint }
+import ./model
 
 const brick = "solid Brick\n### ###\n### ###\n"
 const steps = "solid Steps\n### ##. #..\n### ##. #..\n"
 const tee = "solid Tee\n###\n.#.\n"
+
+const red =
+  "chain Red\nend straight elbow elbow straight elbow straight elbow elbow\nelbow elbow end\n"
 
 const tee_message = "Tee is left out: no chain can fill it, since on a chessboard's colors it has too many cubes of one"
 
@@ -157,7 +162,6 @@ test "a shape that's drawn twice is refused" with scenarios {
 }
 
 test "a mistake in a chain is refused" with scenarios {
-  red = "chain Red\nend straight elbow elbow straight elbow straight elbow elbow\nelbow elbow end\n"
   crimson =
     "chain Crimson\nend elbow elbow elbow elbow straight elbow straight elbow\nelbow straight end\n"
   with_tool(() => {
@@ -165,6 +169,91 @@ test "a mistake in a chain is refused" with scenarios {
       == refusal("line 7: this chain is the same as Red, one way round or the other")
     expect run_command("", input: "{steps}chain Red\n1 end  2 straight  3 elbow\n5 elbow  6 end\n")
       == refusal("line 6: a number in a chain has to be that of the next cube, counting from 1")
+  })
+}
+
+test "a solid with one of the guide's puzzles stays, whatever the search finds" with scenarios {
+  with_tool(() => {
+    too_easy = run_command("--tries 200 --easiest 1000", input: steps + red)
+    expect too_easy.exit_code == 0 and too_easy.stdout.contains("PUZZLE 1 OF 1: Steps, with Red")
+    expect too_easy.stdout.contains("- Steps: 12 chains found and rated.")
+
+    none_new = run_command(
+      "--tries 5",
+      input: "solid Ell\n###\n#..\nchain Oak\nend {each("straight elbow", "elbow straight")} end",
+    )
+    expect none_new.exit_code == 0 and none_new.stdout.contains("PUZZLE 1 OF 1: Ell, with Oak")
+    expect none_new.stdout.contains("- Ell: 1 chain found and rated.")
+
+    none_found = run_command(
+      "--tries 5 --effort 6",
+      input: "solid Rod\n##########\nchain Oak\nend {"straight ".repeat(8)} end",
+    )
+    expect none_found.exit_code == 0 and none_found.stdout.contains("PUZZLE 1 OF 1: Rod, with Oak")
+    expect none_found.stdout.contains("- Rod: 0 chains found and rated.")
+  })
+}
+
+test "a chain with no puzzle is reported, even when there are no sheets" with scenarios {
+  with_tool(() => {
+    expect run_command("", input: "{tee}{red}chain Oak\nend elbow elbow end") == CommandResult {
+      exit_code: 1,
+      stderr: """
+        cubechains: {tee_message}
+        cubechains: Red has 12 cubes, and no solid has that many.
+        cubechains: Oak doesn't fold into Tee.
+
+        """,
+    }
+  })
+}
+
+type Straights = List<[u8; 3]> where 1 <= it.size <= 5
+
+// Returns different chains, mostly of 12 cubes, with so few straights that many of them fold.
+fn chains_with(straights: Straights) -> List<Chain> {
+  var chains = List<Chain>()
+  for places in straights {
+    joints = List.filled_by([10, 10, 10, 10, 4, 2, 0][places[0] % 7], i => {
+      if places.any(at => at % 16 == i) { Joint.straight } else { :elbow }
+    })
+
+    if not chains.has(Chain { joints: joints.reversed() }) { chains.push_unique(Chain { joints }) }
+  }
+
+  chains
+}
+
+test "in any file, each chain gets just one sheet or note for each solid of its size" (
+  samples: Samples,
+  straights: Straights,
+  effort: u8,
+) with scenarios {
+  chains = chains_with(straights)
+  var input = file_of(Set.of(samples).keys())
+  solids = solid_file.parse(input).solids
+  for i, chain in chains {
+    input.add("chain C{i}\nend {chain.joints.map(joint => joint.name).join(" ")} end\n")
+  }
+
+  with_tool(() => {
+    result = run_command("-n 2 --tries 12 --effort {2 * Int(effort) + 1}", input: input)
+    notes = if result.stdout.is_empty() { result.stderr } else { result.stdout }
+    expect result.exit_code == u8(not result.stderr.is_empty())
+
+    for i, chain in chains {
+      expect notes.count("C{i} has {chain.cube_count()} cubes")
+        == Int(solids.all(solid => solid.size() != chain.cube_count()))
+      expect result.stderr.contains("C{i} ") == not result.stdout.contains(", with C{i}\n")
+      for solid in solids {
+        sheets = result.stdout.count(": {solid.name}, with C{i}\n")
+        denials = notes.count("C{i} doesn't fold into {solid.name}.")
+        doubts = notes.count("C{i} wasn't rated in {solid.name},")
+        expect sheets + denials + doubts == Int(solid.size() == chain.cube_count())
+        expect denials == 0 or model.foldings_of(solid, chain, 1_000_000)?.size == 0
+        expect sheets == 0 or not result.stderr.contains("{solid.name} is left out")
+      }
+    }
   })
 }
 

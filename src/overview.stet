@@ -6,6 +6,7 @@ import ./puzzle { Puzzle }
 import ./series { Goal, is_big_step, step_between }
 import ./sheet { clearance_warning, counted }
 import ./survey { Obstacle, Survey }
+import ./trial { Miss }
 
 const page_width = 80.0
 
@@ -17,7 +18,13 @@ pub fn LeftOut.message(self) -> Text {
   "{@solid_name} is left out: {@obstacle.message}"
 }
 
-pub fn write(puzzles: [Puzzle], goal: Goal, surveys: [Survey], left_out: [LeftOut]) -> Text {
+pub fn write(
+  puzzles: [Puzzle],
+  goal: Goal,
+  surveys: [Survey],
+  left_out: [LeftOut],
+  misses: [Miss],
+) -> Text {
   claim result.ends_with("{clearance_warning}\n")
 
   // It names each solid that's left out, and each step that isn't small.
@@ -28,9 +35,12 @@ pub fn write(puzzles: [Puzzle], goal: Goal, surveys: [Survey], left_out: [LeftOu
     }
   }
 
+  claim every miss in misses { result.contains(miss_note(miss)) }
+
   notes = left_out.map(solid => left_out_note(solid))
     + shortcomings(puzzles, goal)
     + surveys.map(survey => bullet(coverage(survey)))
+    + misses.map(miss => miss_note(miss))
   page_of(lists(puzzles), notes)
 }
 
@@ -105,6 +115,8 @@ fn shortcomings(puzzles: [Puzzle], goal: Goal) -> List<Text> {
 }
 
 pub fn left_out_note(solid: LeftOut) -> Text { bullet("{solid.message()}.") }
+
+pub fn miss_note(miss: Miss) -> Text { bullet(miss.message()) }
 
 pub fn big_step_note(number: Int, goal: Goal) -> Text {
   bullet(

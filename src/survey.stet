@@ -2,7 +2,7 @@
 import parallel
 import random
 import ./board { Board }
-import ./chain { Chain }
+import ./chain { Chain, OwnChain }
 import ./chain_search { Finder }
 import ./explorer { Explorer, Workspace }
 import ./folding { can_be_filled }
@@ -25,6 +25,30 @@ pub data Settings {
   seed: Int,
 }
 
+// The guide's own chains, and the puzzles that they gave.
+pub data Stock { chains: List<OwnChain> = [], puzzles: List<Puzzle> = [] }
+
+pub fn Stock.has_puzzle_in(self, solid: Solid) -> Bool {
+  claim if result { can_be_filled(solid) }
+
+  @puzzles.any(puzzle => puzzle.solid.value == solid)
+}
+
+pub spec fn Stock.has_chain(self, chain: Chain) -> Bool {
+  opaque
+  any own in @chains {
+    own.chain.joints == chain.joints or own.chain.joints == chain.joints.reversed()
+  }
+}
+
+fn Stock.has_chain_of(self, puzzle: Puzzle) -> Bool {
+  claim result == @has_chain(puzzle.route.folding.chain)
+
+  if @chains.is_empty() { return false }  // This saves unpacking the folding.
+  chain = puzzle.folding().chain
+  @chains.any(own => own.chain.is_like(chain))
+}
+
 pub table Obstacle | message: Str {
   in_pieces        | "no chain can fill it, since its cubes aren't all joined face to face"
   unbalanced       | "no chain can fill it, since on a chessboard's colors it has too many cubes of one"
@@ -45,18 +69,24 @@ pub data Survey {
   solid_name: Text,
   found: Size = 0,  // how many different chains, counting one that's turned end for end once
   rated: Size = 0,  // how many of those could be rated with the effort allowed
-  puzzles: List<Puzzle> = [],  // one for each difficulty, from the easiest
+  puzzles: List<Puzzle> = [],  // a new one for each difficulty, from the easiest
 }
 
-// It has a puzzle, and they all fold into this solid.
-pub spec fn Survey.is_of(self, solid: Solid) -> Bool {
+// It has a puzzle, unless the guide has. They all fold into this solid, and all their chains are
+// new.
+pub spec fn Survey.is_of(self, solid: Solid, stock: Stock) -> Bool {
   @solid_name == solid.name
-    and not @puzzles.is_empty()
-    and every puzzle in @puzzles { puzzle.solid.value == solid }
+    and (not @puzzles.is_empty() or stock.has_puzzle_in(solid))
+    and every puzzle in @puzzles { puzzle.solid.value == solid and is_new(puzzle, stock) }
 }
 
-pub fn run(solid: Solid, settings: Settings) -> Survey {
-  claim if succeeds { result.is_of(solid) }
+pub spec fn is_new(puzzle: Puzzle, stock: Stock) -> Bool {
+  not puzzle.is_own() and not stock.has_chain(puzzle.route.folding.chain)
+}
+
+pub fn run(solid: Solid, settings: Settings, stock: Stock = Stock {}) -> Survey {
+  claim if succeeds { result.is_of(solid, stock) }
+  claim if stock.has_puzzle_in(solid) { succeeds }
 
   // Nobody is told that a solid can't be filled when it can.
   claim if fails obstacle and can_be_filled(solid) { obstacle.leaves_hope() }
@@ -67,19 +97,27 @@ pub fn run(solid: Solid, settings: Settings) -> Survey {
   if board.starts_by_parity() == 0 { fail Obstacle.unbalanced }
 
   explorer = Explorer.new(board)
-  collect(Frozen.of(copy solid), Finder.new(explorer), Rater.new(explorer), settings)
+  collect(Frozen.of(copy solid), Finder.new(explorer), Rater.new(explorer), settings, stock)
 }
 
-fn collect(solid: Frozen<Solid>, finder: Finder, rater: Rater, settings: Settings) -> Survey {
+fn collect(
+  solid: Frozen<Solid>,
+  finder: Finder,
+  rater: Rater,
+  settings: Settings,
+  stock: Stock,
+) -> Survey {
   proved require finder.solid() == solid.value and rater.solid() == solid.value
-  claim if succeeds { result.is_of(solid.value) }
+  claim if succeeds { result.is_of(solid.value, stock) }
+  claim if stock.has_puzzle_in(solid.value) { succeeds }
   claim if fails obstacle and can_be_filled(solid.value) { obstacle.leaves_hope() }
 
-  // Of the chains that are rated and aren't too easy, one of each difficulty is kept.
+  // Of the new chains that are rated and aren't too easy, one of each difficulty is kept.
   claim if succeeds {
     every rate_batch returned batch {
       every puzzle in batch {
         puzzle.difficulty() < settings.easiest
+          or stock.has_chain(puzzle.route.folding.chain)
           or has_difficulty(result.puzzles, puzzle.difficulty())
       }
     }
@@ -91,10 +129,15 @@ fn collect(solid: Frozen<Solid>, finder: Finder, rater: Rater, settings: Setting
 
   var seen_chains = Set<u64>(), rated: Size = 0, kept = Selection {}
   for first in 0..settings.tries by batch_size {
-    invariant every puzzle in kept.puzzles { puzzle.solid.value == solid.value }
+    invariant every puzzle in kept.puzzles {
+      puzzle.solid.value == solid.value and is_new(puzzle, stock)
+    }
+
     invariant every rate_batch returned batch {
       every puzzle in batch {
-        puzzle.difficulty() < settings.easiest or kept.difficulties.has(puzzle.difficulty())
+        puzzle.difficulty() < settings.easiest
+          or stock.has_chain(puzzle.route.folding.chain)
+          or kept.difficulties.has(puzzle.difficulty())
       }
     }
 
@@ -105,16 +148,19 @@ fn collect(solid: Frozen<Solid>, finder: Finder, rater: Rater, settings: Setting
 
     puzzles = rate_batch(rater, solid, fresh, settings.effort)
     rated += puzzles.size
-    kept.add(puzzles, settings.easiest)
+    kept.add(puzzles, settings.easiest, stock)
   }
 
-  if seen_chains.is_empty() { fail Obstacle.none_found }
-  if rated == 0 { fail Obstacle.none_rated }
-  if kept.puzzles.is_empty() { fail Obstacle.all_too_easy }
+  if kept.puzzles.is_empty() and not stock.has_puzzle_in(solid.value) {
+    if seen_chains.is_empty() { fail Obstacle.none_found }
+    if rated == 0 { fail Obstacle.none_rated }
+    fail Obstacle.all_too_easy
+  }
+
   Survey { solid_name: solid.name, found: seen_chains.size, rated, puzzles: kept.from_easiest() }
 }
 
-// The first puzzle of each difficulty.
+// The first new puzzle of each difficulty.
 type Selection { puzzles: List<Puzzle> = [], difficulties: Set<Int> = Set() }
   claim every difficulty in @difficulties { has_difficulty(@puzzles, difficulty) }
 
@@ -122,17 +168,24 @@ spec fn has_difficulty(puzzles: [Puzzle], difficulty: Int) -> Bool {
   any puzzle in puzzles { puzzle.difficulty() == difficulty }
 }
 
-fn Selection.add(edit self, batch: [Puzzle], easiest: Size) {
-  claim every puzzle in @puzzles { (old @puzzles).has(puzzle) or batch.has(puzzle) }
+fn Selection.add(edit self, batch: [Puzzle], easiest: Size, stock: Stock) {
+  claim every puzzle in @puzzles {
+    (old @puzzles).has(puzzle)
+      or (batch.has(puzzle) and not stock.has_chain(puzzle.route.folding.chain))
+  }
+
   claim every difficulty in old @difficulties { @difficulties.has(difficulty) }
   claim every puzzle in batch {
-    puzzle.difficulty() < easiest or @difficulties.has(puzzle.difficulty())
+    puzzle.difficulty() < easiest
+      or stock.has_chain(puzzle.route.folding.chain)
+      or @difficulties.has(puzzle.difficulty())
   }
 
   for puzzle in batch {
-    if puzzle.difficulty() >= easiest and @difficulties.add(puzzle.difficulty()) {
-      @puzzles.push(puzzle)
-    }
+    if puzzle.difficulty() < easiest or @difficulties.has(puzzle.difficulty()) { continue }
+    if stock.has_chain_of(puzzle) { continue }
+    _ = @difficulties.add(puzzle.difficulty())
+    @puzzles.push(puzzle)
   }
 }
 
@@ -177,7 +230,7 @@ fn find_one(finder: Finder, take rng: random.Rng, effort: Size) -> Found? {
 fn rate_batch(rater: Rater, solid: Frozen<Solid>, batch: [Found], effort: Size) -> List<Puzzle> {
   proved require rater.solid() == solid.value
   proved require every found in batch { found.route.folding.solid == solid.value }
-  claim every puzzle in result { puzzle.solid.value == solid.value }
+  claim every puzzle in result { puzzle.solid.value == solid.value and not puzzle.is_own() }
 
   parallel
     .map(batch.chunks(chains_per_workspace).list(), few => rate_few(rater, solid, few, effort))
@@ -187,7 +240,7 @@ fn rate_batch(rater: Rater, solid: Frozen<Solid>, batch: [Found], effort: Size) 
 fn rate_few(rater: Rater, solid: Frozen<Solid>, few: [Found], effort: Size) -> List<Puzzle> {
   proved require rater.solid() == solid.value
   proved require every found in few { found.route.folding.solid == solid.value }
-  claim every puzzle in result { puzzle.solid.value == solid.value }
+  claim every puzzle in result { puzzle.solid.value == solid.value and not puzzle.is_own() }
 
   // A folding gets the rating of its own chain, in its own solid.
   claim before Puzzle.new(_, route, rating) {

@@ -2,7 +2,7 @@ import ./folding { Folding }
 import ./model
 import ./plain_rating
 import ./rating { Rating }
-import ./samples { block, drawn }
+import ./samples { block, drawn, spelled }
 
 const usual = Settings { tries: 300, effort: 100_000, easiest: 0, seed: 1 }
 
@@ -57,6 +57,29 @@ test "each puzzle has its own chain's rating, though some chains in between coul
 test "chains below the easiest that's wanted are left out" {
   all = difficulties(run(block(2, 2, 3), usual))
   expect difficulties(run(block(2, 2, 3), Settings { ..usual, easiest: all[3] })) == all[3..]
+}
+
+test "the guide's own chains are counted, but aren't offered as new" {
+  solid = block(2, 2, 3)
+  plain = run(solid, usual)
+  is_reversed = each(false, true)
+  offered = plain.puzzles.map(puzzle => puzzle.folding().chain)
+  chains = offered.map(chain => OwnChain {
+    name: "Red",
+    chain: if is_reversed { chain.reversed() } else { chain },
+  })
+
+  survey = run(solid, usual, Stock { chains })
+  expect survey.found == plain.found and survey.rated == plain.rated
+  for puzzle in survey.puzzles {
+    chain = puzzle.folding().chain
+    expect not offered.has(chain) and not offered.has(chain.reversed())
+  }
+}
+
+test "a longer chain with its elbows in the same places doesn't keep a new one out" {
+  stock = Stock { chains: [OwnChain { name: "Red", chain: spelled("ESS") }] }
+  expect run(drawn("###\n#.."), usual, stock).puzzles.size == 1
 }
 
 test "a solid with no puzzle fails with the reason" {

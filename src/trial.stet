@@ -101,7 +101,13 @@ fn miss_of(own: OwnChain, take reason: Reason) -> Outcome {
   :miss(Miss { chain_name: own.name, reason })
 }
 
-pub fn Trial.puzzles(self) -> List<Puzzle> {
+pub fn puzzles_of(trials: [Trial]) -> List<Puzzle> { trials.flat_map(trial => trial.puzzles()) }
+
+pub fn misses_of(trials: [Trial]) -> List<Miss> { trials.flat_map(trial => trial.misses()) }
+
+pub fn Trial.has_puzzle(self) -> Bool { @outcomes.any(outcome => outcome is :puzzle(_)) }
+
+fn Trial.puzzles(self) -> List<Puzzle> {
   @outcomes.filter_map(outcome => if outcome is :puzzle(puzzle) { some(copy puzzle) } else { none })
 }
 
