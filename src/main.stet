@@ -18,10 +18,11 @@ import ./trial { Miss, Trial }
 // Designs chains of wooden cubes that fold into the solids drawn in FILE, or on standard input.
 data Options {
   file: cli.File?,
-  puzzles: Count = 8,  // how many puzzles; more are added if small steps need them to reach a solid
+  // how many puzzles; more are added to reach each solid and each of your chains
+  puzzles: Count = 8,
   step: Count = 100,  // how many percent harder a puzzle may be than the one before
   easiest: Size = 0,  // the least difficulty to use, in wrong turns for each folding
-  tries: Count = 1000,  // how many times to look for a chain in each solid
+  tries: Size = 1000,  // how many times to look for a chain in each solid; 0 uses only your own
   effort: Count = 1_000_000,  // the most partial paths to search in finding or rating one chain
   seed: Int = 1,  // another number gives other chains
 }
@@ -229,7 +230,7 @@ fn main() -> u8 {
   // Each solid in the file gets a sheet, or else it's named and the exit code isn't 0.
   claim cli.read<Options> called
   claim after cli.read<Options> returned _ { read_contents called }
-  claim if result != lost_output {
+  claim if result != lost_output and result != bad_input {
     after read_contents returned file {
       every solid in file.solids {
         has_printed_sheet(solid.name)
@@ -294,7 +295,14 @@ fn main() -> u8 {
       }
   }
 
-  claim after read_contents returned _ { survey_all returned _ }
+  // A file that's been read is only refused if there's no chain to try, and none to look for.
+  claim after read_contents returned file {
+    survey_all returned _ or (result == bad_input and file.chains.is_empty())
+  }
+
+  claim not (read_contents returned _)
+    or survey_all returned _
+    or any cli.read<Options> returned given { given.tries == 0 }
 
   // Each option sets what it says.
   claim before survey_all(_, settings, _) {
@@ -318,6 +326,10 @@ fn main() -> u8 {
 
   options = cli.read<Options>("cubechains") catch e { return cli.report(e) }
   contents = read_contents(options.file) catch e { return report(bad_input, e.message) }
+  if options.tries == 0 and contents.chains.is_empty() {
+    return cli.report(cli.invalid("cubechains", "--tries: has to be at least 1, and at most 2^56"))
+  }
+
   settings = Settings {
     tries: options.tries,
     effort: options.effort,

@@ -208,6 +208,25 @@ test "a chain with no puzzle is reported, even when there are no sheets" with sc
   })
 }
 
+test "with no tries, only the guide's own chains are used, so there have to be some"
+    with scenarios {
+  with_tool(() => {
+    result = run_command("--tries 0", input: tee + brick + steps + red)
+    expect result.exit_code == 1 and result.stderr == """
+      cubechains: Tee is left out: none of your chains gave a puzzle in it
+      cubechains: Brick is left out: none of your chains gave a puzzle in it
+
+      """
+    expect result.stdout.contains("- Brick is left out: none of your chains gave a puzzle in it.")
+    expect result.stdout.contains("PUZZLE 1 OF 1: Steps, with Red")
+    expect not result.stdout.contains("- Steps:")
+
+    expect run_command("shelf --tries 0")
+      == refusal("--tries: has to be at least 1, and at most 2^56 (see --help)")
+    expect run_command("--tries -1", input: steps + red).exit_code == 2
+  })
+}
+
 type Straights = List<[u8; 3]> where 1 <= it.size <= 5
 
 // Returns different chains, mostly of 12 cubes, with so few straights that many of them fold.
@@ -228,7 +247,9 @@ test "in any file, each chain gets just one sheet or note for each solid of its 
   samples: Samples,
   straights: Straights,
   effort: u8,
+  is_searching: Bool,
 ) with scenarios {
+  options = "-n 2 --tries {12 * Int(is_searching)} --effort {2 * Int(effort) + 1}"
   chains = chains_with(straights)
   var input = file_of(Set.of(samples).keys())
   solids = solid_file.parse(input).solids
@@ -237,7 +258,7 @@ test "in any file, each chain gets just one sheet or note for each solid of its 
   }
 
   with_tool(() => {
-    result = run_command("-n 2 --tries 12 --effort {2 * Int(effort) + 1}", input: input)
+    result = run_command(options, input: input)
     notes = if result.stdout.is_empty() { result.stderr } else { result.stdout }
     expect result.exit_code == u8(not result.stderr.is_empty())
 
@@ -694,5 +715,262 @@ test "chains with no puzzle are reported, and the rest goes ahead" with scenario
       cubes that fit in the finished solid may block each other on the way there.
 
       """
+  })
+}
+
+test "a bought chain is rated" with scenarios {
+  input = """
+    solid Cube
+    ###  ###  ###
+    ###  ###  ###
+    ###  ###  ###
+
+    chain Bought snake
+    end straight elbow straight elbow straight elbow straight elbow
+    elbow elbow elbow straight elbow straight elbow elbow elbow
+    straight elbow elbow straight elbow elbow elbow straight end
+
+    """
+
+  with_tool(() => {
+    result = run_command("--tries 0 -n 1", input: input)
+    expect result.exit_code == 0 and result.stderr == ""
+    expect result.stdout == """
+      FOLDING CHAINS OF CUBES, FROM EASY TO HARD
+
+      No.  Solid                    Cubes  Wrong turns  Foldings  Difficulty  Step
+        1  Cube, with Bought snake     27          137         1         137
+
+      A wrong turn fits in the solid, but leads to no folding. Difficulty is the wrong
+      turns for each folding. Rotated, mirrored and end-for-end copies count once.
+
+      DRILLING LIST FOR THE WHOLE SERIES
+      End       0  Drill right through, and widen one opening to hide a knot.
+      Straight  0  Drill right through, from one face to the opposite one.
+      Elbow     0  Drill to the center from two faces that share an edge.
+
+      NOTES
+
+      Clearance while folding hasn't been checked and should be tried by hand:
+      cubes that fit in the finished solid may block each other on the way there.
+
+      \u{c}PUZZLE 1 OF 1: Cube, with Bought snake
+      Difficulty 137, from 137 wrong turns and 1 folding.
+
+      DRILLING LIST
+      End        2  Drill right through, and widen one opening to hide a knot.
+      Straight   9  Drill right through, from one face to the opposite one.
+      Elbow     16  Drill to the center from two faces that share an edge.
+
+      THREADING LIST
+      Thread the cubes in this order. The cord is 27 cubes long, plus two knots.
+       1 end          2 straight     3 elbow        4 straight     5 elbow
+       6 straight     7 elbow        8 straight     9 elbow       10 elbow
+      11 elbow       12 elbow       13 straight    14 elbow       15 straight
+      16 elbow       17 elbow       18 elbow       19 straight    20 elbow
+      21 elbow       22 straight    23 elbow       24 elbow       25 elbow
+      26 straight    27 end
+
+      LAYER DRAWINGS
+      Seen from above, bottom layer first. Lines show the cord within a layer.
+      After a cube marked ^ it goes up a layer, and after one marked v it goes down.
+
+      Layer 1          Layer 2          Layer 3
+       1--- 2--- 3     16^--15---14     17   24---25
+                 |                |      |    |    |
+      20---21^   4     19v  22^  13     18v  23   26
+                 |                |                |
+       7^-- 6--- 5      8^  11---12      9---10v  27
+
+      Clearance while folding hasn't been checked and should be tried by hand:
+      cubes that fit in the finished solid may block each other on the way there.
+
+      """
+  })
+}
+
+test "each chain is tried in each solid, and ties keep the file's order" with scenarios {
+  input = """
+    chain Red
+    // pasted from last year's sheet
+     1 end          2 straight     3 elbow        4 elbow        5 straight
+     6 elbow        7 straight     8 elbow        9 elbow       10 elbow
+    11 elbow       12 end
+
+    solid Brick
+    ###  ###
+    ###  ###
+    solid Steps
+    ###  ##.  #..
+    ###  ##.  #..
+    chain Blue
+    end elbow elbow elbow elbow elbow elbow elbow straight
+    elbow elbow end
+    solid Tray
+    ####
+    ####
+    ####
+
+    """
+
+  with_tool(() => {
+    result = run_command("--tries 0 -n 1", input: input)
+    expect result.exit_code == 0 and result.stderr == ""
+    expect result.stdout == """
+      FOLDING CHAINS OF CUBES, FROM EASY TO HARD
+
+      No.  Solid             Cubes  Wrong turns  Foldings  Difficulty  Step
+        1  Tray, with Red       12           52         1          52
+        2  Brick, with Blue     12          131         2          66  +27%
+        3  Steps, with Red      12           74         1          74  +13%
+        4  Steps, with Blue     12          148         2          74   +0%
+
+      A wrong turn fits in the solid, but leads to no folding. Difficulty is the wrong
+      turns for each folding. Rotated, mirrored and end-for-end copies count once.
+
+      DRILLING LIST FOR THE WHOLE SERIES
+      End       0  Drill right through, and widen one opening to hide a knot.
+      Straight  0  Drill right through, from one face to the opposite one.
+      Elbow     0  Drill to the center from two faces that share an edge.
+
+      NOTES
+      - Red doesn't fold into Brick.
+      - Blue doesn't fold into Tray.
+
+      Clearance while folding hasn't been checked and should be tried by hand:
+      cubes that fit in the finished solid may block each other on the way there.
+
+      \u{c}PUZZLE 1 OF 4: Tray, with Red
+      Difficulty 52, from 52 wrong turns and 1 folding.
+
+      DRILLING LIST
+      End       2  Drill right through, and widen one opening to hide a knot.
+      Straight  3  Drill right through, from one face to the opposite one.
+      Elbow     7  Drill to the center from two faces that share an edge.
+
+      THREADING LIST
+      Thread the cubes in this order. The cord is 12 cubes long, plus two knots.
+       1 end          2 straight     3 elbow        4 elbow        5 straight
+       6 elbow        7 straight     8 elbow        9 elbow       10 elbow
+      11 elbow       12 end
+
+      LAYER DRAWINGS
+      Seen from above, bottom layer first. Lines show the cord within a layer.
+      After a cube marked ^ it goes up a layer, and after one marked v it goes down.
+
+      Layer 1
+       1    6--- 7--- 8
+       |    |         |
+       2    5   10--- 9
+       |    |    |
+       3--- 4   11---12
+
+      Clearance while folding hasn't been checked and should be tried by hand:
+      cubes that fit in the finished solid may block each other on the way there.
+
+      \u{c}PUZZLE 2 OF 4: Brick, with Blue
+      Difficulty 66, from 131 wrong turns and 2 foldings.
+
+      DRILLING LIST
+      End       2  Drill right through, and widen one opening to hide a knot.
+      Straight  1  Drill right through, from one face to the opposite one.
+      Elbow     9  Drill to the center from two faces that share an edge.
+
+      THREADING LIST
+      Thread the cubes in this order. The cord is 12 cubes long, plus two knots.
+       1 end          2 elbow        3 elbow        4 elbow        5 elbow
+       6 elbow        7 elbow        8 elbow        9 straight    10 elbow
+      11 elbow       12 end
+
+      LAYER DRAWINGS
+      Seen from above, bottom layer first. Lines show the cord within a layer.
+      After a cube marked ^ it goes up a layer, and after one marked v it goes down.
+
+      Layer 1          Layer 2
+       1--- 2    7^    10--- 9--- 8
+            |    |      |
+      12    3^   6     11v   4--- 5v
+
+      Clearance while folding hasn't been checked and should be tried by hand:
+      cubes that fit in the finished solid may block each other on the way there.
+
+      \u{c}PUZZLE 3 OF 4: Steps, with Red
+      Difficulty 74, from 74 wrong turns and 1 folding.
+
+      DRILLING LIST
+      End       2  Drill right through, and widen one opening to hide a knot.
+      Straight  3  Drill right through, from one face to the opposite one.
+      Elbow     7  Drill to the center from two faces that share an edge.
+
+      THREADING LIST
+      Thread the cubes in this order. The cord is 12 cubes long, plus two knots.
+       1 end          2 straight     3 elbow        4 elbow        5 straight
+       6 elbow        7 straight     8 elbow        9 elbow       10 elbow
+      11 elbow       12 end
+
+      LAYER DRAWINGS
+      Seen from above, bottom layer first. Lines show the cord within a layer.
+      After a cube marked ^ it goes up a layer, and after one marked v it goes down.
+
+      Layer 1          Layer 2          Layer 3
+       1--- 2--- 3     10---11    .      9v   .    .
+                 |           |           |
+       6^-- 5--- 4      7^  12    .      8    .    .
+
+      Clearance while folding hasn't been checked and should be tried by hand:
+      cubes that fit in the finished solid may block each other on the way there.
+
+      \u{c}PUZZLE 4 OF 4: Steps, with Blue
+      Difficulty 74, from 148 wrong turns and 2 foldings.
+
+      DRILLING LIST
+      End       2  Drill right through, and widen one opening to hide a knot.
+      Straight  1  Drill right through, from one face to the opposite one.
+      Elbow     9  Drill to the center from two faces that share an edge.
+
+      THREADING LIST
+      Thread the cubes in this order. The cord is 12 cubes long, plus two knots.
+       1 end          2 elbow        3 elbow        4 elbow        5 elbow
+       6 elbow        7 elbow        8 elbow        9 straight    10 elbow
+      11 elbow       12 end
+
+      LAYER DRAWINGS
+      Seen from above, bottom layer first. Lines show the cord within a layer.
+      After a cube marked ^ it goes up a layer, and after one marked v it goes down.
+
+      Layer 1          Layer 2          Layer 3
+       7--- 6    1     12    5v   .     11v   .    .
+       |         |           |           |
+       8^   3^-- 2      9^   4    .     10    .    .
+
+      Clearance while folding hasn't been checked and should be tried by hand:
+      cubes that fit in the finished solid may block each other on the way there.
+
+      """
+  })
+}
+
+test "a chain that takes too much effort may still fold" with scenarios {
+  input = """
+    solid Cube
+    ###  ###  ###
+    ###  ###  ###
+    ###  ###  ###
+    chain Bought snake
+    end straight elbow straight elbow straight elbow straight elbow
+    elbow elbow elbow straight elbow straight elbow elbow elbow
+    straight elbow elbow straight elbow elbow elbow straight end
+
+    """
+
+  with_tool(() => {
+    result = run_command("--tries 0 -n 1 --effort 20", input: input)
+    expect result.exit_code == 1
+    expect result.stderr == """
+      cubechains: Cube is left out: none of your chains gave a puzzle in it
+      cubechains: Bought snake wasn't rated in Cube, but may fold into it: try a larger --effort.
+
+      """
+    expect result.stdout == ""
   })
 }

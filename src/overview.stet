@@ -39,7 +39,7 @@ pub fn write(
 
   notes = left_out.map(solid => left_out_note(solid))
     + shortcomings(puzzles, goal)
-    + surveys.map(survey => bullet(coverage(survey)))
+    + surveys.filter(survey => survey.has_searched).map(survey => bullet(coverage(survey)))
     + misses.map(miss => miss_note(miss))
   page_of(lists(puzzles), notes)
 }

@@ -56,10 +56,13 @@ pub table Obstacle | message: Str {
   none_found       | "no chain was found, but one may exist: try a larger --effort"
   none_rated       | "every chain that was found took too long to rate: try a larger --effort"
   all_too_easy     | "every chain that was rated is easier than --easiest"
+  no_own_puzzle    | "none of your chains gave a puzzle in it"
 }
 
 // The others say that the solid can't be filled.
-pub spec fn Obstacle.leaves_hope(self) -> Bool { self is :none_found | :none_rated | :all_too_easy }
+pub spec fn Obstacle.leaves_hope(self) -> Bool {
+  self is :none_found | :none_rated | :all_too_easy | :no_own_puzzle
+}
 
 claim every obstacle: Obstacle {
   obstacle.leaves_hope() == not obstacle.message.starts_with("no chain can fill it")
@@ -67,6 +70,7 @@ claim every obstacle: Obstacle {
 
 pub data Survey {
   solid_name: Text,
+  has_searched: Bool = true,
   found: Size = 0,  // how many different chains, counting one that's turned end for end once
   rated: Size = 0,  // how many of those could be rated with the effort allowed
   puzzles: List<Puzzle> = [],  // a new one for each difficulty, from the easiest
@@ -90,6 +94,11 @@ pub fn run(solid: Solid, settings: Settings, stock: Stock = Stock {}) -> Survey 
 
   // Nobody is told that a solid can't be filled when it can.
   claim if fails obstacle and can_be_filled(solid) { obstacle.leaves_hope() }
+
+  if settings.tries == 0 {
+    if not stock.has_puzzle_in(solid) { fail Obstacle.no_own_puzzle }
+    return Survey { solid_name: solid.name, has_searched: false }
+  }
 
   proof paths.folding_has_a_start(solid)
   board = Board.new(solid)
