@@ -34,7 +34,13 @@ pub fn Listing.add_line(edit self, line: Str, line_number: Int) {
 
 pub spec fn cubes_on(line: Str) -> [Drilling] {
   opaque
-  line.word_list().filter_map(word => Drilling.from_name(word))
+  line.word_list().filter_map(word => cube_called(word))
+}
+
+spec fn cube_called(word: [u8]) -> Drilling? {
+  if word == "end" { return :end }
+  if word == "straight" { return :straight }
+  if word == "elbow" { :elbow } else { none }
 }
 
 pub fn Listing.finish(self, earlier: [OwnChain]) -> OwnChain {

@@ -77,6 +77,12 @@ spec fn is_fair_to(solid: Solid, named: LeftOut) -> Bool {
 fn survey_all(solids: [Solid], settings: Settings, stock: Stock) -> (List<Survey>, List<LeftOut>) {
   claim result.0.size + result.1.size == solids.size
   claim every solid in solids { is_accounted_for(solid, result.0, result.1, stock) }
+  claim every solid in solids {
+    if stock.has_puzzle_in(solid) {
+      any found in result.0 { found.is_of(solid, stock) }
+    }
+  }
+
   claim every found in result.0 {
     any solid in solids { found.is_of(solid, stock) }
   }
@@ -211,7 +217,12 @@ fn name_unused_chains(trials: [Trial]) -> Bool {
   claim every tried in trials { tried.has_puzzle() or has_reported(tried.misses()) }
 
   unused = trials.filter(tried => not tried.has_puzzle())
-  for miss in trial.misses_of(unused) { _ = report(something_left_out, miss.message()) }
+  misses = trial.misses_of(unused)
+  for at, miss in misses {
+    invariant has_reported(misses[..at])
+
+    _ = report(something_left_out, miss.message())
+  }
 
   not unused.is_empty()
 }
@@ -342,6 +353,7 @@ fn main() -> u8 {
   (surveys, left_out) = survey_all(contents.solids, settings, stock)
   var exit_code = name_left_out(left_out)
   if name_unused_chains(trials) { exit_code = something_left_out }
+  prove stock.puzzles.is_empty() or stock.has_puzzle_in(stock.puzzles[0].solid.value)
   if surveys.is_empty() { return exit_code }
 
   goal = Goal { length: options.puzzles, max_step: options.step }

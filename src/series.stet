@@ -34,14 +34,18 @@ pub fn arrange(puzzles: [Puzzle], goal: Goal) -> List<Puzzle> {
 
   // The guide's own puzzles win ties, and stay in the order in which they were given.
   sorted = puzzles.sorted_by(puzzle => (puzzle.difficulty(), not puzzle.is_own()))
+  proof permutation_filter(sorted, puzzles, puzzle => puzzle.is_own())
   var best = climb(sorted, goal)
 
   // A few chains are often far easier than all the rest, so it may be better to start above them.
   for start in 0..min(goal.length, sorted.size) {
+    invariant identical(own_among(best), own_among(sorted))
+
     if start > 0 and step_between(sorted[start - 1], sorted[start]) <= goal.max_step { continue }
     rest = sorted[start..]
     if not keeps_every_solid(rest, sorted) { break }
     if sorted[..start].any(puzzle => puzzle.is_own()) { break }
+    proof own_carry_over(sorted, start)
 
     // The longest steps take the fewest puzzles to reach every solid.
     length = max(goal.length, climb(rest, goal).size)
@@ -85,7 +89,7 @@ fn climb_gently(sorted: [Puzzle], goal: Goal, step: Int) -> List<Puzzle> {
   claim if is_rising(sorted) { is_rising(result) }
   claim every puzzle in result { sorted.has(puzzle) }
   claim has_every_solid(result, sorted)
-  claim own_among(result) == own_among(sorted)
+  claim identical(own_among(result), own_among(sorted))
   claim if is_rising(sorted) { has_no_needless_leap(result, sorted, goal.max_step) }
 
   var gentle = GentlePart { step, length: goal.length }
@@ -110,13 +114,13 @@ fn climb(sorted: [Puzzle], goal: Goal, gentle: GentlePart = GentlePart {}) -> Li
   claim if is_rising(sorted) { is_rising(result) }
   claim every puzzle in result { sorted.has(puzzle) }
   claim has_every_solid(result, sorted)
-  claim own_among(result) == own_among(sorted)
+  claim identical(own_among(result), own_among(sorted))
   claim if is_rising(sorted) { has_no_needless_leap(result, sorted, goal.max_step) }
 
   var series = List<Puzzle>(), solids_to_come = solid_names(sorted)
   last_own = sorted.find_last_where(puzzle => puzzle.is_own())
   for at, puzzle in sorted {
-    invariant own_among(series) == own_among(sorted[..at])
+    invariant identical(own_among(series), own_among(sorted[..at]))
     invariant every i in 0..sorted.size {
       has_solid(series, sorted[i].solid_name())
         or (i >= at and solids_to_come.has(sorted[i].solid_name()))
@@ -213,4 +217,12 @@ proof fn leaps_carry_over(series: [Puzzle], sorted: [Puzzle], start: Int, max_st
   require every puzzle in series { sorted[start..].has(puzzle) }
   require has_no_needless_leap(series, sorted[start..], max_step)
   claim has_no_needless_leap(series, sorted, max_step)
+}
+
+proof fn own_carry_over(sorted: [Puzzle], start: Int) {
+  require 0 <= start <= sorted.size, every puzzle in sorted[..start] { not puzzle.is_own() }
+  claim identical(own_among(sorted[start..]), own_among(sorted))
+
+  filter_none(sorted[..start], puzzle => puzzle.is_own())
+  filter_join(sorted[..start], sorted[start..], puzzle => puzzle.is_own())
 }

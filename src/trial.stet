@@ -41,6 +41,12 @@ pub spec fn Trial.is_of(self, own: OwnChain, solids: [Solid]) -> Bool {
     and every i, solid in same_size { @outcomes[i].is_of(own, solid) }
 }
 
+spec fn Trial.keeps_to(self, solids: [Solid]) -> Bool {
+  every outcome in @outcomes {
+    if outcome is :puzzle(puzzle) { solids.has(puzzle.solid.value) }
+  }
+}
+
 spec fn Outcome.is_of(self, own: OwnChain, solid: Solid) -> Bool {
   match self {
     :puzzle(puzzle) => puzzle.chain_name == own.name
@@ -54,12 +60,13 @@ spec fn Outcome.is_of(self, own: OwnChain, solid: Solid) -> Bool {
 
 pub fn run_all(chains: [OwnChain], solids: [Solid], effort: Size) -> List<Trial> {
   claim result.size == chains.size and every i, own in chains { result[i].is_of(own, solids) }
+  claim every trial in result { trial.keeps_to(solids) }
 
   parallel.map(chains, own => run(own, solids, effort))
 }
 
 fn run(own: OwnChain, solids: [Solid], effort: Size) -> Trial {
-  claim result.is_of(own, solids)
+  claim result.is_of(own, solids) and result.keeps_to(solids)
 
   same_size = solids.filter(solid => solid.size() == own.chain.cube_count())
   if same_size.is_empty() {
@@ -101,9 +108,23 @@ fn miss_of(own: OwnChain, take reason: Reason) -> Outcome {
   :miss(Miss { chain_name: own.name, reason })
 }
 
-pub fn puzzles_of(trials: [Trial]) -> List<Puzzle> { trials.flat_map(trial => trial.puzzles()) }
+pub fn puzzles_of(trials: [Trial]) -> List<Puzzle> {
+  claim result.size == trials.sum(trial => trial.outcomes.count(outcome => outcome is :puzzle(_)))
+  claim every puzzle: Puzzle {
+    result.has(puzzle) == any trial in trials { trial.outcomes.has(:puzzle(puzzle)) }
+  }
 
-pub fn misses_of(trials: [Trial]) -> List<Miss> { trials.flat_map(trial => trial.misses()) }
+  trials.flat_map(trial => trial.puzzles())
+}
+
+pub fn misses_of(trials: [Trial]) -> List<Miss> {
+  claim result.size == trials.sum(trial => trial.outcomes.count(outcome => outcome is :miss(_)))
+  claim every miss: Miss {
+    result.has(miss) == any trial in trials { trial.outcomes.has(:miss(miss)) }
+  }
+
+  trials.flat_map(trial => trial.misses())
+}
 
 pub fn Trial.has_puzzle(self) -> Bool { @outcomes.any(outcome => outcome is :puzzle(_)) }
 
