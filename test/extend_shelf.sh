@@ -1,0 +1,22 @@
+#!/bin/sh
+# Extends a shelf as README.md says to, with chains of 64 cubes: it pastes the threading lists of one
+# series into the file, and adds a solid. Each chain has to come back once, with the same rating.
+set -eu
+
+fail() { echo "$1"; head -40 after; exit 1; }
+
+row='#### #### #### ####'
+printf 'solid Cube\n%s\n%s\n%s\n%s\n' "$row" "$row" "$row" "$row" > shelf
+"$PROGRAM" shelf > before
+
+awk '/^Thread the cubes/ { print "chain C" ++count; is_listing = 1; next }
+  /^$/ { is_listing = 0 }
+  is_listing' before >> shelf
+printf 'solid Slab\n### ###\n### ###\n### ###\n' >> shelf
+"$PROGRAM" shelf -n 12 > after
+
+awk '/PUZZLE/ { getline; print "C" ++count, $0 }' before > expected
+awk '/PUZZLE .*: Cube, with / { name = $NF; getline; print name, $0 }' after > kept
+[ "$(wc -l < expected)" -eq 8 ] || fail 'expected 8 chains on the first shelf'
+cmp -s expected kept || fail 'expected each chain once, in order, with its old rating'
+grep -q 'PUZZLE .*: Slab$' after || fail 'expected a new chain for the new solid'
