@@ -5,8 +5,8 @@ set -eu
 
 fail() { echo "$1"; head -40 after; exit 1; }
 
-row='#### #### #### ####'
-printf 'solid Cube\n%s\n%s\n%s\n%s\n' "$row" "$row" "$row" "$row" > shelf
+echo 'solid Tray' > shelf
+for row in 1 2 3 4 5 6 7 8; do echo '########'; done >> shelf
 "$PROGRAM" shelf > before
 
 awk '/^Thread the cubes/ { print "chain C" ++count; is_listing = 1; next }
@@ -16,7 +16,7 @@ printf 'solid Slab\n### ###\n### ###\n### ###\n' >> shelf
 "$PROGRAM" shelf -n 12 > after
 
 awk '/PUZZLE/ { getline; print "C" ++count, $0 }' before > expected
-awk '/PUZZLE .*: Cube, with / { name = $NF; getline; print name, $0 }' after > kept
+awk '/PUZZLE .*: Tray, with / { name = $NF; getline; print name, $0 }' after > kept
 [ "$(wc -l < expected)" -eq 8 ] || fail 'expected 8 chains on the first shelf'
 cmp -s expected kept || fail 'expected each chain once, in order, with its old rating'
 grep -q 'PUZZLE .*: Slab$' after || fail 'expected a new chain for the new solid'
