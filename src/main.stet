@@ -353,6 +353,8 @@ fn main() -> u8 {
   (surveys, left_out) = survey_all(contents.solids, settings, stock)
   var exit_code = name_left_out(left_out)
   if name_unused_chains(trials) { exit_code = something_left_out }
+
+  // Any puzzle of the guide's keeps its solid in, so this can't lose a sheet.
   prove stock.puzzles.is_empty() or stock.has_puzzle_in(stock.puzzles[0].solid.value)
   if surveys.is_empty() { return exit_code }
 
