@@ -1,9 +1,9 @@
 # Notes
 
 ## Open questions
-- Should `--easiest` give way between two of my puzzles? It doesn't: no new chain is easier than it,
-  even where one would avoid a big step up from a puzzle of mine. The note on that step is the usual
-  one, which suggests more `--tries`, though a lower `--easiest` may be what helps.
+- Should it be exit code 0 when `--hardest` leaves a solid, or a chain of mine, with no sheet? Harder
+  puzzles are to be "simply passed over", but rules 5 and 9 mean that I'm still told. It's reported
+  like any other solid or chain with no sheet: on standard error too, with exit code 1.
 
 ## Rules that must always hold
 1. The folding that's drawn fills my solid exactly: one cube in every place, and none outside it.
@@ -19,6 +19,7 @@
 9. Each chain that I list gets just one sheet or one note for every solid of its size, or else the
    note that there's none.
 10. I'm never told that my chain doesn't fold into a solid when it does.
+11. No puzzle in my series is harder than `--hardest`.
 
 ## Other rules
 - Counting stops after a turn that splits the empty space, or leaves a dead end that the last cube
@@ -28,20 +29,25 @@
   a first puzzle, or one of mine, can be just as hard as the one before it.
 - All my puzzles are in the series, and count toward `-n`. Among equal difficulties they come first,
   by chain and then solid, in file order. None of my chains, either way round, is offered as new.
+- Where my chain is harder than `--hardest`, it doesn't count as one of my puzzles. Its note for that
+  solid is like `Red folds into Steps, but its difficulty of 74 is above --hardest.`
 - The series starts with the easiest chain, but may pass over a few new ones to avoid a big step. It
   climbs as far as small steps allow, and takes smaller ones if that would run out of chains. Those
   all keep to one limit, in whole percent, so it may stop short of the hardest new chain. Its last
   steps are longer, but still small, if that limit would add puzzles.
 - A step is only big when no rated chain that `--easiest` allows lies in between, and the overview
   then says so. It also says so if there are fewer puzzles than were asked for, even with
-  `--tries 0`. Neither changes the exit code.
+  `--tries 0`. Neither changes the exit code. `--easiest` doesn't give way between two of my puzzles.
 - Steps are rounded up to a whole percent, and a difficulty of 0 counts as 1 in working one out.
 - A solid with no usable chain is named, with the reason, on standard error and in the overview, and
   the others go ahead. If no solid is left, there are no sheets.
+- If all of a solid's rated chains are too easy or too hard, its reason names `--easiest`, `--hardest`
+  or both: just those that barred a chain in it, mine or new.
 - A solid with a puzzle of mine is never left out. It has its note on chains found, even if that's 0,
   which counts a chain of mine only if the search found it too.
 - With `--tries 0` there are no notes on chains found, and the reason for leaving a solid out is
-  always `none of your chains gave a puzzle in it`, even if no chain at all could fill it.
+  always `none of your chains gave a puzzle in it`, even if no chain at all could fill it. If one of
+  mine folds into it but is too hard, that goes on `that --hardest allows`.
 - My chain is only said not to fold once it's been rated in full, from both ends, within `--effort`.
 - The notes on my chains come last, by chain and then solid. Those of a chain with no puzzle go to
   standard error too, after the solids that are left out.
