@@ -22,10 +22,11 @@ data Options {
   puzzles: Count = 8,
   step: Count = 100,  // how many percent harder a puzzle may be than the one before
   easiest: Size = 0,  // the least difficulty to use, in wrong turns for each folding
+  hardest: Size?,  // the greatest difficulty to use, even for your own chains; no limit by default
   tries: Size = 1000,  // how many times to look for a chain in each solid; 0 uses only your own
   effort: Count = 1_000_000,  // the most partial paths to search in finding or rating one chain
   seed: Int = 1,  // another number gives other chains
-}
+} where hardest is not some(most) or easiest <= most, "--hardest can't be below --easiest"
 
 Options is cli.Cli {
   file as "FILE", puzzles as "-n --puzzles", step as "--step PERCENT"
@@ -321,6 +322,7 @@ fn main() -> u8 {
       settings.tries == given.tries
         and settings.effort == given.effort
         and settings.easiest == given.easiest
+        and settings.hardest == given.hardest
         and settings.seed == given.seed
     }
   }
@@ -345,6 +347,7 @@ fn main() -> u8 {
     tries: options.tries,
     effort: options.effort,
     easiest: options.easiest,
+    hardest: options.hardest,
     seed: options.seed,
   }
 

@@ -56,6 +56,28 @@ test "the options shape the series" with scenarios {
   })
 }
 
+test "--hardest can't be negative, or below --easiest" with scenarios {
+  with_tool(() => {
+    expect run_command("--hardest -1", input: brick)
+      == refusal("--hardest must be at least 0, and not too large (see --help)")
+    expect run_command("--easiest 20 --hardest 19", input: brick)
+      == refusal("--hardest can't be below --easiest (see --help)")
+    expect run_command("--help").stdout.contains("--hardest N")
+  })
+}
+
+test "a solid whose chains are all too hard is named, and the others go ahead" with scenarios {
+  message = "Steps is left out: every chain that was rated is harder than --hardest"
+  with_tool(() => {
+    result = run_command("shelf --tries 200 --hardest 13")
+    expect result.exit_code == 1 and result.stderr == "cubechains: {message}\n"
+    expect result.stdout.contains("- {message}.")
+    expect series_in(result.stdout) == [("Brick", 1), ("Brick", 6), ("Brick", 9)]
+    expect run_command("--tries 200 --hardest 13", input: steps)
+      == CommandResult { exit_code: 1, stderr: result.stderr }
+  })
+}
+
 test "a solid that can't be filled is named, and the others go ahead" with scenarios {
   with_tool(() => {
     expect run_command("", input: tee)
@@ -282,7 +304,7 @@ test "the largest options don't overflow" with scenarios {
   most = Size.largest()
   with_tool(() => {
     result = run_command(
-      "shelf --tries 20 -n {most} --step {most} --effort {most} --seed {Int.min_value()}"
+      "shelf --tries 20 -n {most} --step {most} --effort {most} --hardest {most} --seed {Int.min_value()}"
     )
     expect result.exit_code == 0
   })

@@ -39,6 +39,12 @@ pub fn Puzzle.difficulty(self) -> Size {
   @rating.wrong_turns.ceil_div(@rating.foldings)
 }
 
+pub fn Puzzle.is_harder_than(self, limit: Size?) -> Bool {
+  claim result == (limit is some(most) and @rating.wrong_turns > most * @rating.foldings)
+
+  limit is some(most) and @difficulty() > most
+}
+
 pub fn Puzzle.solid_name(self) -> Str { @solid.name }
 
 pub fn Puzzle.is_own(self) -> Bool { @chain_name is not none }

@@ -19,10 +19,15 @@ const batch_size = 4096
 const chains_per_workspace = 8
 
 pub data Settings {
-  tries: Size,    // how many times to look for a chain
-  effort: Size,   // the most partial paths to spend on finding one chain, or on rating one
-  easiest: Size,  // the least difficulty that's wanted
+  tries: Size,            // how many times to look for a chain
+  effort: Size,           // the most partial paths to spend on finding one chain, or on rating one
+  easiest: Size,          // the least difficulty that's wanted
+  hardest: Size? = none,  // the greatest, if there's a limit
   seed: Int,
+}
+
+fn Settings.allows(self, puzzle: Puzzle) -> Bool {
+  puzzle.difficulty() >= @easiest and not puzzle.is_harder_than(@hardest)
 }
 
 // The guide's own chains, and the puzzles that they gave.
@@ -56,12 +61,15 @@ pub table Obstacle | message: Str {
   none_found       | "no chain was found, but one may exist: try a larger --effort"
   none_rated       | "every chain that was found took too long to rate: try a larger --effort"
   all_too_easy     | "every chain that was rated is easier than --easiest"
+  all_too_hard     | "every chain that was rated is harder than --hardest"
+  none_in_range    | "every chain that was rated is easier than --easiest or harder than --hardest"
   no_own_puzzle    | "none of your chains gave a puzzle in it"
 }
 
 // The others say that the solid can't be filled.
 pub spec fn Obstacle.leaves_hope(self) -> Bool {
-  self is :none_found | :none_rated | :all_too_easy | :no_own_puzzle
+  self is :none_found | :none_rated | :all_too_easy | :all_too_hard | :none_in_range
+    | :no_own_puzzle
 }
 
 claim every obstacle: Obstacle {
@@ -121,11 +129,13 @@ fn collect(
   claim if stock.has_puzzle_in(solid.value) { succeeds }
   claim if fails obstacle and can_be_filled(solid.value) { obstacle.leaves_hope() }
 
-  // Of the new chains that are rated and aren't too easy, one of each difficulty is kept.
+  // Of the new chains that are rated and aren't too easy or too hard, one of each difficulty is
+  // kept.
   claim if succeeds {
     every rate_batch returned batch {
       every puzzle in batch {
         puzzle.difficulty() < settings.easiest
+          or puzzle.is_harder_than(settings.hardest)
           or stock.has_chain(puzzle.route.folding.chain)
           or has_difficulty(result.puzzles, puzzle.difficulty())
       }
@@ -137,6 +147,7 @@ fn collect(
   _ = find_one(finder, random.stream(settings.seed, 0), settings.effort)
 
   var seen_chains = Set<u64>(), rated: Size = 0, kept = Selection {}
+  var has_too_easy = false, has_too_hard = false
   for first in 0..settings.tries by batch_size {
     invariant every puzzle in kept.puzzles {
       puzzle.solid.value == solid.value and is_new(puzzle, stock)
@@ -145,6 +156,7 @@ fn collect(
     invariant every rate_batch returned batch {
       every puzzle in batch {
         puzzle.difficulty() < settings.easiest
+          or puzzle.is_harder_than(settings.hardest)
           or stock.has_chain(puzzle.route.folding.chain)
           or kept.difficulties.has(puzzle.difficulty())
       }
@@ -157,13 +169,17 @@ fn collect(
 
     puzzles = rate_batch(rater, solid, fresh, settings.effort)
     rated += puzzles.size
-    kept.add(puzzles, settings.easiest, stock)
+    kept.add(puzzles, settings, stock)
+    if puzzles.any(puzzle => puzzle.difficulty() < settings.easiest) { has_too_easy = true }
+    if puzzles.any(puzzle => puzzle.is_harder_than(settings.hardest)) { has_too_hard = true }
   }
 
   if kept.puzzles.is_empty() and not stock.has_puzzle_in(solid.value) {
     if seen_chains.is_empty() { fail Obstacle.none_found }
     if rated == 0 { fail Obstacle.none_rated }
-    fail Obstacle.all_too_easy
+    if not has_too_hard { fail Obstacle.all_too_easy }
+    if not has_too_easy { fail Obstacle.all_too_hard }
+    fail Obstacle.none_in_range
   }
 
   Survey { solid_name: solid.name, found: seen_chains.size, rated, puzzles: kept.from_easiest() }
@@ -177,7 +193,7 @@ spec fn has_difficulty(puzzles: [Puzzle], difficulty: Int) -> Bool {
   any puzzle in puzzles { puzzle.difficulty() == difficulty }
 }
 
-fn Selection.add(edit self, batch: [Puzzle], easiest: Size, stock: Stock) {
+fn Selection.add(edit self, batch: [Puzzle], settings: Settings, stock: Stock) {
   claim every puzzle in @puzzles {
     (old @puzzles).has(puzzle)
       or (batch.has(puzzle) and not stock.has_chain(puzzle.route.folding.chain))
@@ -185,13 +201,14 @@ fn Selection.add(edit self, batch: [Puzzle], easiest: Size, stock: Stock) {
 
   claim every difficulty in old @difficulties { @difficulties.has(difficulty) }
   claim every puzzle in batch {
-    puzzle.difficulty() < easiest
+    puzzle.difficulty() < settings.easiest
+      or puzzle.is_harder_than(settings.hardest)
       or stock.has_chain(puzzle.route.folding.chain)
       or @difficulties.has(puzzle.difficulty())
   }
 
   for puzzle in batch {
-    if puzzle.difficulty() < easiest or @difficulties.has(puzzle.difficulty()) { continue }
+    if not settings.allows(puzzle) or @difficulties.has(puzzle.difficulty()) { continue }
     if stock.has_chain_of(puzzle) { continue }
     _ = @difficulties.add(puzzle.difficulty())
     @puzzles.push(puzzle)

@@ -59,6 +59,14 @@ test "chains below the easiest that's wanted are left out" {
   expect difficulties(run(block(2, 2, 3), Settings { ..usual, easiest: all[3] })) == all[3..]
 }
 
+test "chains above the hardest that's wanted are left out, but still counted" {
+  plain = run(block(2, 2, 3), usual)
+  all = difficulties(plain)
+  capped = run(block(2, 2, 3), Settings { ..usual, hardest: each(all[3], all[4] - 1) })
+  expect difficulties(capped) == all[..4]
+  expect capped.found == plain.found and capped.rated == plain.rated
+}
+
 test "the guide's own chains are counted, but aren't offered as new" {
   solid = block(2, 2, 3)
   plain = run(solid, usual)
@@ -90,6 +98,14 @@ test "a solid with no puzzle fails with the reason" {
   expect run(block(3, 3, 3), Settings { ..usual, effort: 20 }) fails :none_found
   expect run(block(3, 3, 3), Settings { ..usual, effort: 30 }) fails :none_rated
   expect run(block(2, 2, 2), Settings { ..usual, easiest: 1000 }) fails :all_too_easy
+}
+
+test "the reason names just the limits that barred a chain" {
+  brick = block(2, 2, 3)
+  expect difficulties(run(brick, usual))[..2] == [1, 6]
+  expect run(brick, Settings { ..usual, hardest: 0 }) fails :all_too_hard
+  expect run(brick, Settings { ..usual, easiest: 2, hardest: 5 }) fails :none_in_range
+  expect run(brick, Settings { ..usual, easiest: 1000, hardest: 1000 }) fails :all_too_easy
 }
 
 type Reach = Int where 1 <= it <= 2
