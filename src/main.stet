@@ -261,12 +261,12 @@ fn main() -> u8 {
   }
 
   // Each chain in the file is tried in the file's solids, and the surveys are told what came of it.
-  claim before trial.run_all(chains, solids, _) {
+  claim before trial.run_all(chains, solids, _, _) {
     any read_contents returned file { file.chains == chains and file.solids == solids }
   }
 
   claim before survey_all(_, _, stock) {
-    any trial.run_all(chains, _, _) returned trials {
+    any trial.run_all(chains, _, _, _) returned trials {
       stock.chains == chains and stock.puzzles == trial.puzzles_of(trials)
     }
   }
@@ -327,8 +327,8 @@ fn main() -> u8 {
     }
   }
 
-  claim before trial.run_all(_, _, effort) {
-    any cli.read<Options> returned given { effort == given.effort }
+  claim before trial.run_all(_, _, effort, hardest) {
+    any cli.read<Options> returned given { effort == given.effort and hardest == given.hardest }
   }
 
   claim before print_sheets(_, goal, _, _, _) {
@@ -351,8 +351,14 @@ fn main() -> u8 {
     seed: options.seed,
   }
 
-  trials = trial.run_all(contents.chains, contents.solids, options.effort)
-  stock = Stock { chains: contents.chains, puzzles: trial.puzzles_of(trials) }
+  trials = trial.run_all(contents.chains, contents.solids, options.effort, options.hardest)
+  misses = trial.misses_of(trials)
+  stock = Stock {
+    chains: contents.chains,
+    puzzles: trial.puzzles_of(trials),
+    too_hard_in: trial.solids_too_hard(misses),
+  }
+
   (surveys, left_out) = survey_all(contents.solids, settings, stock)
   var exit_code = name_left_out(left_out)
   if name_unused_chains(trials) { exit_code = something_left_out }
@@ -363,7 +369,7 @@ fn main() -> u8 {
 
   goal = Goal { length: options.puzzles, max_step: options.step }
   puzzles = pick_series(surveys, stock, goal)
-  print_sheets(puzzles, goal, surveys, left_out, trial.misses_of(trials)) catch e {
+  print_sheets(puzzles, goal, surveys, left_out, misses) catch e {
     return report(lost_output, "the output is incomplete: {e.text()}")
   }
 

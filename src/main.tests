@@ -104,15 +104,23 @@ fn file_of(samples: [Sample]) -> Text {
   List.filled_by(samples.size, i => "solid S{i}\n{samples[i].drawing}\n").join("")
 }
 
+fn option_for(hardest: Int?) -> Text {
+  if hardest is some(most) { " --hardest {most}" } else { "" }
+}
+
 test "in any file, each solid gets a sheet or is named, and each big step is noted" (
   samples: Samples,
   effort: u8,
   step: u8,
   skips_easy: Bool,
+  span: u8?,
 ) with scenarios {
   different = Set.of(samples).keys()
   max_step = Int(step) + 1
-  options = "--effort {4 * Int(effort) + 1} --step {max_step} --easiest {15 * Int(skips_easy)}"
+  easiest = 15 * Int(skips_easy)
+  hardest = span.map(width => easiest + width % 40)
+  options =
+    "--effort {4 * Int(effort) + 1} --step {max_step} --easiest {easiest}" + option_for(hardest)
   with_tool(() => {
     if different != samples {
       refused = run_command(options, input: file_of(samples))
@@ -124,6 +132,7 @@ test "in any file, each solid gets a sheet or is named, and each big step is not
     result = run_command("--tries 12 {options}", input: file_of(different))
     printed = if result.stdout.is_empty() { List<(Text, Int)>() } else { series_in(result.stdout) }
     expect result.exit_code == u8(not result.stderr.is_empty())
+    expect hardest is not some(most) or printed.all(puzzle => puzzle.1 <= most)
 
     for i, sample in different {
       has_sheet = printed.any(puzzle => puzzle.0 == "S{i}")
@@ -249,6 +258,47 @@ test "with no tries, only the guide's own chains are used, so there have to be s
   })
 }
 
+const red_too_hard = "Red folds into Steps, but its difficulty of 74 is above --hardest."
+
+test "a chain of the guide's that's too hard gets a note in place of its sheet" with scenarios {
+  with_tool(() => {
+    result = run_command("-n 2 --hardest 73", input: steps + red)
+    expect result.exit_code == 1 and result.stderr == "cubechains: {red_too_hard}\n"
+    expect result.stdout == run_command("-n 2 --hardest 73", input: steps).stdout
+      .replace("rated.\n", "rated.\n- {red_too_hard}\n")
+    expect run_command("-n 2 --hardest 74", input: steps + red)
+      == run_command("-n 2", input: steps + red)
+  })
+}
+
+test "it keeps its sheet in a solid where it's easier, and the exit code is then 0" with scenarios {
+  with_tool(() => {
+    result = run_command("--hardest 52", input: "{steps}solid Tray\n####\n####\n####\n{red}")
+    expect result.exit_code == 0 and result.stderr == ""
+    expect result.stdout.contains(": Tray, with Red\n") and result.stdout.contains(red_too_hard)
+    expect not result.stdout.contains("Steps, with Red")
+  })
+}
+
+test "a solid's reason for being left out allows for the guide's chain that's too hard"
+    with scenarios {
+  (options, reason) = each(
+    ("--tries 0 --hardest 73", "none of your chains gave a puzzle in it that --hardest allows"),
+    ("--hardest 13", "every chain that was rated is harder than --hardest"),
+    (
+      "--tries 1 --seed 2 --easiest 60 --hardest 73",  // The one new chain has a difficulty of 53.
+      "every chain that was rated is easier than --easiest or harder than --hardest",
+    ),
+  )
+
+  with_tool(() => {
+    expect run_command(options, input: steps + red) == CommandResult {
+      exit_code: 1,
+      stderr: "cubechains: Steps is left out: {reason}\ncubechains: {red_too_hard}\n",
+    }
+  })
+}
+
 type Straights = List<[u8; 3]> where 1 <= it.size <= 5
 
 // Returns different chains, mostly of 12 cubes, with so few straights that many of them fold.
@@ -265,13 +315,21 @@ fn chains_with(straights: Straights) -> List<Chain> {
   chains
 }
 
+fn model_difficulty(solid: Solid, chain: Chain) -> Int {
+  paths = model.foldings_of(solid, chain, 1_000_000) else panic("the model gave up")
+  model.count_wrong_turns(solid, chain).ceil_div(model.count_different(paths))
+}
+
 test "in any file, each chain gets just one sheet or note for each solid of its size" (
   samples: Samples,
   straights: Straights,
   effort: u8,
   is_searching: Bool,
+  limit: u8?,
 ) with scenarios {
-  options = "-n 2 --tries {12 * Int(is_searching)} --effort {2 * Int(effort) + 1}"
+  hardest = limit.map(most => Int(most) % 100)
+  options =
+    "-n 2 --tries {12 * Int(is_searching)} --effort {2 * Int(effort) + 1}" + option_for(hardest)
   chains = chains_with(straights)
   var input = file_of(Set.of(samples).keys())
   solids = solid_file.parse(input).solids
@@ -292,9 +350,14 @@ test "in any file, each chain gets just one sheet or note for each solid of its 
         sheets = result.stdout.count(": {solid.name}, with C{i}\n")
         denials = notes.count("C{i} doesn't fold into {solid.name}.")
         doubts = notes.count("C{i} wasn't rated in {solid.name},")
-        expect sheets + denials + doubts == Int(solid.size() == chain.cube_count())
+        too_hard = notes.count("C{i} folds into {solid.name}, but")
+        expect sheets + denials + doubts + too_hard == Int(solid.size() == chain.cube_count())
         expect denials == 0 or model.foldings_of(solid, chain, 1_000_000)?.size == 0
         expect sheets == 0 or not result.stderr.contains("{solid.name} is left out")
+        if sheets + too_hard == 1 {
+          expect (too_hard == 1)
+            == (hardest is some(most) and model_difficulty(solid, chain) > most)
+        }
       }
     }
   })

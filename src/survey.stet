@@ -31,7 +31,11 @@ fn Settings.allows(self, puzzle: Puzzle) -> Bool {
 }
 
 // The guide's own chains, and the puzzles that they gave.
-pub data Stock { chains: List<OwnChain> = [], puzzles: List<Puzzle> = [] }
+pub data Stock {
+  chains: List<OwnChain> = [],
+  puzzles: List<Puzzle> = [],
+  too_hard_in: Set<Text> = Set(),  // the solids in which a puzzle was passed over, by name
+}
 
 pub fn Stock.has_puzzle_in(self, solid: Solid) -> Bool {
   claim if result { can_be_filled(solid) }
@@ -64,12 +68,13 @@ pub table Obstacle | message: Str {
   all_too_hard     | "every chain that was rated is harder than --hardest"
   none_in_range    | "every chain that was rated is easier than --easiest or harder than --hardest"
   no_own_puzzle    | "none of your chains gave a puzzle in it"
+  own_too_hard     | "none of your chains gave a puzzle in it that --hardest allows"
 }
 
 // The others say that the solid can't be filled.
 pub spec fn Obstacle.leaves_hope(self) -> Bool {
   self is :none_found | :none_rated | :all_too_easy | :all_too_hard | :none_in_range
-    | :no_own_puzzle
+    | :no_own_puzzle | :own_too_hard
 }
 
 claim every obstacle: Obstacle {
@@ -104,8 +109,12 @@ pub fn run(solid: Solid, settings: Settings, stock: Stock = Stock {}) -> Survey 
   claim if fails obstacle and can_be_filled(solid) { obstacle.leaves_hope() }
 
   if settings.tries == 0 {
-    if not stock.has_puzzle_in(solid) { fail Obstacle.no_own_puzzle }
-    return Survey { solid_name: solid.name, has_searched: false }
+    if stock.has_puzzle_in(solid) {
+      return Survey { solid_name: solid.name, has_searched: false }
+    }
+
+    if stock.too_hard_in.has(solid.name) { fail Obstacle.own_too_hard }
+    fail Obstacle.no_own_puzzle
   }
 
   proof paths.folding_has_a_start(solid)
@@ -147,7 +156,7 @@ fn collect(
   _ = find_one(finder, random.stream(settings.seed, 0), settings.effort)
 
   var seen_chains = Set<u64>(), rated: Size = 0, kept = Selection {}
-  var has_too_easy = false, has_too_hard = false
+  var has_too_easy = false, has_too_hard = stock.too_hard_in.has(solid.name)
   for first in 0..settings.tries by batch_size {
     invariant every puzzle in kept.puzzles {
       puzzle.solid.value == solid.value and is_new(puzzle, stock)

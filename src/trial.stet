@@ -8,7 +8,11 @@ import ./rating { Rater }
 import ./route { Route }
 import ./solid { Solid }
 
-pub type Reason = no_folding(solid_name: Text) | not_rated(solid_name: Text) | no_solid(cubes: Int)
+pub type Reason =
+  | no_folding(solid_name: Text)
+  | not_rated(solid_name: Text)
+  | too_hard(solid_name: Text, difficulty: Size)
+  | no_solid(cubes: Int)
 
 pub data Miss { chain_name: Text, reason: Reason }
 
@@ -17,6 +21,7 @@ pub fn Miss.message(self) -> Text {
     :no_folding(solid_name) => "{@chain_name} doesn't fold into {solid_name}."
     :not_rated(solid_name) =>
       "{@chain_name} wasn't rated in {solid_name}, but may fold into it: try a larger --effort."
+    :too_hard(solid_name, difficulty) => "{@chain_name} folds into {solid_name}, but its difficulty of {difficulty.with_commas()} is above --hardest."
     :no_solid(cubes) => "{@chain_name} has {cubes} cubes, and no solid has that many."
   }
 }
@@ -53,19 +58,19 @@ spec fn Outcome.is_of(self, own: OwnChain, solid: Solid) -> Bool {
       and puzzle.route.folding.chain == own.chain
       and puzzle.solid.value == solid
     :miss(miss) => miss.chain_name == own.name
-      and miss.reason is :no_folding(name) | :not_rated(name)
+      and miss.reason is :no_folding(name) | :not_rated(name) | :too_hard(name, _)
       and name == solid.name
   }
 }
 
-pub fn run_all(chains: [OwnChain], solids: [Solid], effort: Size) -> List<Trial> {
+pub fn run_all(chains: [OwnChain], solids: [Solid], effort: Size, hardest: Size?) -> List<Trial> {
   claim result.size == chains.size and every i, own in chains { result[i].is_of(own, solids) }
   claim every trial in result { trial.keeps_to(solids) }
 
-  parallel.map(chains, own => run(own, solids, effort))
+  parallel.map(chains, own => run(own, solids, effort, hardest))
 }
 
-fn run(own: OwnChain, solids: [Solid], effort: Size) -> Trial {
+fn run(own: OwnChain, solids: [Solid], effort: Size, hardest: Size?) -> Trial {
   claim result.is_of(own, solids) and result.keeps_to(solids)
 
   same_size = solids.filter(solid => solid.size() == own.chain.cube_count())
@@ -73,14 +78,14 @@ fn run(own: OwnChain, solids: [Solid], effort: Size) -> Trial {
     return Trial { outcomes: [miss_of(own, :no_solid(own.chain.cube_count()))] }
   }
 
-  Trial { outcomes: parallel.map(same_size, solid => fold_into(own, solid, effort)) }
+  Trial { outcomes: parallel.map(same_size, solid => fold_into(own, solid, effort, hardest)) }
 }
 
-fn fold_into(own: OwnChain, solid: Solid, effort: Size) -> Outcome {
+fn fold_into(own: OwnChain, solid: Solid, effort: Size, hardest: Size?) -> Outcome {
   claim result.is_of(own, solid)
 
   // The outcome is the rater's, for this chain in this solid. A chain is only said not to fold if
-  // the rater finished, and counted no folding.
+  // the rater finished, and counted no folding. It's only called too hard if it is.
   claim last Rater.rate_and_fold(rater, _, rated, max_turns) returned answer
     and rater.solid() == solid
     and rated == own.chain
@@ -91,6 +96,10 @@ fn fold_into(own: OwnChain, solid: Solid, effort: Size) -> Outcome {
         and puzzle.route.folding == folding
       :miss(Miss { reason: :no_folding(_), .. }) =>
         answer is some((rating, _)) and rating.foldings == 0
+      :miss(Miss { reason: :too_hard(_, difficulty), .. }) => answer is some((rating, some(_)))
+        and (difficulty - 1) * rating.foldings < rating.wrong_turns <= difficulty * rating.foldings
+        and hardest is some(most)
+        and difficulty > most
       :miss(_) => answer is none
     }
 
@@ -99,8 +108,14 @@ fn fold_into(own: OwnChain, solid: Solid, effort: Size) -> Outcome {
   match Rater.new(explorer).rate_and_fold(edit space, own.chain, effort) {
     none => miss_of(own, :not_rated(solid.name))
     some((_, none)) => miss_of(own, :no_folding(solid.name))
-    some((rating, some(folding))) =>
-      :puzzle(Puzzle.new(Frozen.of(copy solid), Route.new(folding), rating, own.name))
+    some((rating, some(folding))) => {
+      puzzle = Puzzle.new(Frozen.of(copy solid), Route.new(folding), rating, own.name)
+      if puzzle.is_harder_than(hardest) {
+        return miss_of(own, :too_hard(solid.name, puzzle.difficulty()))
+      }
+
+      :puzzle(puzzle)
+    }
   }
 }
 
@@ -124,6 +139,16 @@ pub fn misses_of(trials: [Trial]) -> List<Miss> {
   }
 
   trials.flat_map(trial => trial.misses())
+}
+
+// Returns the names of the solids in which a chain was too hard.
+pub fn solids_too_hard(misses: [Miss]) -> Set<Text> {
+  var names = Set<Text>()
+  for miss in misses {
+    if miss.reason is :too_hard(solid_name, _) { _ = names.add(solid_name) }
+  }
+
+  names
 }
 
 pub fn Trial.has_puzzle(self) -> Bool { @outcomes.any(outcome => outcome is :puzzle(_)) }

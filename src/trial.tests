@@ -15,7 +15,7 @@ fn Outcome.describe(self) -> Text {
 test "each chain gets a puzzle or a note for each solid of its size, in order" {
   solids = [named("Rod", drawn("###")), named("Pair", drawn("##")), named("Ell", drawn("##\n#."))]
   chains = ["E", "SS", "S"].map(letters => OwnChain { name: letters, chain: spelled(letters) })
-  outcomes = run_all(chains, solids, 100).flat_map(trial => trial.outcomes)
+  outcomes = run_all(chains, solids, 100, none).flat_map(trial => trial.outcomes)
   expect outcomes.map(outcome => outcome.describe()) == [
     "E doesn't fold into Rod.",
     "Ell, with E",
@@ -38,7 +38,7 @@ test "whatever the effort, a chain is only said not to fold if the model finds n
 
   chain = Chain { joints }
   paths = model.foldings_of(solid, chain, 1_000_000) else panic("the model gave up")
-  outcome = fold_into(OwnChain { name: "Red", chain }, solid, effort)
+  outcome = fold_into(OwnChain { name: "Red", chain }, solid, effort, none)
 
   if plain_rating.Rater.new(Board.new(solid)).rate(chain, effort) is none {
     expect outcome.describe()
