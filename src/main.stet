@@ -333,7 +333,9 @@ fn main() -> u8 {
 
   claim before print_sheets(_, goal, _, _, _) {
     any cli.read<Options> returned given {
-      goal.length == given.puzzles and goal.max_step == given.step
+      goal.length == given.puzzles
+        and goal.max_step == given.step
+        and goal.has_hardest == (given.hardest is not none)
     }
   }
 
@@ -367,7 +369,12 @@ fn main() -> u8 {
   prove stock.puzzles.is_empty() or stock.has_puzzle_in(stock.puzzles[0].solid.value)
   if surveys.is_empty() { return exit_code }
 
-  goal = Goal { length: options.puzzles, max_step: options.step }
+  goal = Goal {
+    length: options.puzzles,
+    max_step: options.step,
+    has_hardest: options.hardest is not none,
+  }
+
   puzzles = pick_series(surveys, stock, goal)
   print_sheets(puzzles, goal, surveys, left_out, misses) catch e {
     return report(lost_output, "the output is incomplete: {e.text()}")

@@ -1,4 +1,5 @@
 // These tests run the real main on a simulated machine.
+import crc
 import server/scenarios { CommandResult, run_command, start_command }
 import ./chain { Chain, Joint }
 import ./model
@@ -1057,5 +1058,86 @@ test "a chain that takes too much effort may still fold" with scenarios {
 
       """
     expect result.stdout == ""
+  })
+}
+
+// Checks the overview's table, and the CRC-32 of all that's printed.
+fn expect_series(result: CommandResult, checksum: u32, order_table: Str) {
+  expect result.exit_code == 0 and result.stderr == ""
+  expect result.stdout.split_text("\n\n").get(1) == order_table
+  expect crc.crc32(0, result.stdout) == checksum
+}
+
+test "the series takes smaller steps to stay within --hardest" with scenarios {
+  with_tool(() => {
+    result = run_command("-n 6 --easiest 5 --hardest 26", input: brick + steps)
+    expect_series(result, 0x69327aa4, """
+      No.  Solid  Cubes  Wrong turns  Foldings  Difficulty  Step
+        1  Brick     12           75        14           6
+        2  Brick     12           18         2           9  +50%
+        3  Steps     12           14         1          14  +56%
+        4  Brick     12          111         6          19  +36%
+        5  Brick     12           24         1          24  +27%
+        6  Brick     12           52         2          26   +9%
+      """)
+  })
+}
+
+test "the note on a short series names --hardest if it was given" with scenarios {
+  with_tool(() => {
+    result = run_command("-n 3 --easiest 5 --hardest 14", input: brick)
+    expect result.stdout.contains("were found that --easiest and --hardest allow.\n")
+    expect_series(result, 0xb8deb208, """
+      No.  Solid  Cubes  Wrong turns  Foldings  Difficulty  Step
+        1  Brick     12           75        14           6
+        2  Brick     12           18         2           9  +50%
+      """)
+  })
+}
+
+test "--hardest works without --easiest" with scenarios {
+  with_tool(() => {
+    result = run_command("-n 4 --hardest 50", input: steps)
+    expect_series(result, 0x2c6c1618, """
+      No.  Solid  Cubes  Wrong turns  Foldings  Difficulty  Step
+        1  Steps     12           14         1          14
+        2  Steps     12          134         6          23  +65%
+        3  Steps     12           35         1          35  +53%
+        4  Steps     12           50         1          50  +43%
+      """)
+  })
+}
+
+test "--hardest may be the same as --easiest" with scenarios {
+  with_tool(() => {
+    result = run_command("-n 1 --easiest 35 --hardest 35", input: steps)
+    expect_series(result, 0xe999eb59, """
+      No.  Solid  Cubes  Wrong turns  Foldings  Difficulty  Step
+        1  Steps     12           35         1          35
+      """)
+  })
+}
+
+test "--hardest may be 0" with scenarios {
+  with_tool(() => {
+    result = run_command("-n 1 --hardest 0", input: "solid Square\n##\n##\n")
+    expect_series(result, 0x11c91739, """
+      No.  Solid   Cubes  Wrong turns  Foldings  Difficulty  Step
+        1  Square      4            0         1           0
+      """)
+  })
+}
+
+test "the guide's own puzzle may be just as hard as --hardest" with scenarios {
+  with_tool(() => {
+    result =
+      run_command("-n 4 --hardest 39", input: steps + "chain Red\nend {"elbow ".repeat(10)} end\n")
+    expect_series(result, 0x3aca9424, """
+      No.  Solid            Cubes  Wrong turns  Foldings  Difficulty  Step
+        1  Steps               12           14         1          14
+        2  Steps               12          134         6          23  +65%
+        3  Steps               12           35         1          35  +53%
+        4  Steps, with Red     12          116         3          39  +12%
+      """)
   })
 }

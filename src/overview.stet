@@ -98,9 +98,15 @@ fn shortcomings(puzzles: [Puzzle], goal: Goal) -> List<Text> {
 
   var notes = List<Text>()
   if puzzles.size < goal.length {
+    limits_allow = if goal.has_hardest {
+      "--easiest and --hardest allow"
+    } else {
+      "--easiest allows"
+    }
+
     notes.push(
       bullet(
-        "The series has only {counted(puzzles.size, "puzzle")} of the {goal.length} asked for, since no more difficulties were found that --easiest allows."
+        "The series has only {counted(puzzles.size, "puzzle")} of the {goal.length} asked for, since no more difficulties were found that {limits_allow}."
       )
     )
   }
