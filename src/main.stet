@@ -7,7 +7,7 @@ import parallel
 import system
 import ./folding { can_be_filled }
 import ./overview { LeftOut }
-import ./puzzle { Puzzle }
+import ./puzzle { Puzzle, none_harder }
 import ./series { Goal }
 import ./sheet
 import ./solid { Solid }
@@ -59,7 +59,7 @@ type Outcome = surveyed(Survey) | left_out(LeftOut)
 
 fn outcome_for(solid: Solid, settings: Settings, stock: Stock) -> Outcome {
   claim match result {
-    :surveyed(found) => found.is_of(solid, stock)
+    :surveyed(found) => found.is_of(solid, stock) and none_harder(found.puzzles, settings.hardest)
     :left_out(named) => is_fair_to(solid, named) and not stock.has_puzzle_in(solid)
   }
 
@@ -88,6 +88,7 @@ fn survey_all(solids: [Solid], settings: Settings, stock: Stock) -> (List<Survey
     any solid in solids { found.is_of(solid, stock) }
   }
 
+  claim every found in result.0 { none_harder(found.puzzles, settings.hardest) }
   claim every named in result.1 {
     any solid in solids { is_fair_to(solid, named) and not stock.has_puzzle_in(solid) }
   }
@@ -257,6 +258,15 @@ fn main() -> u8 {
       outcomes.0 == surveys
         and outcomes.1 == left_out
         and puzzles == pick_series(surveys, stock, goal)
+    }
+  }
+
+  // No puzzle that's printed has more wrong turns for each folding than --hardest.
+  claim before print_sheets(puzzles, _, _, _, _) {
+    any cli.read<Options> returned given {
+      if given.hardest is some(most) {
+        every puzzle in puzzles { puzzle.rating.wrong_turns <= most * puzzle.rating.foldings }
+      }
     }
   }
 

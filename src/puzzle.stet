@@ -45,6 +45,10 @@ pub fn Puzzle.is_harder_than(self, limit: Size?) -> Bool {
   limit is some(most) and @difficulty() > most
 }
 
+pub spec fn none_harder(puzzles: [Puzzle], limit: Size?) -> Bool {
+  every puzzle in puzzles { not puzzle.is_harder_than(limit) }
+}
+
 pub fn Puzzle.solid_name(self) -> Str { @solid.name }
 
 pub fn Puzzle.is_own(self) -> Bool { @chain_name is not none }

@@ -7,7 +7,7 @@ import ./chain_search { Finder }
 import ./explorer { Explorer, Workspace }
 import ./folding { can_be_filled }
 import ./paths
-import ./puzzle { Puzzle }
+import ./puzzle { Puzzle, none_harder }
 import ./rating { Rater }
 import ./route { Route }
 import ./solid { Solid }
@@ -103,6 +103,7 @@ pub spec fn is_new(puzzle: Puzzle, stock: Stock) -> Bool {
 
 pub fn run(solid: Solid, settings: Settings, stock: Stock = Stock {}) -> Survey {
   claim if succeeds { result.is_of(solid, stock) }
+  claim if succeeds { none_harder(result.puzzles, settings.hardest) }
   claim if stock.has_puzzle_in(solid) { succeeds }
 
   // Nobody is told that a solid can't be filled when it can.
@@ -135,6 +136,7 @@ fn collect(
 ) -> Survey {
   proved require finder.solid() == solid.value and rater.solid() == solid.value
   claim if succeeds { result.is_of(solid.value, stock) }
+  claim if succeeds { none_harder(result.puzzles, settings.hardest) }
   claim if stock.has_puzzle_in(solid.value) { succeeds }
   claim if fails obstacle and can_be_filled(solid.value) { obstacle.leaves_hope() }
 
@@ -151,6 +153,17 @@ fn collect(
     }
   }
 
+  // A solid is never left out if one of its new chains was rated, and is within both limits.
+  claim if fails obstacle and obstacle.leaves_hope() {
+    every rate_batch returned batch {
+      every puzzle in batch {
+        puzzle.difficulty() < settings.easiest
+          or puzzle.is_harder_than(settings.hardest)
+          or stock.has_chain(puzzle.route.folding.chain)
+      }
+    }
+  }
+
   // If one try shows that there's no path, they all do, and a batch doesn't stop at its first
   // failure. So make one try by itself first.
   _ = find_one(finder, random.stream(settings.seed, 0), settings.effort)
@@ -158,6 +171,7 @@ fn collect(
   var seen_chains = Set<u64>(), rated: Size = 0, kept = Selection {}
   var has_too_easy = false, has_too_hard = stock.too_hard_in.has(solid.name)
   for first in 0..settings.tries by batch_size {
+    invariant none_harder(kept.puzzles, settings.hardest)
     invariant every puzzle in kept.puzzles {
       puzzle.solid.value == solid.value and is_new(puzzle, stock)
     }
@@ -205,7 +219,9 @@ spec fn has_difficulty(puzzles: [Puzzle], difficulty: Int) -> Bool {
 fn Selection.add(edit self, batch: [Puzzle], settings: Settings, stock: Stock) {
   claim every puzzle in @puzzles {
     (old @puzzles).has(puzzle)
-      or (batch.has(puzzle) and not stock.has_chain(puzzle.route.folding.chain))
+      or (batch.has(puzzle)
+        and settings.allows(puzzle)
+        and not stock.has_chain(puzzle.route.folding.chain))
   }
 
   claim every difficulty in old @difficulties { @difficulties.has(difficulty) }
@@ -237,7 +253,7 @@ type Found { chain: Chain, route: Route }
 
 // Each try has a generator of its own, so the result doesn't depend on the number of cores.
 fn find_batch(finder: Finder, settings: Settings, first: Size) -> List<Found?> {
-  claim if fails { not can_be_filled(finder.solid()) }
+  claim if fails obstacle { obstacle is :no_path and not can_be_filled(finder.solid()) }
   claim if succeeds {
     every outcome in result {
       if outcome is some(found) { found.route.folding.solid == finder.solid() }
@@ -250,7 +266,7 @@ fn find_batch(finder: Finder, settings: Settings, first: Size) -> List<Found?> {
 }
 
 fn find_one(finder: Finder, take rng: random.Rng, effort: Size) -> Found? {
-  claim if fails { not can_be_filled(finder.solid()) }
+  claim if fails obstacle { obstacle is :no_path and not can_be_filled(finder.solid()) }
   claim if succeeds and result is some(found) { found.route.folding.solid == finder.solid() }
 
   var space = Workspace.new()

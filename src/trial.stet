@@ -46,9 +46,11 @@ pub spec fn Trial.is_of(self, own: OwnChain, solids: [Solid]) -> Bool {
     and every i, solid in same_size { @outcomes[i].is_of(own, solid) }
 }
 
-spec fn Trial.keeps_to(self, solids: [Solid]) -> Bool {
+spec fn Trial.keeps_to(self, solids: [Solid], hardest: Size?) -> Bool {
   every outcome in @outcomes {
-    if outcome is :puzzle(puzzle) { solids.has(puzzle.solid.value) }
+    if outcome is :puzzle(puzzle) {
+      solids.has(puzzle.solid.value) and not puzzle.is_harder_than(hardest)
+    }
   }
 }
 
@@ -65,13 +67,13 @@ spec fn Outcome.is_of(self, own: OwnChain, solid: Solid) -> Bool {
 
 pub fn run_all(chains: [OwnChain], solids: [Solid], effort: Size, hardest: Size?) -> List<Trial> {
   claim result.size == chains.size and every i, own in chains { result[i].is_of(own, solids) }
-  claim every trial in result { trial.keeps_to(solids) }
+  claim every trial in result { trial.keeps_to(solids, hardest) }
 
   parallel.map(chains, own => run(own, solids, effort, hardest))
 }
 
 fn run(own: OwnChain, solids: [Solid], effort: Size, hardest: Size?) -> Trial {
-  claim result.is_of(own, solids) and result.keeps_to(solids)
+  claim result.is_of(own, solids) and result.keeps_to(solids, hardest)
 
   same_size = solids.filter(solid => solid.size() == own.chain.cube_count())
   if same_size.is_empty() {
@@ -83,6 +85,7 @@ fn run(own: OwnChain, solids: [Solid], effort: Size, hardest: Size?) -> Trial {
 
 fn fold_into(own: OwnChain, solid: Solid, effort: Size, hardest: Size?) -> Outcome {
   claim result.is_of(own, solid)
+  claim if result is :puzzle(puzzle) { not puzzle.is_harder_than(hardest) }
 
   // The outcome is the rater's, for this chain in this solid. A chain is only said not to fold if
   // the rater finished, and counted no folding. It's only called too hard if it is.
