@@ -6,6 +6,7 @@ import ./model
 
 const brick = "solid Brick\n### ###\n### ###\n"
 const steps = "solid Steps\n### ##. #..\n### ##. #..\n"
+const cube = "solid Cube\n### ### ###\n### ### ###\n### ### ###\n"
 const tee = "solid Tee\n###\n.#.\n"
 
 const red =
@@ -1138,6 +1139,33 @@ test "the guide's own puzzle may be just as hard as --hardest" with scenarios {
         2  Steps               12          134         6          23  +65%
         3  Steps               12           35         1          35  +53%
         4  Steps, with Red     12          116         3          39  +12%
+      """)
+  })
+}
+
+test "a short series keeps its easiest puzzle, though a tie could take its place" with scenarios {
+  block = "solid Block\n#### ####\n#### ####\n#### ####\n"
+  with_tool(() => {
+    result = run_command("-n 5 --hardest 15", input: brick + block)
+    expect_series(result, 0xad677ebd, """
+      No.  Solid  Cubes  Wrong turns  Foldings  Difficulty   Step
+        1  Brick     12            1         1           1
+        2  Block     24           11         2           6  +500%
+        3  Brick     12           18         2           9   +50%
+        4  Block     24          120         8          15   +67%
+      """)
+  })
+}
+
+test "so does one that's far short of the usual length" with scenarios {
+  with_tool(() => {
+    result = run_command("--hardest 15", input: "solid Tray\n{"####\n".repeat(4)}{cube}")
+    expect_series(result, 0x495495b2, """
+      No.  Solid  Cubes  Wrong turns  Foldings  Difficulty   Step
+        1  Tray      16            3         1           3
+        2  Cube      27          139        16           9  +200%
+        3  Cube      27          185        16          12   +34%
+        4  Tray      16           15         1          15   +25%
       """)
   })
 }
