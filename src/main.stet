@@ -125,6 +125,11 @@ fn pick_series(surveys: [Survey], stock: Stock, goal: Goal) -> List<Puzzle> {
   }
 
   claim series.has_no_needless_leap(result, stock.puzzles, goal.max_step)
+  claim if result.size < goal.length {
+    series.has_every_difficulty(result, stock.puzzles)
+      and every found in surveys { series.has_every_difficulty(result, found.puzzles) }
+  }
+
   claim every puzzle in result {
     stock.puzzles.has(puzzle) or any found in surveys { found.puzzles.has(puzzle) }
   }

@@ -45,6 +45,10 @@ pub fn Puzzle.is_harder_than(self, limit: Size?) -> Bool {
   limit is some(most) and @difficulty() > most
 }
 
+pub spec fn has_difficulty(puzzles: [Puzzle], difficulty: Int) -> Bool {
+  any puzzle in puzzles { puzzle.difficulty() == difficulty }
+}
+
 pub spec fn none_harder(puzzles: [Puzzle], limit: Size?) -> Bool {
   every puzzle in puzzles { not puzzle.is_harder_than(limit) }
 }

@@ -1,5 +1,5 @@
 // Picks a series of puzzles that goes from easy to hard in small steps.
-import ./puzzle { Puzzle }
+import ./puzzle { Puzzle, has_difficulty }
 
 pub data Goal {
   // There are more puzzles than this if small steps need more to reach every solid, and every
@@ -32,6 +32,9 @@ pub fn arrange(puzzles: [Puzzle], goal: Goal) -> List<Puzzle> {
 
   // A step is only big when none of the puzzles lies in between.
   claim has_no_needless_leap(result, puzzles, goal.max_step)
+
+  // It's only short if there's no other difficulty to add.
+  claim if result.size < goal.length { has_every_difficulty(result, puzzles) }
 
   // The guide's own puzzles win ties, and stay in the order in which they were given.
   sorted = puzzles.sorted_by(puzzle => (puzzle.difficulty(), not puzzle.is_own()))
@@ -201,6 +204,10 @@ spec fn is_needless_leap(from: Puzzle, to: Puzzle, puzzles: [Puzzle], max_step: 
 }
 
 pub spec fn own_among(puzzles: [Puzzle]) -> [Puzzle] { puzzles.filter(puzzle => puzzle.is_own()) }
+
+pub spec fn has_every_difficulty(series: [Puzzle], puzzles: [Puzzle]) -> Bool {
+  every puzzle in puzzles { has_difficulty(series, puzzle.difficulty()) }
+}
 
 spec fn has_every_solid(series: [Puzzle], puzzles: [Puzzle]) -> Bool {
   every puzzle in puzzles { has_solid(series, puzzle.solid_name()) }

@@ -219,6 +219,23 @@ test "a series is as near to the length that was asked for as small steps and th
   expect series.size == length.clamp(fewest, most)
 }
 
+// Makes a pool with a few difficulties that are far apart, and that the solids often share.
+fn sparse(pool: [(SolidName, u8)]) -> List<Puzzle> {
+  pool.map(((solid, level)) => puzzle_of(solid.name, [0, 1, 2, 6, 9, 15, 40, 99][level % 8]))
+}
+
+fn difficulties(puzzles: [Puzzle]) -> Set<Size> {
+  Set.of(puzzles.map(puzzle => puzzle.difficulty()))
+}
+
+test "a short series has every difficulty" (pool: List<(SolidName, u8)>, max_step: Step) {
+  puzzles = sparse(pool)
+  for length in 1..=12 {
+    series = arrange(puzzles, Goal { length, max_step })
+    expect series.size >= length or difficulties(series) == difficulties(puzzles)
+  }
+}
+
 type GentleStep = Int where 1 <= it <= 100
 
 test "allowing larger steps never makes a series of the same start and length stop lower" (

@@ -7,7 +7,7 @@ import ./chain_search { Finder }
 import ./explorer { Explorer, Workspace }
 import ./folding { can_be_filled }
 import ./paths
-import ./puzzle { Puzzle, none_harder }
+import ./puzzle { Puzzle, has_difficulty, none_harder }
 import ./rating { Rater }
 import ./route { Route }
 import ./solid { Solid }
@@ -211,10 +211,6 @@ fn collect(
 // The first new puzzle of each difficulty.
 type Selection { puzzles: List<Puzzle> = [], difficulties: Set<Int> = Set() }
   claim every difficulty in @difficulties { has_difficulty(@puzzles, difficulty) }
-
-spec fn has_difficulty(puzzles: [Puzzle], difficulty: Int) -> Bool {
-  any puzzle in puzzles { puzzle.difficulty() == difficulty }
-}
 
 fn Selection.add(edit self, batch: [Puzzle], settings: Settings, stock: Stock) {
   claim every puzzle in @puzzles {
