@@ -20,6 +20,7 @@
    note that there's none.
 10. I'm never told that my chain doesn't fold into a solid when it does.
 11. No puzzle in my series is harder than `--hardest`.
+12. A series that's short has every difficulty that was found and allowed.
 
 ## Other rules
 - Counting stops after a turn that splits the empty space, or leaves a dead end that the last cube

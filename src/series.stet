@@ -13,6 +13,7 @@ pub data Goal {
 // any step up from nothing would be endless.
 pub fn step_between(from: Puzzle, to: Puzzle) -> Int {
   claim every max_step: Int { (result > max_step) == is_big_step(from, to, max_step) }
+  claim (result > 0) == (to.difficulty() > max(from.difficulty(), 1))
 
   (100 * max(to.difficulty(), 1)).ceil_div(max(from.difficulty(), 1)) - 100
 }
@@ -56,7 +57,10 @@ pub fn arrange(puzzles: [Puzzle], goal: Goal) -> List<Puzzle> {
     if faults(series, goal) < faults(best, goal) { best = series }
   }
 
-  best
+  if best.size >= goal.length { return best }
+
+  // There aren't enough puzzles, so none is passed over, even if that leaves a big step.
+  climb(sorted, goal, GentlePart { step: 0, length: sorted.size })
 }
 
 // Returns the smallest limit on every step that gives the best series.
@@ -119,6 +123,10 @@ fn climb(sorted: [Puzzle], goal: Goal, gentle: GentlePart = GentlePart {}) -> Li
   claim identical(own_among(result), own_among(sorted))
   claim if is_rising(sorted) { has_no_needless_leap(result, sorted, goal.max_step) }
 
+  // The shortest steps miss no difficulty, until the series is long enough.
+  spec is_creeping = is_rising(sorted) and gentle.step == 0 and gentle.length >= sorted.size
+  claim if is_creeping and result.size < goal.length { has_every_difficulty(result, sorted) }
+
   var series = List<Puzzle>(), solids_to_come = solid_names(sorted)
   last_own = sorted.find_last_where(puzzle => puzzle.is_own())
   for at, puzzle in sorted {
@@ -132,6 +140,18 @@ fn climb(sorted: [Puzzle], goal: Goal, gentle: GentlePart = GentlePart {}) -> Li
       not is_needless_leap(last, sorted[at], sorted, goal.max_step)
     }
 
+    invariant series.size <= at
+    invariant if is_rising(sorted) and at < sorted.size and series.last() is some(last) {
+      last.difficulty() <= sorted[at].difficulty()
+    }
+
+    invariant if is_creeping {
+      every i in 0..at {
+        has_difficulty(series, sorted[i].difficulty())
+          or (at < sorted.size and sorted[at].difficulty() == sorted[i].difficulty())
+      }
+    }
+
     has_own_to_come = last_own is some(index) and index >= at
     if series.size >= goal.length and solids_to_come.is_empty() and not has_own_to_come { break }
 
@@ -143,6 +163,12 @@ fn climb(sorted: [Puzzle], goal: Goal, gentle: GentlePart = GentlePart {}) -> Li
       is_next_as_good = sorted.get(at + 1) is some(next)
         and (step_between(last, next) <= max_step or next.difficulty() == puzzle.difficulty())
       if not is_next_as_good { series.push(puzzle) }
+    }
+
+    // A puzzle is only skipped for another of the same difficulty.
+    prove if is_creeping {
+      has_difficulty(series, puzzle.difficulty())
+        or (at + 1 < sorted.size and sorted[at + 1].difficulty() == puzzle.difficulty())
     }
   }
 
