@@ -1169,3 +1169,46 @@ test "so does one that's far short of the usual length" with scenarios {
       """)
   })
 }
+
+test "asking for more puzzles doesn't lose the easy ones" with scenarios {
+  with_tool(() => {
+    result = run_command("--step 25 -n 12", input: "solid Slab\n{"### ###\n".repeat(3)}")
+    expect_series(result, 0x524d2196, """
+      No.  Solid  Cubes  Wrong turns  Foldings  Difficulty  Step
+        1  Slab      18           86         6          15
+        2  Slab      18           97         6          17  +14%
+        3  Slab      18           40         2          20  +18%
+        4  Slab      18          104         4          26  +30%
+        5  Slab      18        1,418        47          31  +20%
+        6  Slab      18          395         9          44  +42%
+        7  Slab      18          419         8          53  +21%
+        8  Slab      18          191         3          64  +21%
+        9  Slab      18          479         6          80  +25%
+       10  Slab      18        1,796        18         100  +25%
+       11  Slab      18          617         5         124  +24%
+       12  Slab      18          620         4         155  +25%
+      """)
+  })
+}
+
+test "the difficulties that are passed over are counted over all solids" with scenarios {
+  armchair = "solid Armchair\n### ### ###\n### #.# ...\n### #.# ...\n"
+  with_tool(() => {
+    result = run_command("--step 25 -n 12", input: brick + steps + armchair + cube)
+    expect_series(result, 0xa19afba4, """
+      No.  Solid     Cubes  Wrong turns  Foldings  Difficulty  Step
+        1  Cube         27          185        16          12
+        2  Steps        12           14         1          14  +17%
+        3  Brick        12           15         1          15   +8%
+        4  Brick        12          111         6          19  +27%
+        5  Steps        12          134         6          23  +22%
+        6  Brick        12           52         2          26  +14%
+        7  Cube         27          245         8          31  +20%
+        8  Armchair     19          363        10          37  +20%
+        9  Cube         27          136         3          46  +25%
+       10  Cube         27          342         6          57  +24%
+       11  Armchair     19          212         3          71  +25%
+       12  Cube         27          176         2          88  +24%
+      """)
+  })
+}
