@@ -130,6 +130,7 @@ fn pick_series(surveys: [Survey], stock: Stock, goal: Goal) -> List<Puzzle> {
       and every found in surveys { series.has_every_difficulty(result, found.puzzles) }
   }
 
+  claim series.keeps_easy_end(result, stock.puzzles + surveys.flat_map(found => found.puzzles))
   claim every puzzle in result {
     stock.puzzles.has(puzzle) or any found in surveys { found.puzzles.has(puzzle) }
   }

@@ -37,6 +37,8 @@ pub fn arrange(puzzles: [Puzzle], goal: Goal) -> List<Puzzle> {
   // It's only short if there's no other difficulty to add.
   claim if result.size < goal.length { has_every_difficulty(result, puzzles) }
 
+  claim keeps_easy_end(result, puzzles)
+
   // The guide's own puzzles win ties, and stay in the order in which they were given.
   sorted = puzzles.sorted_by(puzzle => (puzzle.difficulty(), not puzzle.is_own()))
   proof permutation_filter(sorted, puzzles, puzzle => puzzle.is_own())
@@ -233,6 +235,22 @@ pub spec fn own_among(puzzles: [Puzzle]) -> [Puzzle] { puzzles.filter(puzzle => 
 
 pub spec fn has_every_difficulty(series: [Puzzle], puzzles: [Puzzle]) -> Bool {
   every puzzle in puzzles { has_difficulty(series, puzzle.difficulty()) }
+}
+
+// Of any four difficulties among the puzzles, the series starts at or below the hardest. So at most
+// three are easier than its first puzzle.
+pub spec fn keeps_easy_end(series: [Puzzle], puzzles: [Puzzle]) -> Bool {
+  every a in puzzles {
+    every b in puzzles {
+      every c in puzzles {
+        every d in puzzles {
+          if a.difficulty() < b.difficulty() < c.difficulty() < d.difficulty() {
+            series.first() is some(first) and first.difficulty() <= d.difficulty()
+          }
+        }
+      }
+    }
+  }
 }
 
 spec fn has_every_solid(series: [Puzzle], puzzles: [Puzzle]) -> Bool {

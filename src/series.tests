@@ -236,6 +236,16 @@ test "a short series has every difficulty" (pool: List<(SolidName, u8)>, max_ste
   }
 }
 
+test "at most three difficulties are easier than the first puzzle" (
+  seed: u64,
+  limit: Limit,
+  length: Length,
+) {
+  puzzles = shelf(seed)
+  first = arrange(puzzles, Goal { length, max_step: limit.max_step })[0]
+  expect difficulties(puzzles).count(difficulty => difficulty < first.difficulty()) <= 3
+}
+
 type GentleStep = Int where 1 <= it <= 100
 
 test "allowing larger steps never makes a series of the same start and length stop lower" (
