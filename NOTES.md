@@ -21,6 +21,7 @@
 10. I'm never told that my chain doesn't fold into a solid when it does.
 11. No puzzle in my series is harder than `--hardest`.
 12. A series that's short has every difficulty that was found and allowed.
+13. At most three difficulties that were found and allowed are easier than my first puzzle.
 
 ## Other rules
 - Counting stops after a turn that splits the empty space, or leaves a dead end that the last cube
@@ -32,10 +33,11 @@
   by chain and then solid, in file order. None of my chains, either way round, is offered as new.
 - Where my chain is harder than `--hardest`, it doesn't count as one of my puzzles. Its note for that
   solid is like `Red folds into Steps, but its difficulty of 74 is above --hardest.`
-- The series starts with the easiest chain, but may pass over a few new ones to avoid a big step. It
-  climbs as far as small steps allow, and takes smaller ones if that would run out of chains. Those
-  all keep to one limit, in whole percent, so it may stop short of the hardest new chain. Its last
-  steps are longer, but still small, if that limit would add puzzles.
+- The series starts with the easiest chain, but may pass over some new ones to avoid a big step:
+  fewer than `-n` of them, and only as rules 12 and 13 allow.
+- It climbs as far as small steps allow, and takes smaller ones if that would run out of chains.
+  Those all keep to one limit, in whole percent, so it may stop short of the hardest new chain. Its
+  last steps are longer, but still small, if that limit would add puzzles.
 - A step is only big when no rated chain that `--easiest` allows lies in between, and the overview
   then says so. It also says so if there are fewer puzzles than were asked for, even with
   `--tries 0`. Neither changes the exit code. `--easiest` doesn't give way between two of my puzzles.

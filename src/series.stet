@@ -1,6 +1,9 @@
 // Picks a series of puzzles that goes from easy to hard in small steps.
 import ./puzzle { Puzzle, has_difficulty }
 
+// The most difficulties that may be easier than the first puzzle.
+const max_passed_over = 3
+
 pub data Goal {
   // There are more puzzles than this if small steps need more to reach every solid, and every
   // puzzle of the guide's own.
@@ -37,6 +40,7 @@ pub fn arrange(puzzles: [Puzzle], goal: Goal) -> List<Puzzle> {
   // It's only short if there's no other difficulty to add.
   claim if result.size < goal.length { has_every_difficulty(result, puzzles) }
 
+  // It starts among the four lowest difficulties.
   claim keeps_easy_end(result, puzzles)
 
   // The guide's own puzzles win ties, and stay in the order in which they were given.
@@ -46,16 +50,20 @@ pub fn arrange(puzzles: [Puzzle], goal: Goal) -> List<Puzzle> {
 
   // A few chains are often far easier than all the rest, so it may be better to start above them.
   for start in 0..min(goal.length, sorted.size) {
+    invariant keeps_easy_end(best, sorted)
+
     if start > 0 and step_between(sorted[start - 1], sorted[start]) <= goal.max_step { continue }
     rest = sorted[start..]
     if not keeps_every_solid(rest, sorted) { break }
     if sorted[..start].any(puzzle => puzzle.is_own()) { break }
+    if count_difficulties(sorted[..start]) > max_passed_over { break }
     proof own_carry_over(sorted, start)
 
     // The longest steps take the fewest puzzles to reach every solid.
     length = max(goal.length, climb(rest, goal).size)
     series = climb_gently(rest, Goal { ..goal, length }, best_step(rest, goal))
     proof leaps_carry_over(series, sorted, start, goal.max_step)
+    proof easy_end_carries_over(series, sorted, start)
     if faults(series, goal) < faults(best, goal) { best = series }
   }
 
@@ -96,7 +104,7 @@ fn climb_gently(sorted: [Puzzle], goal: Goal, step: Int) -> List<Puzzle> {
   proved require step <= goal.max_step
   claim if is_rising(sorted) { is_rising(result) }
   claim every puzzle in result { sorted.has(puzzle) }
-  claim has_every_solid(result, sorted)
+  claim has_every_solid(result, sorted) and starts_alike(result, sorted)
   claim identical(own_among(result), own_among(sorted))
   claim if is_rising(sorted) { has_no_needless_leap(result, sorted, goal.max_step) }
 
@@ -121,7 +129,7 @@ fn climb(sorted: [Puzzle], goal: Goal, gentle: GentlePart = GentlePart {}) -> Li
   proved require gentle.step <= goal.max_step
   claim if is_rising(sorted) { is_rising(result) }
   claim every puzzle in result { sorted.has(puzzle) }
-  claim has_every_solid(result, sorted)
+  claim has_every_solid(result, sorted) and starts_alike(result, sorted)
   claim identical(own_among(result), own_among(sorted))
   claim if is_rising(sorted) { has_no_needless_leap(result, sorted, goal.max_step) }
 
@@ -142,7 +150,7 @@ fn climb(sorted: [Puzzle], goal: Goal, gentle: GentlePart = GentlePart {}) -> Li
       not is_needless_leap(last, sorted[at], sorted, goal.max_step)
     }
 
-    invariant series.size <= at
+    invariant series.size <= at and starts_alike(series, sorted[..at])
     invariant if is_rising(sorted) and at < sorted.size and series.last() is some(last) {
       last.difficulty() <= sorted[at].difficulty()
     }
@@ -188,6 +196,10 @@ fn solid_names(puzzles: [Puzzle]) -> Set<Text> {
   claim every name in result { has_solid(puzzles, name) }
 
   Set.of(puzzles.map(puzzle => puzzle.solid.name))
+}
+
+fn count_difficulties(puzzles: [Puzzle]) -> Size {
+  Set.of(puzzles.map(puzzle => puzzle.difficulty())).size
 }
 
 fn faults(series: [Puzzle], goal: Goal) -> Faults {
@@ -253,6 +265,10 @@ pub spec fn keeps_easy_end(series: [Puzzle], puzzles: [Puzzle]) -> Bool {
   }
 }
 
+spec fn starts_alike(series: [Puzzle], sorted: [Puzzle]) -> Bool {
+  sorted.is_empty() or (not series.is_empty() and series[0].difficulty() == sorted[0].difficulty())
+}
+
 spec fn has_every_solid(series: [Puzzle], puzzles: [Puzzle]) -> Bool {
   every puzzle in puzzles { has_solid(series, puzzle.solid_name()) }
 }
@@ -273,4 +289,11 @@ proof fn leaps_carry_over(series: [Puzzle], sorted: [Puzzle], start: Int, max_st
 proof fn own_carry_over(sorted: [Puzzle], start: Int) {
   require 0 <= start <= sorted.size, every puzzle in sorted[..start] { not puzzle.is_own() }
   claim identical(own_among(sorted[start..]), own_among(sorted))
+}
+
+// Only the puzzles that were passed over are easier than the first.
+proof fn easy_end_carries_over(series: [Puzzle], sorted: [Puzzle], start: Int) {
+  require 0 <= start < sorted.size, is_rising(sorted), starts_alike(series, sorted[start..])
+  require Set.of(sorted[..start].map(puzzle => puzzle.difficulty())).size <= max_passed_over
+  claim keeps_easy_end(series, sorted)
 }
