@@ -177,6 +177,14 @@ test "a row that's shifted by spaces is refused" with scenarios {
   })
 }
 
+test "spaces between the cubes of a layer are refused" with scenarios {
+  advice = "leave no spaces within a layer, or if each is one cube wide, space the layers evenly"
+  with_tool(() => {
+    expect run_command("", input: "solid Brick\n# # #   # # #\n# # #   # # #\n")
+      == refusal("line 2: {advice}")
+  })
+}
+
 fn repeat_of(name: Str) -> Text {
   "this solid has the same shape as {name}, once it's moved, rotated or mirrored"
 }
@@ -1209,6 +1217,19 @@ test "the difficulties that are passed over are counted over all solids" with sc
        10  Cube         27          342         6          57  +24%
        11  Armchair     19          212         3          71  +25%
        12  Cube         27          176         2          88  +24%
+      """)
+  })
+}
+
+test "narrow layers may be evenly spaced, and wider ones unevenly" with scenarios {
+  plate = "solid Plate\r\n  # # #\r\n  # # #\r\n\r\n"
+  uneven_steps = "solid Steps\r\n###\t##.   #..\r\n###\t##.   #..\r\n"
+  with_tool(() => {
+    result = run_command("-n 2", input: plate + uneven_steps)
+    expect_series(result, 0x307181a8, """
+      No.  Solid  Cubes  Wrong turns  Foldings  Difficulty   Step
+        1  Plate      6            7         1           7
+        2  Steps     12           14         1          14  +100%
       """)
   })
 }
