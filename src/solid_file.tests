@@ -88,6 +88,44 @@ test "rows need the same white space before each layer, and any after the last" 
   }
 }
 
+type Side = Int where 2 <= it <= 5
+
+test "a block with spaces within its layers, and others between them, is never accepted" (
+  layers: Side,
+  width: Side,
+  within: Space,
+  between: Space,
+) {
+  if within == between { return }
+  layer = List.filled(width, Text("#")).join(within.text)
+  row = List.filled(layers, layer).join(between.text)
+  expect parse("solid A\n{row}\n{row}\n") fails Mistake { line_number: 2, .. }
+}
+
+test "layers of one character are read just when they're evenly spaced, and wider ones always" (
+  indent: Space,
+  usual: Space,
+  other: Space,
+  is_cube: [Bool; 5],
+) {
+  width = each(1, 2)
+  var spaces = List.filled(is_cube.size, usual)
+  spaces[0] = indent
+  spaces[each(1..5)] = other
+  full = "#".repeat(width)
+  first = is_cube.map(has_cube => if has_cube { full } else { ".".repeat(width) })
+  rows = [spaced(first.map(layer => layer[..]), spaces), spaced([full[..]; 5], spaces)]
+  text = "solid A\n// Layers\n\n{rows.join("\t\n")}"
+
+  if width == 1 and other != usual {
+    expect parse(text) fails Mistake { line_number: 4, .. }
+  } else {
+    places = parse(text).solids[0].places
+    expect places.count(at => at.row == 1) == 5 * width
+    expect places.all(at => at.layer < 5 and at.column < width)
+  }
+}
+
 // Draws the places in a box of 7 by 7 by 7, with this many empty layers, rows and columns first.
 fn boxed(places: [Place], margin: Place) -> Text {
   moved = Set.of(
@@ -107,8 +145,6 @@ fn boxed(places: [Place], margin: Place) -> Text {
 
   text
 }
-
-type Side = Int where 2 <= it <= 5
 
 test "a file is refused just when a solid is an earlier one, moved, rotated or mirrored" (
   seed: u64,
