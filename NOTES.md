@@ -60,6 +60,8 @@
   may have been drawn one below another.
 - A row is refused unless it has the same white space as its solid's first row, character for
   character, before the first layer and between layers. White space at its end doesn't matter.
+- Unevenly spaced layers of one character are refused at the solid's first row. Their white space is
+  compared character for character, and that before the first layer or after the last doesn't count.
 - A repeated shape is refused at its `solid` line, with the earlier solid's name, whether or not a
   chain can fill it. Empty rows, columns and layers around a solid are no part of its shape.
 - A chain's cubes run up to the next `solid` or `chain` line. A wrong word or number is refused at

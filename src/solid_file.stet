@@ -21,6 +21,7 @@ pub type Problem =
   | unknown_symbol
   | uneven_rows
   | shifted_row
+  | spaced_cubes
   | split_drawing
   | split_by_comment
   | too_few_cubes
@@ -45,6 +46,8 @@ pub fn Problem.message(self) -> Text {
     :uneven_rows => "every row of a solid needs the same number of layers, all of one width"
     :shifted_row =>
       "a solid's rows must line up, with the same spaces and tabs, and a period for each gap"
+    :spaced_cubes =>
+      "leave no spaces within a layer, or if each is one cube wide, space the layers evenly"
     :split_drawing => "draw a solid's layers side by side, with no blank line between its rows"
     :split_by_comment => "draw a solid's layers side by side, with no comment between its rows"
     :too_few_cubes => "a solid needs at least 2 cubes"
@@ -445,6 +448,9 @@ fn Drawing.add_line(edit self, line: Str) {
 
   if spacing != @spacing { fail Problem.shifted_row }
 
+  // Spaces between cubes make each look like a layer, and only the real layers' gaps give it away.
+  if @width == 1 and not is_evenly_spaced(line) { fail Problem.spaced_cubes }
+
   for layer, symbols in layers {
     for column, symbol in symbols.bytes {
       invariant every place: Place {
@@ -462,6 +468,11 @@ fn Drawing.add_line(edit self, line: Str) {
   }
 
   @row_count += 1
+}
+
+fn is_evenly_spaced(row: Str) -> Bool {
+  gaps = row.trim().split_in(ascii_set("#.")).filter(gap => not gap.is_empty())
+  gaps.all(gap => gap == gaps[0])
 }
 
 // Returns the row with all of its cubes rubbed out.
