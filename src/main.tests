@@ -185,6 +185,14 @@ test "spaces between the cubes of a layer are refused" with scenarios {
   })
 }
 
+test "rows with a lone carriage return between them are refused" with scenarios {
+  advice = "put only spaces and tabs between layers, and end each row with a line feed"
+  with_tool(() => {
+    expect run_command("", input: "solid Rod\r\n###\r\nsolid A\r\n###\r##.\r\n")
+      == refusal("line 4: {advice}")
+  })
+}
+
 fn repeat_of(name: Str) -> Text {
   "this solid has the same shape as {name}, once it's moved, rotated or mirrored"
 }
