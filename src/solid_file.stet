@@ -103,6 +103,7 @@ pub fn parse(text: Str) -> Contents {
 
   claim if succeeds { has_consecutive_rows(lines, lines.size) }
   claim if succeeds { has_aligned_rows(lines, lines.size) }
+  claim if succeeds { has_plain_rows(lines, lines.size) }
 
   // Each solid has a cube just where a # was drawn under its heading.
   claim if succeeds {
@@ -134,6 +135,7 @@ pub fn parse(text: Str) -> Contents {
 
     invariant has_consecutive_rows(lines, index)
     invariant has_aligned_rows(lines, index)
+    invariant has_plain_rows(lines, index)
     invariant if current is :drawing(drawing) { drawing.follows(lines, index) }
 
     spec drawings = drawings_in(lines, index)
@@ -320,6 +322,18 @@ spec fn has_aligned_rows(lines: [Str], count: Int) -> Bool {
   }
 }
 
+spec fn has_plain_rows(lines: [Str], count: Int) -> Bool {
+  every at in 0..count {
+    if is_row(lines, at) { is_plain(lines[at]) }
+  }
+}
+
+// Its layers have only spaces and tabs between them, so no editor shows it as two lines.
+spec fn is_plain(row: Str) -> Bool {
+  opaque
+  every symbol in row.trim().bytes { symbol is '#' | '.' | ' ' | '\t' }
+}
+
 // Wherever one has white space, the other has the very same character.
 spec fn have_same_spacing(a: [u8], b: [u8]) -> Bool {
   a.size == b.size and every i in 0..a.size {
@@ -416,6 +430,7 @@ fn Drawing.add_line(edit self, line: Str) {
   }
 
   claim if succeeds and not line.trim().is_empty() { is_spacing_of(@spacing, line.trim_end()) }
+  claim if succeeds { is_plain(line) }
   claim if old @row_count > 0 { @spacing == old @spacing }
   claim if succeeds and line.trim().is_empty() { @places == old @places }
   claim if succeeds and not line.trim().is_empty() {

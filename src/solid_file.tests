@@ -54,13 +54,14 @@ test "a solid's rows have nothing between them, whatever comes before and after"
   }
 }
 
-table Space | text: Str {
-  one       | " "
-  two       | "  "
-  tab       | "\t"
-  one_tab   | " \t"
-  tab_one   | "\t "
-  form_feed | "\u{c}"
+table Space       | text: Str | may_part_layers: Bool {
+  one             | " "       | true
+  two             | "  "      | true
+  tab             | "\t"      | true
+  one_tab         | " \t"     | true
+  tab_one         | "\t "     | true
+  form_feed       | "\u{c}"   | false
+  carriage_return | " \r"     | false
 }
 
 fn spaced(layers: [Str], spaces: [Space]) -> Text {
@@ -79,13 +80,18 @@ test "rows need the same white space before each layer, and any after the last" 
   rows[row] = spaced([".#", "##", ".."], changed) + ending.text
   text = "solid A\n###\nsolid B\n{rows.join("\n")}"
 
-  if changed == spaces {
-    expect parse(text).solids[1].size() == 11
-  } else {
+  used = List.filled_by(3, i => if i == row { changed } else { spaces })
+  for i, gaps in used {
+    is_well_parted = gaps[1..].all(gap => gap.may_part_layers)
+    if is_well_parted and gaps == used[0] { continue }
+    advice = if is_well_parted { "must line up" } else { "only spaces and tabs" }
     expect parse(text) fails mistake
-      and mistake.line_number == 4 + max(row, 1)
-      and mistake.problem.message().contains("must line up")
+      and mistake.line_number == 4 + i
+      and mistake.problem.message().contains(advice)
+    return
   }
+
+  expect parse(text).solids[1].size() == 11
 }
 
 type Side = Int where 2 <= it <= 5
@@ -117,7 +123,7 @@ test "layers of one character are read just when they're evenly spaced, and wide
   rows = [spaced(first.map(layer => layer[..]), spaces), spaced([full[..]; 5], spaces)]
   text = "solid A\n// Layers\n\n{rows.join("\t\n")}"
 
-  if width == 1 and other != usual {
+  if (width == 1 and other != usual) or not (usual.may_part_layers and other.may_part_layers) {
     expect parse(text) fails Mistake { line_number: 4, .. }
   } else {
     places = parse(text).solids[0].places
