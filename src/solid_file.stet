@@ -19,6 +19,7 @@ pub type Problem =
   | repeated_name
   | repeated_shape(earlier_name: Text)
   | unknown_symbol
+  | odd_separator
   | uneven_rows
   | shifted_row
   | spaced_cubes
@@ -43,6 +44,7 @@ pub fn Problem.message(self) -> Text {
     :repeated_shape(earlier_name) =>
       "this solid has the same shape as {earlier_name}, once it's moved, rotated or mirrored"
     :unknown_symbol => "draw a cube as # and a gap as a period"
+    :odd_separator => "put only spaces and tabs between layers, and end each row with a line feed"
     :uneven_rows => "every row of a solid needs the same number of layers, all of one width"
     :shifted_row =>
       "a solid's rows must line up, with the same spaces and tabs, and a period for each gap"
@@ -448,6 +450,11 @@ fn Drawing.add_line(edit self, line: Str) {
   layers = line.words().list()
   if layers.any(layer => layer.bytes.any(symbol => symbol is not '#' | '.')) {
     fail Problem.unknown_symbol
+  }
+
+  // A lone carriage return or a form feed may look like the end of the row.
+  if line.trim().bytes.any(symbol => symbol is not '#' | '.' | ' ' | '\t') {
+    fail Problem.odd_separator
   }
 
   if @ended is some(problem) { fail problem }
