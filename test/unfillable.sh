@@ -1,7 +1,15 @@
 #!/bin/sh
-# It takes one search of a second or two to show that this solid can't be filled. Making that search
-# for each of the 1,000 tries would take many minutes.
+# It takes one search of a second or two to show that a dumbbell can't be filled. Making that search,
+# or a shorter one, for each of the 1,000 tries would take minutes.
 set -eu
+
+# Takes a file, an effort and the reason that has to be given.
+expect_left_out() {
+  code=0
+  timeout 45 "$PROGRAM" "$1" --effort "$2" > out 2> err || code=$?
+  [ "$code" = 1 ] || { echo "$1, $2: expected exit code 1 within 45 seconds, but got $code"; exit 1; }
+  grep -q "$3" err || { echo "$1, $2: wrong reason: $(cat err)"; exit 1; }
+}
 
 cat > dumbbell <<'END'
 solid Dumbbell
@@ -10,7 +18,19 @@ solid Dumbbell
 ###..###  ###..###  ###..###
 END
 
-code=0
-timeout 45 "$PROGRAM" dumbbell --effort 100000000 > out 2> err || code=$?
-[ "$code" = 1 ] || { echo "expected exit code 1 within 45 seconds, but got $code"; exit 1; }
-grep -q 'every path through it gets stuck' err || { echo "wrong reason: $(cat err)"; exit 1; }
+cat > upright <<'END'
+solid Dumbbell
+###  ###  ###
+###  ###  ###
+###  ###  ###
+.#.  ...  ...
+.#.  ...  ...
+###  ###  ###
+###  ###  ###
+###  ###  ###
+END
+
+stuck='Dumbbell is left out: no chain can fill it, since every path through it gets stuck'
+expect_left_out dumbbell 100000000 "$stuck"
+expect_left_out upright 10000000 "$stuck"
+expect_left_out upright 1000000 "$stuck"
