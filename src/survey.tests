@@ -1,8 +1,9 @@
 import ./folding { Folding }
 import ./model
 import ./plain_rating
+import ./plain_search
 import ./rating { Rating }
-import ./samples { block, drawn, spelled }
+import ./samples { block, drawn, grown, spelled }
 
 const usual = Settings { tries: 300, effort: 100_000, easiest: 0, seed: 1 }
 
@@ -124,4 +125,48 @@ test "more tries don't make it take longer to show that a solid can't be filled"
 
   settings = Settings { ..usual, tries: Size.largest(), effort: Size.largest(), seed }
   expect run(drawn(rows.join("\n")), settings) fails :no_path
+}
+
+type CubeCount = Int where 12 <= it <= 30
+
+// Returns a solid that only a search can show to be unfillable, and the steps that it takes.
+fn stuck_solid(seed: u64, size: CubeCount) -> (Solid, Int) {
+  var rng = random.new(seed)
+  loop {
+    solid = grown(u64(rng.below(1 << 32)), size, 4)
+    (outcome, steps) = plain_search.find(Board.new(solid), random.new(seed), 3000)
+    if outcome is :impossible and steps > 1 { return (solid, steps) }
+  }
+}
+
+test "tries that are each too short still show that a solid can't be filled, if there are enough" (
+  seed: u64,
+  size: CubeCount,
+) {
+  (solid, steps) = stuck_solid(seed, size)
+  effort = each(1, steps / 2, steps - 1)
+  expect run(solid, Settings { ..usual, tries: steps.ceil_div(effort), effort }) fails :no_path
+  expect run(solid, Settings { ..usual, tries: Size.largest(), effort }) fails :no_path
+}
+
+test "a solid has just the chains that its tries find, even if the first gives up" (
+  seed: u64,
+  size: CubeCount,
+  spare_steps: u8,
+) {
+  path = samples.winding(seed, size, 4)
+  solid = samples.filled_by(path)
+  settings = Settings { ..usual, tries: 20, effort: size + spare_steps % 32 }
+  var chains = Set<u64>()
+  for i in 0..settings.tries {
+    (outcome, _) = plain_search.find(Board.new(solid), random.stream(1, i), settings.effort)
+    if outcome is :found(folding) { chains.add(folding.chain.key()) }
+  }
+
+  survey = run(solid, settings) catch obstacle {
+    expect obstacle == if chains.is_empty() { Obstacle.none_found } else { :none_rated }
+    return
+  }
+
+  expect survey.found == chains.size
 }

@@ -34,3 +34,17 @@ stuck='Dumbbell is left out: no chain can fill it, since every path through it g
 expect_left_out dumbbell 100000000 "$stuck"
 expect_left_out upright 10000000 "$stuck"
 expect_left_out upright 1000000 "$stuck"
+
+# No search of this length can settle this one, but that's no reason to make a thousand of them.
+cat > flags <<'END'
+solid Three flags
+##.####.##  ...####...  ...####...
+##########  ...####...  ...####...
+...####...  ...####...  ...####...
+...####...  ...####...  ...####...
+...#......  ..........  ..........
+...##.....  ..........  ..........
+...##.....  ..........  ..........
+END
+
+expect_left_out flags 100000000 'no chain was found, but one may exist'
