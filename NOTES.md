@@ -55,6 +55,8 @@
 - The notes on my chains come last, by chain and then solid. Those of a chain with no puzzle go to
   standard error too, after the solids that are left out.
 - A search that runs out of effort says that a chain may exist, and never that there's none.
+- The long search of a solid that looks unfillable may go beyond `--effort`, but never beyond `--tries`
+  times that. It only decides the reason that's given: a chain that it finds isn't used.
 - Solids need different names. A solid's layers all have the same width.
 - A blank line or a comment between a solid's rows is refused, at the row after it, since the layers
   may have been drawn one below another.

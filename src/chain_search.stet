@@ -3,11 +3,14 @@ import random
 import ./board { Cell, only }
 import ./explorer { Explorer, Turn, Workspace }
 import ./folding { Folding, can_be_filled }
-import ./outlook
+import ./outlook { Prospect }
 import ./paths { can_start_at }
 import ./runs { Runs, stance_of }
 import ./solid { Solid }
 import ./walk { Terrain, Walk }
+
+// How many guesses to make for each pair of ends. More would leave hardly fewer solids unclear.
+const patience_for_ends = 1000
 
 pub type Outcome = found(Folding) | impossible | gave_up
 
@@ -75,6 +78,10 @@ pub fn Finder.find(self, edit space: Workspace, take rng: random.Rng, max_steps:
   proof paths.folding_has_a_start(board.solid)
   :impossible
 }
+
+// Tells whether a search could find a path, in well under a second. That isn't proved, so it's
+// no ground for saying that a solid can't be filled.
+pub fn Finder.prospect(self) -> Prospect { outlook.prospect_of(@explorer.board, patience_for_ends) }
 
 fn shuffled_cells(solid: Solid, edit rng: random.Rng) -> List<Cell> {
   claim every cell in 0..solid.places.size {

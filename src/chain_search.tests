@@ -37,6 +37,12 @@ test "three lobes can't be filled, though their colors balance and they have no 
     is :impossible
 }
 
+test "large solids are seen to be fillable, so they never wait for a long search" {
+  solid = each(block(4, 4, 4), block(1, 8, 8), drawn("##..## ##..## ###### ######\n".repeat(3)))
+  explorer = Explorer.new(Board.new(solid))
+  expect Finder.new(explorer).prospect() is :fillable
+}
+
 test "it fills a whole word" {
   expect outcome_for(each(block(4, 4, 4), block(1, 8, 8), block(1, 1, 64)), 1) is :found(_)
 }

@@ -22,6 +22,28 @@ pub fn is_hopeless(board: Board, head: Cell, free: Cells, edit patience: Int) ->
   true
 }
 
+pub type Prospect = fillable | hopeless | unclear
+
+// Looks for a path through the whole solid. Each pair of ends has its own `patience`, since one is
+// often far harder to settle than the rest.
+pub fn prospect_of(board: Board, patience: Size) -> Prospect {
+  var prospect = Prospect.hopeless
+  for first in 0..board.solid.size() {
+    if not board.is_open_start(first) { continue }
+    free = board.all & ~only(first)
+    ends = possible_ends(board, first, free)
+    for last in first + 1..board.solid.size() {
+      if not has(ends, last) { continue }
+      var draft = Draft.new(board, first, last, free), left: Int = patience
+      if not draft.may_work(edit left) { continue }
+      if left > 0 { return :fillable }
+      prospect = :unclear
+    }
+  }
+
+  prospect
+}
+
 // Returns where the last cube could go, as far as parity, dead ends and cut-off spaces show.
 fn possible_ends(board: Board, head: Cell, free: Cells) -> Cells {
   claim if free != 0 and is_viable(board.solid, head, free) {

@@ -36,6 +36,24 @@ test "the same holds well into the paths through larger solids" {
   expect_verdicts_as_in_model(each(block(3, 3, 3), block(1, 5, 6)), u64(each(0..20)), skipped: 12)
 }
 
+test "a solid's prospect is as in the model, or unclear for lack of patience" (
+  seed: u64,
+  size: SmallCount,
+  little: u8,
+) {
+  solid = grown(seed, size, 3)
+  expected = if model.whole_paths(solid).is_empty() { Prospect.hopeless } else { :fillable }
+  expect prospect_of(Board.new(solid), 1_000_000) == expected
+  expect [expected, :unclear].has(prospect_of(Board.new(solid), little % 16))
+}
+
+type LargeCount = Int where 40 <= it <= 64
+
+test "a large solid that has a path is never called hopeless" (seed: u64, size: LargeCount) {
+  solid = samples.filled_by(samples.winding(seed, size, 5))
+  expect prospect_of(Board.new(solid), 100) is not :hopeless
+}
+
 test "two lobes are hopeless, though the board sees nothing wrong" {
   board = Board.new(drawn("....#....\n....#....\n#########\n##.....##"))
   var patience = 100

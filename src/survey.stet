@@ -18,6 +18,10 @@ const batch_size = 4096
 // More chains would save little in setting up, and share the work less evenly among the cores.
 const chains_per_workspace = 8
 
+// The most partial paths to spend on showing that a solid can't be filled, if --effort is lower.
+// That takes a few seconds.
+const settling_effort = 100_000_000
+
 pub data Settings {
   tries: Size,            // how many times to look for a chain
   effort: Size,           // the most partial paths to spend on finding one chain, or on rating one
@@ -166,7 +170,8 @@ fn collect(
 
   // If one try shows that there's no path, they all do, and a batch doesn't stop at its first
   // failure. So make one try by itself first.
-  _ = find_one(finder, random.stream(settings.seed, 0), settings.effort)
+  first_try = find_one(finder, random.stream(settings.seed, 0), settings.effort)
+  if first_try is none and not stock.has_puzzle_in(solid.value) { settle(finder, settings) }
 
   var seen_chains = Set<u64>(), rated: Size = 0, kept = Selection {}
   var has_too_easy = false, has_too_hard = stock.too_hard_in.has(solid.name)
@@ -206,6 +211,28 @@ fn collect(
   }
 
   Survey { solid_name: solid.name, found: seen_chains.size, rated, puzzles: kept.from_easiest() }
+}
+
+// Fails if it finds that no try could succeed. Tries that give up all cover much the same ground,
+// so this puts their effort into one search, which may get to the end.
+fn settle(finder: Finder, settings: Settings) {
+  claim if fails obstacle and can_be_filled(finder.solid()) { obstacle.leaves_hope() }
+
+  prospect = finder.prospect()
+  if prospect is :fillable { return }
+
+  effort = Size(min(i128(settings.tries) * settings.effort, settling_effort))
+  if effort > settings.effort {
+    // The long search has just one core, so first see whether a few tries can find a chain.
+    few = Settings { ..settings, tries: effort / settings.effort / 2 }
+    if prospect is :unclear and find_batch(finder, few, 0).any(found => found is not none) {
+      return
+    }
+
+    _ = find_one(finder, random.stream(settings.seed, 0), effort)
+  }
+
+  if prospect is :hopeless { fail Obstacle.none_found }
 }
 
 // The first new puzzle of each difficulty.

@@ -170,3 +170,33 @@ test "a solid has just the chains that its tries find, even if the first gives u
 
   expect survey.found == chains.size
 }
+
+test "a solid whose prospect is unclear still gets the long search" {
+  solid = drawn("""
+    ........  ........  ........  ..###...  ..###...
+    ####....  ####....  ........  ..###...  ..###...
+    ####.###  ########  .....###  ..######  ..###...
+    ####....  ####....  ........  ........  ........
+    """)
+  explorer = Explorer.new(Board.new(solid))
+  expect Finder.new(explorer).prospect() is :unclear
+  expect run(solid, usual) fails :no_path
+  expect run(solid, Settings { ..usual, tries: 2 }) fails :none_found
+}
+
+test "it keeps its chains, if it has any" {
+  solid = drawn("""
+    .#..  .#..  ....  ....  ....
+    .###  .#..  ##..  ##..  ##..
+    .#.#  .#..  ##..  ##..  ##..
+    ....  .#..  .#..  ....  ....
+    ....  .#..  .#..  ....  ....
+    ....  ###.  ###.  ###.  ....
+    ....  ###.  ###.  ###.  ....
+    ....  ###.  ###.  ###.  ....
+    ....  ###.  ###.  ###.  ....
+    """)
+  explorer = Explorer.new(Board.new(solid))
+  expect Finder.new(explorer).prospect() is :unclear
+  expect run(solid, Settings { ..usual, tries: 40 }).found == 5
+}
