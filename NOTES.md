@@ -1,9 +1,9 @@
 # Notes
 
 ## Open questions
-- Should it be exit code 0 when `--hardest` leaves a solid, or a chain of mine, with no sheet? Harder
-  puzzles are to be "simply passed over", but rules 5 and 9 mean that I'm still told. It's reported
-  like any other solid or chain with no sheet: on standard error too, with exit code 1.
+- Should a lone carriage return be refused on a `solid` line or in a comment too? It doesn't end the
+  line, so a row after it becomes part of the name or the comment, and the sheets are for a smaller
+  solid. Only one between a row's layers is refused today.
 
 ## Rules that must always hold
 1. The folding that's drawn fills my solid exactly: one cube in every place, and none outside it.
@@ -45,7 +45,8 @@
 - A solid with no usable chain is named, with the reason, on standard error and in the overview, and
   the others go ahead. If no solid is left, there are no sheets.
 - If all of a solid's rated chains are too easy or too hard, its reason names `--easiest`, `--hardest`
-  or both: just those that barred a chain in it, mine or new.
+  or both: just those that barred a chain in it, mine or new. But where none of its new chains was
+  rated, the reason needn't name `--hardest`, since my chain's own note does.
 - A solid with a puzzle of mine is never left out. It has its note on chains found, even if that's 0,
   which counts a chain of mine only if the search found it too.
 - With `--tries 0` there are no notes on chains found, and the reason for leaving a solid out is
