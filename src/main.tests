@@ -1,5 +1,4 @@
 // These tests run the real main on a simulated machine.
-import crc
 import server/scenarios { CommandResult, run_command, start_command }
 import ./chain { Chain, Joint }
 import ./model
@@ -8,9 +7,18 @@ const brick = "solid Brick\n### ###\n### ###\n"
 const steps = "solid Steps\n### ##. #..\n### ##. #..\n"
 const cube = "solid Cube\n### ### ###\n### ### ###\n### ### ###\n"
 const tee = "solid Tee\n###\n.#.\n"
+const tray = "solid Tray\n####\n####\n####\n"
 
 const red =
   "chain Red\nend straight elbow elbow straight elbow straight elbow elbow\nelbow elbow end\n"
+
+const bought_snake = """
+  chain Bought snake
+  end straight elbow straight elbow straight elbow straight elbow
+  elbow elbow elbow straight elbow straight elbow elbow elbow
+  straight elbow elbow straight elbow elbow elbow straight end
+
+  """
 
 const tee_message = "Tee is left out: no chain can fill it, since on a chessboard's colors it has too many cubes of one"
 
@@ -20,6 +28,28 @@ fn with_tool(scene: fn()) {
 
 fn refusal(message: Str) -> CommandResult {
   CommandResult { exit_code: 2, stderr: "cubechains: {message}\n" }
+}
+
+// Each file has the whole output of one run. To change one on purpose, save the new output over it.
+const expected_outputs: [(Str, Str)] = embed "expected/"
+
+// Checks the puzzles' titles and difficulties, in the form "Brick 6; Steps, with Red 74", and then
+// compares all that was printed with a file in expected/. Any complaints mean an exit code of 1.
+fn expect_sheets(result: CommandResult, file_name: Str, puzzles: Str, complaints: [Str] = []) {
+  expect result.stderr == complaints.map(complaint => "cubechains: {complaint}\n").join("")
+  expect result.exit_code == u8(not complaints.is_empty())
+
+  sheets = result.stdout.split(0x0c).list()
+  expect sheets[1..].map(page => title_and_difficulty(page)).join("; ") == puzzles
+
+  (_, expected) = expected_outputs.first_where(file => file.0 == file_name) else panic("no file")
+  expect result.stdout == expected
+}
+
+fn title_and_difficulty(page: Str) -> Text {
+  lines = page.lines()
+  title = lines[0].cut_text(": ").1 else panic("no title")
+  "{title} {lines[1].trim_prefix("Difficulty ").cut_text(", ").0}"
 }
 
 // Returns the solid and difficulty on each puzzle's sheet, and checks that the overview agrees.
@@ -291,7 +321,7 @@ test "a chain of the guide's that's too hard gets a note in place of its sheet" 
 
 test "it keeps its sheet in a solid where it's easier, and the exit code is then 0" with scenarios {
   with_tool(() => {
-    result = run_command("--hardest 52", input: "{steps}solid Tray\n####\n####\n####\n{red}")
+    result = run_command("--hardest 52", input: steps + tray + red)
     expect result.exit_code == 0 and result.stderr == ""
     expect result.stdout.contains(": Tray, with Red\n") and result.stdout.contains(red_too_hard)
     expect not result.stdout.contains("Steps, with Red")
@@ -401,702 +431,94 @@ test "a reader that goes away ends the tool with 141" with scenarios {
 
 test "comments around a solid's rows, and white space that they share, are fine" with scenarios {
   input = "// A first puzzle\r\nsolid Steps\r\n\r\n  // bottom, middle, top\r\n  ###\t##.  #..  \r\n  ###\t##.  #..\r\n// the end\r\n"
-  with_tool(() => {
-    result = run_command("-n 1", input: input)
-    expect result.exit_code == 0 and result.stderr == ""
-    expect result.stdout == """
-      FOLDING CHAINS OF CUBES, FROM EASY TO HARD
-
-      No.  Solid  Cubes  Wrong turns  Foldings  Difficulty  Step
-        1  Steps     12           14         1          14
-
-      A wrong turn fits in the solid, but leads to no folding. Difficulty is the wrong
-      turns for each folding. Rotated, mirrored and end-for-end copies count once.
-
-      DRILLING LIST FOR THE WHOLE SERIES
-      End       2  Drill right through, and widen one opening to hide a knot.
-      Straight  2  Drill right through, from one face to the opposite one.
-      Elbow     8  Drill to the center from two faces that share an edge.
-
-      NOTES
-      - Steps: 12 chains found and rated.
-
-      Clearance while folding hasn't been checked and should be tried by hand:
-      cubes that fit in the finished solid may block each other on the way there.
-
-      \u{c}PUZZLE 1 OF 1: Steps
-      Difficulty 14, from 14 wrong turns and 1 folding.
-
-      DRILLING LIST
-      End       2  Drill right through, and widen one opening to hide a knot.
-      Straight  2  Drill right through, from one face to the opposite one.
-      Elbow     8  Drill to the center from two faces that share an edge.
-
-      THREADING LIST
-      Thread the cubes in this order. The cord is 12 cubes long, plus two knots.
-       1 end          2 straight     3 elbow        4 elbow        5 elbow
-       6 elbow        7 elbow        8 elbow        9 elbow       10 elbow
-      11 straight    12 end
-
-      LAYER DRAWINGS
-      Seen from above, bottom layer first. Lines show the cord within a layer.
-      After a cube marked ^ it goes up a layer, and after one marked v it goes down.
-
-      Layer 1          Layer 2          Layer 3
-       1--- 2--- 3      8^-- 7    .      9    .    .
-                 |           |           |
-      12    5^-- 4     11v   6    .     10v   .    .
-
-      Clearance while folding hasn't been checked and should be tried by hand:
-      cubes that fit in the finished solid may block each other on the way there.
-
-      """
-  })
+  with_tool(() => expect_sheets(run_command("-n 1", input: input), "one-puzzle.txt", "Steps 14"))
 }
 
 test "two shapes can have the same box and the same number of cubes, and different indents"
     with scenarios {
   input = "solid Ell\n###\n#..\n// the same number of cubes, in the same box\nsolid Zigzag\n    ##.\n    .##\n"
   with_tool(() => {
-    result = run_command("-n 2", input: input)
-    expect result.exit_code == 0 and result.stderr == ""
-    expect result.stdout == """
-      FOLDING CHAINS OF CUBES, FROM EASY TO HARD
-
-      No.  Solid   Cubes  Wrong turns  Foldings  Difficulty   Step
-        1  Zigzag      4            1         1           1
-        2  Ell         4            7         1           7  +600%
-
-      A wrong turn fits in the solid, but leads to no folding. Difficulty is the wrong
-      turns for each folding. Rotated, mirrored and end-for-end copies count once.
-
-      DRILLING LIST FOR THE WHOLE SERIES
-      End       4  Drill right through, and widen one opening to hide a knot.
-      Straight  1  Drill right through, from one face to the opposite one.
-      Elbow     3  Drill to the center from two faces that share an edge.
-
-      NOTES
-      - Puzzle 2 is a big step, of over 100%. No chain was found to go before it, but
-        more --tries or another solid may give one.
-      - Ell: 1 chain found and rated.
-      - Zigzag: 1 chain found and rated.
-
-      Clearance while folding hasn't been checked and should be tried by hand:
-      cubes that fit in the finished solid may block each other on the way there.
-
-      \u{c}PUZZLE 1 OF 2: Zigzag
-      Difficulty 1, from 1 wrong turn and 1 folding.
-
-      DRILLING LIST
-      End       2  Drill right through, and widen one opening to hide a knot.
-      Straight  0  Drill right through, from one face to the opposite one.
-      Elbow     2  Drill to the center from two faces that share an edge.
-
-      THREADING LIST
-      Thread the cubes in this order. The cord is 4 cubes long, plus two knots.
-       1 end          2 elbow        3 elbow        4 end
-
-      LAYER DRAWINGS
-      Seen from above, bottom layer first. Lines show the cord within a layer.
-      After a cube marked ^ it goes up a layer, and after one marked v it goes down.
-
-      Layer 1
-       1--- 2    .
-            |
-       .    3--- 4
-
-      Clearance while folding hasn't been checked and should be tried by hand:
-      cubes that fit in the finished solid may block each other on the way there.
-
-      \u{c}PUZZLE 2 OF 2: Ell
-      Difficulty 7, from 7 wrong turns and 1 folding.
-
-      DRILLING LIST
-      End       2  Drill right through, and widen one opening to hide a knot.
-      Straight  1  Drill right through, from one face to the opposite one.
-      Elbow     1  Drill to the center from two faces that share an edge.
-
-      THREADING LIST
-      Thread the cubes in this order. The cord is 4 cubes long, plus two knots.
-       1 end          2 straight     3 elbow        4 end
-
-      LAYER DRAWINGS
-      Seen from above, bottom layer first. Lines show the cord within a layer.
-      After a cube marked ^ it goes up a layer, and after one marked v it goes down.
-
-      Layer 1
-       3--- 2--- 1
-       |
-       4    .    .
-
-      Clearance while folding hasn't been checked and should be tried by hand:
-      cubes that fit in the finished solid may block each other on the way there.
-
-      """
+    expect_sheets(run_command("-n 2", input: input), "two-shapes.txt", "Zigzag 1; Ell 7")
   })
 }
 
 test "new chains lead up to the guide's own" with scenarios {
-  input = """
-    solid Steps
-    ###  ##.  #..
-    ###  ##.  #..
-    chain Green
-    end elbow straight elbow elbow elbow elbow elbow elbow
-    straight elbow end
-
-    """
-
+  green = "chain Green\nend elbow straight {"elbow ".repeat(6)}\nstraight elbow end\n"
   with_tool(() => {
-    result = run_command("-n 1", input: input)
-    expect result.exit_code == 0 and result.stderr == ""
-    expect result.stdout == """
-      FOLDING CHAINS OF CUBES, FROM EASY TO HARD
-
-      No.  Solid              Cubes  Wrong turns  Foldings  Difficulty  Step
-        1  Steps                 12           14         1          14
-        2  Steps                 12          134         6          23  +65%
-        3  Steps, with Green     12           35         1          35  +53%
-
-      A wrong turn fits in the solid, but leads to no folding. Difficulty is the wrong
-      turns for each folding. Rotated, mirrored and end-for-end copies count once.
-
-      DRILLING LIST FOR THE WHOLE SERIES
-      End        4  Drill right through, and widen one opening to hide a knot.
-      Straight   3  Drill right through, from one face to the opposite one.
-      Elbow     17  Drill to the center from two faces that share an edge.
-
-      NOTES
-      - Steps: 12 chains found and rated.
-
-      Clearance while folding hasn't been checked and should be tried by hand:
-      cubes that fit in the finished solid may block each other on the way there.
-
-      \u{c}PUZZLE 1 OF 3: Steps
-      Difficulty 14, from 14 wrong turns and 1 folding.
-
-      DRILLING LIST
-      End       2  Drill right through, and widen one opening to hide a knot.
-      Straight  2  Drill right through, from one face to the opposite one.
-      Elbow     8  Drill to the center from two faces that share an edge.
-
-      THREADING LIST
-      Thread the cubes in this order. The cord is 12 cubes long, plus two knots.
-       1 end          2 straight     3 elbow        4 elbow        5 elbow
-       6 elbow        7 elbow        8 elbow        9 elbow       10 elbow
-      11 straight    12 end
-
-      LAYER DRAWINGS
-      Seen from above, bottom layer first. Lines show the cord within a layer.
-      After a cube marked ^ it goes up a layer, and after one marked v it goes down.
-
-      Layer 1          Layer 2          Layer 3
-       1--- 2--- 3      8^-- 7    .      9    .    .
-                 |           |           |
-      12    5^-- 4     11v   6    .     10v   .    .
-
-      Clearance while folding hasn't been checked and should be tried by hand:
-      cubes that fit in the finished solid may block each other on the way there.
-
-      \u{c}PUZZLE 2 OF 3: Steps
-      Difficulty 23, from 134 wrong turns and 6 foldings.
-
-      DRILLING LIST
-      End       2  Drill right through, and widen one opening to hide a knot.
-      Straight  1  Drill right through, from one face to the opposite one.
-      Elbow     9  Drill to the center from two faces that share an edge.
-
-      THREADING LIST
-      Thread the cubes in this order. The cord is 12 cubes long, plus two knots.
-       1 end          2 elbow        3 elbow        4 elbow        5 elbow
-       6 elbow        7 elbow        8 elbow        9 elbow       10 straight
-      11 elbow       12 end
-
-      LAYER DRAWINGS
-      Seen from above, bottom layer first. Lines show the cord within a layer.
-      After a cube marked ^ it goes up a layer, and after one marked v it goes down.
-
-      Layer 1          Layer 2          Layer 3
-       8    5^-- 4      7v-- 6    .     12    .    .
-       |         |                       |
-       9^   2--- 3     10^   1v   .     11    .    .
-
-      Clearance while folding hasn't been checked and should be tried by hand:
-      cubes that fit in the finished solid may block each other on the way there.
-
-      \u{c}PUZZLE 3 OF 3: Steps, with Green
-      Difficulty 35, from 35 wrong turns and 1 folding.
-
-      DRILLING LIST
-      End       2  Drill right through, and widen one opening to hide a knot.
-      Straight  2  Drill right through, from one face to the opposite one.
-      Elbow     8  Drill to the center from two faces that share an edge.
-
-      THREADING LIST
-      Thread the cubes in this order. The cord is 12 cubes long, plus two knots.
-       1 end          2 elbow        3 straight     4 elbow        5 elbow
-       6 elbow        7 elbow        8 elbow        9 elbow       10 straight
-      11 elbow       12 end
-
-      LAYER DRAWINGS
-      Seen from above, bottom layer first. Lines show the cord within a layer.
-      After a cube marked ^ it goes up a layer, and after one marked v it goes down.
-
-      Layer 1          Layer 2          Layer 3
-       9^-- 8    1     10^   7v   .     11    .    .
-                 |           |           |
-       4^-- 3--- 2      5--- 6    .     12    .    .
-
-      Clearance while folding hasn't been checked and should be tried by hand:
-      cubes that fit in the finished solid may block each other on the way there.
-
-      """
+    result = run_command("-n 1", input: steps + green)
+    expect_sheets(result, "up-to-own.txt", "Steps 14; Steps 23; Steps, with Green 35")
   })
 }
 
 test "the guide's own chains count toward -n, whatever --easiest says" with scenarios {
-  input = """
-    solid Steps
-    ###  ##.  #..
-    ###  ##.  #..
-    chain Oak
-    end elbow straight elbow elbow elbow elbow elbow elbow
-    elbow elbow end
-    chain Pine
-    end straight elbow elbow elbow elbow elbow elbow elbow
-    elbow straight end
-
-    """
-
+  oak = "chain Oak\nend elbow straight {"elbow ".repeat(6)}\nelbow elbow end\n"
+  pine = "chain Pine\nend straight {"elbow ".repeat(7)}\nelbow straight end\n"
   with_tool(() => {
-    result = run_command("-n 2 --easiest 20", input: input)
-    expect result.exit_code == 0 and result.stderr == ""
-    expect result.stdout == """
-      FOLDING CHAINS OF CUBES, FROM EASY TO HARD
-
-      No.  Solid             Cubes  Wrong turns  Foldings  Difficulty  Step
-        1  Steps, with Pine     12           14         1          14
-        2  Steps, with Oak      12          134         6          23  +65%
-
-      A wrong turn fits in the solid, but leads to no folding. Difficulty is the wrong
-      turns for each folding. Rotated, mirrored and end-for-end copies count once.
-
-      DRILLING LIST FOR THE WHOLE SERIES
-      End       0  Drill right through, and widen one opening to hide a knot.
-      Straight  0  Drill right through, from one face to the opposite one.
-      Elbow     0  Drill to the center from two faces that share an edge.
-
-      NOTES
-      - Steps: 12 chains found and rated.
-
-      Clearance while folding hasn't been checked and should be tried by hand:
-      cubes that fit in the finished solid may block each other on the way there.
-
-      \u{c}PUZZLE 1 OF 2: Steps, with Pine
-      Difficulty 14, from 14 wrong turns and 1 folding.
-
-      DRILLING LIST
-      End       2  Drill right through, and widen one opening to hide a knot.
-      Straight  2  Drill right through, from one face to the opposite one.
-      Elbow     8  Drill to the center from two faces that share an edge.
-
-      THREADING LIST
-      Thread the cubes in this order. The cord is 12 cubes long, plus two knots.
-       1 end          2 straight     3 elbow        4 elbow        5 elbow
-       6 elbow        7 elbow        8 elbow        9 elbow       10 elbow
-      11 straight    12 end
-
-      LAYER DRAWINGS
-      Seen from above, bottom layer first. Lines show the cord within a layer.
-      After a cube marked ^ it goes up a layer, and after one marked v it goes down.
-
-      Layer 1          Layer 2          Layer 3
-       1--- 2--- 3      8^-- 7    .      9    .    .
-                 |           |           |
-      12    5^-- 4     11v   6    .     10v   .    .
-
-      Clearance while folding hasn't been checked and should be tried by hand:
-      cubes that fit in the finished solid may block each other on the way there.
-
-      \u{c}PUZZLE 2 OF 2: Steps, with Oak
-      Difficulty 23, from 134 wrong turns and 6 foldings.
-
-      DRILLING LIST
-      End       2  Drill right through, and widen one opening to hide a knot.
-      Straight  1  Drill right through, from one face to the opposite one.
-      Elbow     9  Drill to the center from two faces that share an edge.
-
-      THREADING LIST
-      Thread the cubes in this order. The cord is 12 cubes long, plus two knots.
-       1 end          2 elbow        3 straight     4 elbow        5 elbow
-       6 elbow        7 elbow        8 elbow        9 elbow       10 elbow
-      11 elbow       12 end
-
-      LAYER DRAWINGS
-      Seen from above, bottom layer first. Lines show the cord within a layer.
-      After a cube marked ^ it goes up a layer, and after one marked v it goes down.
-
-      Layer 1          Layer 2          Layer 3
-       1    6^-- 5      8^-- 7    .      9    .    .
-       |         |                       |
-       2--- 3--- 4     11---12    .     10v   .    .
-
-      Clearance while folding hasn't been checked and should be tried by hand:
-      cubes that fit in the finished solid may block each other on the way there.
-
-      """
+    result = run_command("-n 2 --easiest 20", input: steps + oak + pine)
+    expect_sheets(result, "own-only.txt", "Steps, with Pine 14; Steps, with Oak 23")
   })
 }
 
 test "chains with no puzzle are reported, and the rest goes ahead" with scenarios {
-  input = """
-    solid Steps
-    ###  ##.  #..
-    ###  ##.  #..
-    chain Flat
-    end straight straight elbow elbow straight straight elbow elbow
-    straight straight end
-    chain Short
-    end straight elbow elbow elbow end
-
-    """
-
+  flat = "chain Flat\nend {"straight straight elbow elbow ".repeat(2)}\nstraight straight end\n"
+  short = "chain Short\nend straight elbow elbow elbow end\n"
   with_tool(() => {
-    result = run_command("-n 1", input: input)
-    expect result.exit_code == 1
-    expect result.stderr == """
-      cubechains: Flat doesn't fold into Steps.
-      cubechains: Short has 6 cubes, and no solid has that many.
-
-      """
-    expect result.stdout == """
-      FOLDING CHAINS OF CUBES, FROM EASY TO HARD
-
-      No.  Solid  Cubes  Wrong turns  Foldings  Difficulty  Step
-        1  Steps     12           14         1          14
-
-      A wrong turn fits in the solid, but leads to no folding. Difficulty is the wrong
-      turns for each folding. Rotated, mirrored and end-for-end copies count once.
-
-      DRILLING LIST FOR THE WHOLE SERIES
-      End       2  Drill right through, and widen one opening to hide a knot.
-      Straight  2  Drill right through, from one face to the opposite one.
-      Elbow     8  Drill to the center from two faces that share an edge.
-
-      NOTES
-      - Steps: 12 chains found and rated.
-      - Flat doesn't fold into Steps.
-      - Short has 6 cubes, and no solid has that many.
-
-      Clearance while folding hasn't been checked and should be tried by hand:
-      cubes that fit in the finished solid may block each other on the way there.
-
-      \u{c}PUZZLE 1 OF 1: Steps
-      Difficulty 14, from 14 wrong turns and 1 folding.
-
-      DRILLING LIST
-      End       2  Drill right through, and widen one opening to hide a knot.
-      Straight  2  Drill right through, from one face to the opposite one.
-      Elbow     8  Drill to the center from two faces that share an edge.
-
-      THREADING LIST
-      Thread the cubes in this order. The cord is 12 cubes long, plus two knots.
-       1 end          2 straight     3 elbow        4 elbow        5 elbow
-       6 elbow        7 elbow        8 elbow        9 elbow       10 elbow
-      11 straight    12 end
-
-      LAYER DRAWINGS
-      Seen from above, bottom layer first. Lines show the cord within a layer.
-      After a cube marked ^ it goes up a layer, and after one marked v it goes down.
-
-      Layer 1          Layer 2          Layer 3
-       1--- 2--- 3      8^-- 7    .      9    .    .
-                 |           |           |
-      12    5^-- 4     11v   6    .     10v   .    .
-
-      Clearance while folding hasn't been checked and should be tried by hand:
-      cubes that fit in the finished solid may block each other on the way there.
-
-      """
+    result = run_command("-n 1", input: steps + flat + short)
+    expect_sheets(result, "unused-chains.txt", "Steps 14", [
+      "Flat doesn't fold into Steps.",
+      "Short has 6 cubes, and no solid has that many.",
+    ])
   })
 }
 
 test "a bought chain is rated" with scenarios {
-  input = """
-    solid Cube
-    ###  ###  ###
-    ###  ###  ###
-    ###  ###  ###
-
-    chain Bought snake
-    end straight elbow straight elbow straight elbow straight elbow
-    elbow elbow elbow straight elbow straight elbow elbow elbow
-    straight elbow elbow straight elbow elbow elbow straight end
-
-    """
-
   with_tool(() => {
-    result = run_command("--tries 0 -n 1", input: input)
-    expect result.exit_code == 0 and result.stderr == ""
-    expect result.stdout == """
-      FOLDING CHAINS OF CUBES, FROM EASY TO HARD
-
-      No.  Solid                    Cubes  Wrong turns  Foldings  Difficulty  Step
-        1  Cube, with Bought snake     27          137         1         137
-
-      A wrong turn fits in the solid, but leads to no folding. Difficulty is the wrong
-      turns for each folding. Rotated, mirrored and end-for-end copies count once.
-
-      DRILLING LIST FOR THE WHOLE SERIES
-      End       0  Drill right through, and widen one opening to hide a knot.
-      Straight  0  Drill right through, from one face to the opposite one.
-      Elbow     0  Drill to the center from two faces that share an edge.
-
-      NOTES
-
-      Clearance while folding hasn't been checked and should be tried by hand:
-      cubes that fit in the finished solid may block each other on the way there.
-
-      \u{c}PUZZLE 1 OF 1: Cube, with Bought snake
-      Difficulty 137, from 137 wrong turns and 1 folding.
-
-      DRILLING LIST
-      End        2  Drill right through, and widen one opening to hide a knot.
-      Straight   9  Drill right through, from one face to the opposite one.
-      Elbow     16  Drill to the center from two faces that share an edge.
-
-      THREADING LIST
-      Thread the cubes in this order. The cord is 27 cubes long, plus two knots.
-       1 end          2 straight     3 elbow        4 straight     5 elbow
-       6 straight     7 elbow        8 straight     9 elbow       10 elbow
-      11 elbow       12 elbow       13 straight    14 elbow       15 straight
-      16 elbow       17 elbow       18 elbow       19 straight    20 elbow
-      21 elbow       22 straight    23 elbow       24 elbow       25 elbow
-      26 straight    27 end
-
-      LAYER DRAWINGS
-      Seen from above, bottom layer first. Lines show the cord within a layer.
-      After a cube marked ^ it goes up a layer, and after one marked v it goes down.
-
-      Layer 1          Layer 2          Layer 3
-       1--- 2--- 3     16^--15---14     17   24---25
-                 |                |      |    |    |
-      20---21^   4     19v  22^  13     18v  23   26
-                 |                |                |
-       7^-- 6--- 5      8^  11---12      9---10v  27
-
-      Clearance while folding hasn't been checked and should be tried by hand:
-      cubes that fit in the finished solid may block each other on the way there.
-
-      """
+    result = run_command("--tries 0 -n 1", input: "{cube}\n{bought_snake}")
+    expect_sheets(result, "bought-chain.txt", "Cube, with Bought snake 137")
   })
 }
 
 test "each chain is tried in each solid, and ties keep the file's order" with scenarios {
-  input = """
+  pasted_red = """
     chain Red
     // pasted from last year's sheet
      1 end          2 straight     3 elbow        4 elbow        5 straight
      6 elbow        7 straight     8 elbow        9 elbow       10 elbow
     11 elbow       12 end
 
-    solid Brick
-    ###  ###
-    ###  ###
-    solid Steps
-    ###  ##.  #..
-    ###  ##.  #..
-    chain Blue
-    end elbow elbow elbow elbow elbow elbow elbow straight
-    elbow elbow end
-    solid Tray
-    ####
-    ####
-    ####
 
     """
 
+  blue = "chain Blue\nend {"elbow ".repeat(7)} straight\nelbow elbow end\n"
   with_tool(() => {
-    result = run_command("--tries 0 -n 1", input: input)
-    expect result.exit_code == 0 and result.stderr == ""
-    expect result.stdout == """
-      FOLDING CHAINS OF CUBES, FROM EASY TO HARD
-
-      No.  Solid             Cubes  Wrong turns  Foldings  Difficulty  Step
-        1  Tray, with Red       12           52         1          52
-        2  Brick, with Blue     12          131         2          66  +27%
-        3  Steps, with Red      12           74         1          74  +13%
-        4  Steps, with Blue     12          148         2          74   +0%
-
-      A wrong turn fits in the solid, but leads to no folding. Difficulty is the wrong
-      turns for each folding. Rotated, mirrored and end-for-end copies count once.
-
-      DRILLING LIST FOR THE WHOLE SERIES
-      End       0  Drill right through, and widen one opening to hide a knot.
-      Straight  0  Drill right through, from one face to the opposite one.
-      Elbow     0  Drill to the center from two faces that share an edge.
-
-      NOTES
-      - Red doesn't fold into Brick.
-      - Blue doesn't fold into Tray.
-
-      Clearance while folding hasn't been checked and should be tried by hand:
-      cubes that fit in the finished solid may block each other on the way there.
-
-      \u{c}PUZZLE 1 OF 4: Tray, with Red
-      Difficulty 52, from 52 wrong turns and 1 folding.
-
-      DRILLING LIST
-      End       2  Drill right through, and widen one opening to hide a knot.
-      Straight  3  Drill right through, from one face to the opposite one.
-      Elbow     7  Drill to the center from two faces that share an edge.
-
-      THREADING LIST
-      Thread the cubes in this order. The cord is 12 cubes long, plus two knots.
-       1 end          2 straight     3 elbow        4 elbow        5 straight
-       6 elbow        7 straight     8 elbow        9 elbow       10 elbow
-      11 elbow       12 end
-
-      LAYER DRAWINGS
-      Seen from above, bottom layer first. Lines show the cord within a layer.
-      After a cube marked ^ it goes up a layer, and after one marked v it goes down.
-
-      Layer 1
-       1    6--- 7--- 8
-       |    |         |
-       2    5   10--- 9
-       |    |    |
-       3--- 4   11---12
-
-      Clearance while folding hasn't been checked and should be tried by hand:
-      cubes that fit in the finished solid may block each other on the way there.
-
-      \u{c}PUZZLE 2 OF 4: Brick, with Blue
-      Difficulty 66, from 131 wrong turns and 2 foldings.
-
-      DRILLING LIST
-      End       2  Drill right through, and widen one opening to hide a knot.
-      Straight  1  Drill right through, from one face to the opposite one.
-      Elbow     9  Drill to the center from two faces that share an edge.
-
-      THREADING LIST
-      Thread the cubes in this order. The cord is 12 cubes long, plus two knots.
-       1 end          2 elbow        3 elbow        4 elbow        5 elbow
-       6 elbow        7 elbow        8 elbow        9 straight    10 elbow
-      11 elbow       12 end
-
-      LAYER DRAWINGS
-      Seen from above, bottom layer first. Lines show the cord within a layer.
-      After a cube marked ^ it goes up a layer, and after one marked v it goes down.
-
-      Layer 1          Layer 2
-       1--- 2    7^    10--- 9--- 8
-            |    |      |
-      12    3^   6     11v   4--- 5v
-
-      Clearance while folding hasn't been checked and should be tried by hand:
-      cubes that fit in the finished solid may block each other on the way there.
-
-      \u{c}PUZZLE 3 OF 4: Steps, with Red
-      Difficulty 74, from 74 wrong turns and 1 folding.
-
-      DRILLING LIST
-      End       2  Drill right through, and widen one opening to hide a knot.
-      Straight  3  Drill right through, from one face to the opposite one.
-      Elbow     7  Drill to the center from two faces that share an edge.
-
-      THREADING LIST
-      Thread the cubes in this order. The cord is 12 cubes long, plus two knots.
-       1 end          2 straight     3 elbow        4 elbow        5 straight
-       6 elbow        7 straight     8 elbow        9 elbow       10 elbow
-      11 elbow       12 end
-
-      LAYER DRAWINGS
-      Seen from above, bottom layer first. Lines show the cord within a layer.
-      After a cube marked ^ it goes up a layer, and after one marked v it goes down.
-
-      Layer 1          Layer 2          Layer 3
-       1--- 2--- 3     10---11    .      9v   .    .
-                 |           |           |
-       6^-- 5--- 4      7^  12    .      8    .    .
-
-      Clearance while folding hasn't been checked and should be tried by hand:
-      cubes that fit in the finished solid may block each other on the way there.
-
-      \u{c}PUZZLE 4 OF 4: Steps, with Blue
-      Difficulty 74, from 148 wrong turns and 2 foldings.
-
-      DRILLING LIST
-      End       2  Drill right through, and widen one opening to hide a knot.
-      Straight  1  Drill right through, from one face to the opposite one.
-      Elbow     9  Drill to the center from two faces that share an edge.
-
-      THREADING LIST
-      Thread the cubes in this order. The cord is 12 cubes long, plus two knots.
-       1 end          2 elbow        3 elbow        4 elbow        5 elbow
-       6 elbow        7 elbow        8 elbow        9 straight    10 elbow
-      11 elbow       12 end
-
-      LAYER DRAWINGS
-      Seen from above, bottom layer first. Lines show the cord within a layer.
-      After a cube marked ^ it goes up a layer, and after one marked v it goes down.
-
-      Layer 1          Layer 2          Layer 3
-       7--- 6    1     12    5v   .     11v   .    .
-       |         |           |           |
-       8^   3^-- 2      9^   4    .     10    .    .
-
-      Clearance while folding hasn't been checked and should be tried by hand:
-      cubes that fit in the finished solid may block each other on the way there.
-
-      """
+    expect_sheets(
+      run_command("--tries 0 -n 1", input: pasted_red + brick + steps + blue + tray),
+      "own-in-each-solid.txt",
+      "Tray, with Red 52; Brick, with Blue 66; Steps, with Red 74; Steps, with Blue 74",
+    )
   })
 }
 
 test "a chain that takes too much effort may still fold" with scenarios {
-  input = """
-    solid Cube
-    ###  ###  ###
-    ###  ###  ###
-    ###  ###  ###
-    chain Bought snake
-    end straight elbow straight elbow straight elbow straight elbow
-    elbow elbow elbow straight elbow straight elbow elbow elbow
-    straight elbow elbow straight elbow elbow elbow straight end
-
-    """
-
   with_tool(() => {
-    result = run_command("--tries 0 -n 1 --effort 20", input: input)
-    expect result.exit_code == 1
-    expect result.stderr == """
-      cubechains: Cube is left out: none of your chains gave a puzzle in it
-      cubechains: Bought snake wasn't rated in Cube, but may fold into it: try a larger --effort.
+    expect run_command("--tries 0 -n 1 --effort 20", input: cube + bought_snake) == CommandResult {
+      exit_code: 1,
+      stderr: """
+        cubechains: Cube is left out: none of your chains gave a puzzle in it
+        cubechains: Bought snake wasn't rated in Cube, but may fold into it: try a larger --effort.
 
-      """
-    expect result.stdout == ""
+        """,
+    }
   })
-}
-
-// Checks the overview's table, and the CRC-32 of all that's printed.
-fn expect_series(result: CommandResult, checksum: u32, order_table: Str) {
-  expect result.exit_code == 0 and result.stderr == ""
-  expect result.stdout.split_text("\n\n").get(1) == order_table
-  expect crc.crc32(0, result.stdout) == checksum
 }
 
 test "the series takes smaller steps to stay within --hardest" with scenarios {
   with_tool(() => {
-    result = run_command("-n 6 --easiest 5 --hardest 26", input: brick + steps)
-    expect_series(result, 0x69327aa4, """
-      No.  Solid  Cubes  Wrong turns  Foldings  Difficulty  Step
-        1  Brick     12           75        14           6
-        2  Brick     12           18         2           9  +50%
-        3  Steps     12           14         1          14  +56%
-        4  Brick     12          111         6          19  +36%
-        5  Brick     12           24         1          24  +27%
-        6  Brick     12           52         2          26   +9%
-      """)
+    expect_sheets(
+      run_command("-n 6 --easiest 5 --hardest 26", input: brick + steps),
+      "smaller-steps.txt",
+      "Brick 6; Brick 9; Steps 14; Brick 19; Brick 24; Brick 26",
+    )
   })
 }
 
@@ -1104,58 +526,36 @@ test "the note on a short series names --hardest if it was given" with scenarios
   with_tool(() => {
     result = run_command("-n 3 --easiest 5 --hardest 14", input: brick)
     expect result.stdout.contains("were found that --easiest and --hardest allow.\n")
-    expect_series(result, 0xb8deb208, """
-      No.  Solid  Cubes  Wrong turns  Foldings  Difficulty  Step
-        1  Brick     12           75        14           6
-        2  Brick     12           18         2           9  +50%
-      """)
+    expect_sheets(result, "short-within-limits.txt", "Brick 6; Brick 9")
   })
 }
 
 test "--hardest works without --easiest" with scenarios {
   with_tool(() => {
     result = run_command("-n 4 --hardest 50", input: steps)
-    expect_series(result, 0x2c6c1618, """
-      No.  Solid  Cubes  Wrong turns  Foldings  Difficulty  Step
-        1  Steps     12           14         1          14
-        2  Steps     12          134         6          23  +65%
-        3  Steps     12           35         1          35  +53%
-        4  Steps     12           50         1          50  +43%
-      """)
+    expect_sheets(result, "hardest-alone.txt", "Steps 14; Steps 23; Steps 35; Steps 50")
   })
 }
 
 test "--hardest may be the same as --easiest" with scenarios {
   with_tool(() => {
     result = run_command("-n 1 --easiest 35 --hardest 35", input: steps)
-    expect_series(result, 0xe999eb59, """
-      No.  Solid  Cubes  Wrong turns  Foldings  Difficulty  Step
-        1  Steps     12           35         1          35
-      """)
+    expect_sheets(result, "equal-limits.txt", "Steps 35")
   })
 }
 
 test "--hardest may be 0" with scenarios {
   with_tool(() => {
     result = run_command("-n 1 --hardest 0", input: "solid Square\n##\n##\n")
-    expect_series(result, 0x11c91739, """
-      No.  Solid   Cubes  Wrong turns  Foldings  Difficulty  Step
-        1  Square      4            0         1           0
-      """)
+    expect_sheets(result, "hardest-zero.txt", "Square 0")
   })
 }
 
 test "the guide's own puzzle may be just as hard as --hardest" with scenarios {
+  all_elbows = "chain Red\nend {"elbow ".repeat(10)} end\n"
   with_tool(() => {
-    result =
-      run_command("-n 4 --hardest 39", input: steps + "chain Red\nend {"elbow ".repeat(10)} end\n")
-    expect_series(result, 0x3aca9424, """
-      No.  Solid            Cubes  Wrong turns  Foldings  Difficulty  Step
-        1  Steps               12           14         1          14
-        2  Steps               12          134         6          23  +65%
-        3  Steps               12           35         1          35  +53%
-        4  Steps, with Red     12          116         3          39  +12%
-      """)
+    result = run_command("-n 4 --hardest 39", input: steps + all_elbows)
+    expect_sheets(result, "own-at-hardest.txt", "Steps 14; Steps 23; Steps 35; Steps, with Red 39")
   })
 }
 
@@ -1163,69 +563,37 @@ test "a short series keeps its easiest puzzle, though a tie could take its place
   block = "solid Block\n#### ####\n#### ####\n#### ####\n"
   with_tool(() => {
     result = run_command("-n 5 --hardest 15", input: brick + block)
-    expect_series(result, 0xad677ebd, """
-      No.  Solid  Cubes  Wrong turns  Foldings  Difficulty   Step
-        1  Brick     12            1         1           1
-        2  Block     24           11         2           6  +500%
-        3  Brick     12           18         2           9   +50%
-        4  Block     24          120         8          15   +67%
-      """)
+    expect_sheets(result, "short-with-tie.txt", "Brick 1; Block 6; Brick 9; Block 15")
   })
 }
 
 test "so does one that's far short of the usual length" with scenarios {
   with_tool(() => {
     result = run_command("--hardest 15", input: "solid Tray\n{"####\n".repeat(4)}{cube}")
-    expect_series(result, 0x495495b2, """
-      No.  Solid  Cubes  Wrong turns  Foldings  Difficulty   Step
-        1  Tray      16            3         1           3
-        2  Cube      27          139        16           9  +200%
-        3  Cube      27          185        16          12   +34%
-        4  Tray      16           15         1          15   +25%
-      """)
+    expect_sheets(result, "far-short.txt", "Tray 3; Cube 9; Cube 12; Tray 15")
   })
 }
 
 test "asking for more puzzles doesn't lose the easy ones" with scenarios {
+  difficulties = [15, 17, 20, 26, 31, 44, 53, 64, 80, 100, 124, 155]
   with_tool(() => {
-    result = run_command("--step 25 -n 12", input: "solid Slab\n{"### ###\n".repeat(3)}")
-    expect_series(result, 0x524d2196, """
-      No.  Solid  Cubes  Wrong turns  Foldings  Difficulty  Step
-        1  Slab      18           86         6          15
-        2  Slab      18           97         6          17  +14%
-        3  Slab      18           40         2          20  +18%
-        4  Slab      18          104         4          26  +30%
-        5  Slab      18        1,418        47          31  +20%
-        6  Slab      18          395         9          44  +42%
-        7  Slab      18          419         8          53  +21%
-        8  Slab      18          191         3          64  +21%
-        9  Slab      18          479         6          80  +25%
-       10  Slab      18        1,796        18         100  +25%
-       11  Slab      18          617         5         124  +24%
-       12  Slab      18          620         4         155  +25%
-      """)
+    expect_sheets(
+      run_command("--step 25 -n 12", input: "solid Slab\n{"### ###\n".repeat(3)}"),
+      "easy-end-of-slab.txt",
+      difficulties.map(difficulty => "Slab {difficulty}").join("; "),
+    )
   })
 }
 
 test "the difficulties that are passed over are counted over all solids" with scenarios {
   armchair = "solid Armchair\n### ### ###\n### #.# ...\n### #.# ...\n"
   with_tool(() => {
-    result = run_command("--step 25 -n 12", input: brick + steps + armchair + cube)
-    expect_series(result, 0xa19afba4, """
-      No.  Solid     Cubes  Wrong turns  Foldings  Difficulty  Step
-        1  Cube         27          185        16          12
-        2  Steps        12           14         1          14  +17%
-        3  Brick        12           15         1          15   +8%
-        4  Brick        12          111         6          19  +27%
-        5  Steps        12          134         6          23  +22%
-        6  Brick        12           52         2          26  +14%
-        7  Cube         27          245         8          31  +20%
-        8  Armchair     19          363        10          37  +20%
-        9  Cube         27          136         3          46  +25%
-       10  Cube         27          342         6          57  +24%
-       11  Armchair     19          212         3          71  +25%
-       12  Cube         27          176         2          88  +24%
-      """)
+    expect_sheets(
+      run_command("--step 25 -n 12", input: brick + steps + armchair + cube),
+      "easy-end-of-shelf.txt",
+      "Cube 12; Steps 14; Brick 15; Brick 19; Steps 23; Brick 26; Cube 31; Armchair 37; Cube 46; "
+        + "Cube 57; Armchair 71; Cube 88",
+    )
   })
 }
 
@@ -1234,10 +602,6 @@ test "narrow layers may be evenly spaced, and wider ones unevenly" with scenario
   uneven_steps = "solid Steps\r\n###\t##.   #..\r\n###\t##.   #..\r\n"
   with_tool(() => {
     result = run_command("-n 2", input: plate + uneven_steps)
-    expect_series(result, 0x307181a8, """
-      No.  Solid  Cubes  Wrong turns  Foldings  Difficulty   Step
-        1  Plate      6            7         1           7
-        2  Steps     12           14         1          14  +100%
-      """)
+    expect_sheets(result, "spaced-layers.txt", "Plate 7; Steps 14")
   })
 }
