@@ -43,7 +43,7 @@ test "large solids are seen to be fillable, so they never wait for a long search
   expect Finder.new(explorer).prospect() is :fillable
 }
 
-test "it fills a whole word" {
+test "the search fills a solid that takes up the whole word" {
   expect outcome_for(each(block(4, 4, 4), block(1, 8, 8), block(1, 1, 64)), 1) is :found(_)
 }
 

@@ -19,7 +19,7 @@ fn has_room(board: Board, stance: Stance, length: Size, free: Cells) -> Bool {
 }
 
 // From the middle of each of the last three solids, a run of 2 can go four ways around one axis.
-test "it keeps just the boards that have room for this run and the next" (seed: u64) {
+test "laying a run keeps just the boards that have room for this run and the next" (seed: u64) {
   board = Board.new(each(block(4, 4, 4), block(2, 5, 5), block(5, 2, 5), block(5, 5, 2)))
   length = each(1, 2, 3)
   var rng = random.new(seed), jobs = List<Job>(), boards = List<Cells>()

@@ -1,4 +1,5 @@
-// These tests run the real main on a simulated machine.
+// These tests run the real main on a simulated machine. After the samples and helpers, they're
+// grouped by what they're about.
 import server/scenarios { CommandResult, run_command, start_command }
 import ./chain { Chain, Joint }
 import ./model
@@ -21,6 +22,7 @@ const bought_snake = """
   """
 
 const tee_message = "Tee is left out: no chain can fill it, since on a chessboard's colors it has too many cubes of one"
+const red_too_hard = "Red folds into Steps, but its difficulty of 74 is above --hardest."
 
 fn with_tool(scene: fn()) {
   scenarios.run(main, autostart: false, files: [("shelf", brick + steps)], scene)
@@ -66,7 +68,10 @@ fn series_in(output: Str) -> List<(Text, Int)> {
   })
 }
 
-test "it prints an overview, and then a sheet for each puzzle from easy to hard" with scenarios {
+// The command and its options
+
+test "the command prints an overview, and then a sheet for each puzzle from easy to hard"
+    with scenarios {
   with_tool(() => {
     result = run_command("shelf --tries 200")
     expect result.exit_code == 0 and result.stderr == ""
@@ -98,85 +103,13 @@ test "--hardest can't be negative, or below --easiest" with scenarios {
   })
 }
 
-test "a solid whose chains are all too hard is named, and the others go ahead" with scenarios {
-  message = "Steps is left out: every chain that was rated is harder than --hardest"
+test "the largest options don't overflow" with scenarios {
+  most = Size.largest()
   with_tool(() => {
-    result = run_command("shelf --tries 200 --hardest 13")
-    expect result.exit_code == 1 and result.stderr == "cubechains: {message}\n"
-    expect result.stdout.contains("- {message}.")
-    expect series_in(result.stdout) == [("Brick", 1), ("Brick", 6), ("Brick", 9)]
-    expect run_command("--tries 200 --hardest 13", input: steps)
-      == CommandResult { exit_code: 1, stderr: result.stderr }
-  })
-}
-
-test "a solid that can't be filled is named, and the others go ahead" with scenarios {
-  with_tool(() => {
-    expect run_command("", input: tee)
-      == CommandResult { exit_code: 1, stderr: "cubechains: {tee_message}\n" }
-
-    result = run_command("--tries 50", input: tee + brick)
-    expect result.exit_code == 1 and result.stderr == "cubechains: {tee_message}\n"
-    expect result.stdout.contains("- Tee is left out") and result.stdout.contains(": Brick\n")
-  })
-}
-
-table Sample | drawing: Str               | can_be_filled: Bool {
-  pair       | "##"                       | true
-  brick      | "### ###\n### ###"         | true
-  steps      | "### ##. #..\n### ##. #.." | true
-  halves     | "##.##"                    | false
-  tee        | "###\n.#."                 | false
-  pinwheel   | ".#..\n####\n..#."         | false
-}
-
-type Samples = List<Sample> where 1 <= it.size <= 5
-
-fn file_of(samples: [Sample]) -> Text {
-  List.filled_by(samples.size, i => "solid S{i}\n{samples[i].drawing}\n").join("")
-}
-
-fn option_for(hardest: Int?) -> Text {
-  if hardest is some(most) { " --hardest {most}" } else { "" }
-}
-
-test "in any file, each solid gets a sheet or is named, and each big step is noted" (
-  samples: Samples,
-  effort: u8,
-  step: u8,
-  skips_easy: Bool,
-  span: u8?,
-) with scenarios {
-  different = Set.of(samples).keys()
-  max_step = Int(step) + 1
-  easiest = 15 * Int(skips_easy)
-  hardest = span.map(width => easiest + width % 40)
-  options =
-    "--effort {4 * Int(effort) + 1} --step {max_step} --easiest {easiest}" + option_for(hardest)
-  with_tool(() => {
-    if different != samples {
-      refused = run_command(options, input: file_of(samples))
-      expect refused.exit_code == 2
-        and refused.stdout == ""
-        and refused.stderr.contains("same shape")
-    }
-
-    result = run_command("--tries 12 {options}", input: file_of(different))
-    printed = if result.stdout.is_empty() { List<(Text, Int)>() } else { series_in(result.stdout) }
-    expect result.exit_code == u8(not result.stderr.is_empty())
-    expect hardest is not some(most) or printed.all(puzzle => puzzle.1 <= most)
-
-    for i, sample in different {
-      has_sheet = printed.any(puzzle => puzzle.0 == "S{i}")
-      expect result.stderr.contains("S{i} is left out") == not has_sheet
-      expect result.stdout.contains("- S{i} is left out") == not (has_sheet or printed.is_empty())
-      expect not (sample.can_be_filled and result.stderr.contains("S{i} is left out: no chain can"))
-    }
-
-    for i in 1..printed.size {
-      is_big = 100 * printed[i].1 > (100 + max_step) * max(printed[i - 1].1, 1)
-      expect result.stdout.contains("- Puzzle {i + 1} is a big step") == is_big
-    }
+    result = run_command(
+      "shelf --tries 20 -n {most} --step {most} --effort {most} --hardest {most} --seed {Int.min_value()}"
+    )
+    expect result.exit_code == 0
   })
 }
 
@@ -188,6 +121,38 @@ test "bad input is refused, and nothing is printed" with scenarios {
     expect run_command(
       "shelf {each("-n 0", "--step 0", "--tries 0", "--effort 0", "--easiest -1")}"
     ).exit_code == 2
+  })
+}
+
+test "a reader that goes away ends the tool with 141" with scenarios {
+  with_tool(() => {
+    process = start_command("shelf --tries 5")
+    process.close_output()
+    expect process.wait_for_exit(1m) == 141
+  })
+}
+
+// Reading the file
+
+test "comments around a solid's rows, and white space that they share, are fine" with scenarios {
+  input = "// A first puzzle\r\nsolid Steps\r\n\r\n  // bottom, middle, top\r\n  ###\t##.  #..  \r\n  ###\t##.  #..\r\n// the end\r\n"
+  with_tool(() => expect_sheets(run_command("-n 1", input: input), "one-puzzle.txt", "Steps 14"))
+}
+
+test "narrow layers may be evenly spaced, and wider ones unevenly" with scenarios {
+  plate = "solid Plate\r\n  # # #\r\n  # # #\r\n\r\n"
+  uneven_steps = "solid Steps\r\n###\t##.   #..\r\n###\t##.   #..\r\n"
+  with_tool(() => {
+    result = run_command("-n 2", input: plate + uneven_steps)
+    expect_sheets(result, "spaced-layers.txt", "Plate 7; Steps 14")
+  })
+}
+
+test "two shapes can have the same box and the same number of cubes, and different indents"
+    with scenarios {
+  input = "solid Ell\n###\n#..\n// the same number of cubes, in the same box\nsolid Zigzag\n    ##.\n    .##\n"
+  with_tool(() => {
+    expect_sheets(run_command("-n 2", input: input), "two-shapes.txt", "Zigzag 1; Ell 7")
   })
 }
 
@@ -251,6 +216,129 @@ test "a mistake in a chain is refused" with scenarios {
   })
 }
 
+// Picking the series
+
+test "the series takes smaller steps to stay within --hardest" with scenarios {
+  with_tool(() => {
+    expect_sheets(
+      run_command("-n 6 --easiest 5 --hardest 26", input: brick + steps),
+      "smaller-steps.txt",
+      "Brick 6; Brick 9; Steps 14; Brick 19; Brick 24; Brick 26",
+    )
+  })
+}
+
+test "--hardest works without --easiest" with scenarios {
+  with_tool(() => {
+    result = run_command("-n 4 --hardest 50", input: steps)
+    expect_sheets(result, "hardest-alone.txt", "Steps 14; Steps 23; Steps 35; Steps 50")
+  })
+}
+
+test "--hardest may be the same as --easiest" with scenarios {
+  with_tool(() => {
+    result = run_command("-n 1 --easiest 35 --hardest 35", input: steps)
+    expect_sheets(result, "equal-limits.txt", "Steps 35")
+  })
+}
+
+test "--hardest may be 0" with scenarios {
+  with_tool(() => {
+    result = run_command("-n 1 --hardest 0", input: "solid Square\n##\n##\n")
+    expect_sheets(result, "hardest-zero.txt", "Square 0")
+  })
+}
+
+test "the note on a short series names --hardest if it was given" with scenarios {
+  with_tool(() => {
+    result = run_command("-n 3 --easiest 5 --hardest 14", input: brick)
+    expect result.stdout.contains("were found that --easiest and --hardest allow.\n")
+    expect_sheets(result, "short-within-limits.txt", "Brick 6; Brick 9")
+  })
+}
+
+test "a short series keeps its easiest puzzle, though a tie could take its place" with scenarios {
+  block = "solid Block\n#### ####\n#### ####\n#### ####\n"
+  with_tool(() => {
+    result = run_command("-n 5 --hardest 15", input: brick + block)
+    expect_sheets(result, "short-with-tie.txt", "Brick 1; Block 6; Brick 9; Block 15")
+  })
+}
+
+test "a series that's far short of the usual length keeps its easiest puzzle" with scenarios {
+  with_tool(() => {
+    result = run_command("--hardest 15", input: "solid Tray\n{"####\n".repeat(4)}{cube}")
+    expect_sheets(result, "far-short.txt", "Tray 3; Cube 9; Cube 12; Tray 15")
+  })
+}
+
+test "asking for more puzzles doesn't lose the easy ones" with scenarios {
+  difficulties = [15, 17, 20, 26, 31, 44, 53, 64, 80, 100, 124, 155]
+  with_tool(() => {
+    expect_sheets(
+      run_command("--step 25 -n 12", input: "solid Slab\n{"### ###\n".repeat(3)}"),
+      "easy-end-of-slab.txt",
+      difficulties.map(difficulty => "Slab {difficulty}").join("; "),
+    )
+  })
+}
+
+test "the easy difficulties that a series passes over are counted over all solids" with scenarios {
+  armchair = "solid Armchair\n### ### ###\n### #.# ...\n### #.# ...\n"
+  with_tool(() => {
+    expect_sheets(
+      run_command("--step 25 -n 12", input: brick + steps + armchair + cube),
+      "easy-end-of-shelf.txt",
+      "Cube 12; Steps 14; Brick 15; Brick 19; Steps 23; Brick 26; Cube 31; Armchair 37; Cube 46; "
+        + "Cube 57; Armchair 71; Cube 88",
+    )
+  })
+}
+
+// Solids that are left out
+
+test "a solid that can't be filled is named, and the others go ahead" with scenarios {
+  with_tool(() => {
+    expect run_command("", input: tee)
+      == CommandResult { exit_code: 1, stderr: "cubechains: {tee_message}\n" }
+
+    result = run_command("--tries 50", input: tee + brick)
+    expect result.exit_code == 1 and result.stderr == "cubechains: {tee_message}\n"
+    expect result.stdout.contains("- Tee is left out") and result.stdout.contains(": Brick\n")
+  })
+}
+
+test "a solid whose chains are all too hard is named, and the others go ahead" with scenarios {
+  message = "Steps is left out: every chain that was rated is harder than --hardest"
+  with_tool(() => {
+    result = run_command("shelf --tries 200 --hardest 13")
+    expect result.exit_code == 1 and result.stderr == "cubechains: {message}\n"
+    expect result.stdout.contains("- {message}.")
+    expect series_in(result.stdout) == [("Brick", 1), ("Brick", 6), ("Brick", 9)]
+    expect run_command("--tries 200 --hardest 13", input: steps)
+      == CommandResult { exit_code: 1, stderr: result.stderr }
+  })
+}
+
+test "a solid's reason for being left out allows for the guide's chain that's too hard"
+    with scenarios {
+  (options, reason) = each(
+    ("--tries 0 --hardest 73", "none of your chains gave a puzzle in it that --hardest allows"),
+    ("--hardest 13", "every chain that was rated is harder than --hardest"),
+    (
+      "--tries 1 --seed 2 --easiest 60 --hardest 73",  // The one new chain has a difficulty of 53.
+      "every chain that was rated is easier than --easiest or harder than --hardest",
+    ),
+  )
+
+  with_tool(() => {
+    expect run_command(options, input: steps + red) == CommandResult {
+      exit_code: 1,
+      stderr: "cubechains: Steps is left out: {reason}\ncubechains: {red_too_hard}\n",
+    }
+  })
+}
+
 test "a solid with one of the guide's puzzles stays, whatever the search finds" with scenarios {
   with_tool(() => {
     too_easy = run_command("--tries 200 --easiest 1000", input: steps + red)
@@ -273,17 +361,50 @@ test "a solid with one of the guide's puzzles stays, whatever the search finds" 
   })
 }
 
-test "a chain with no puzzle is reported, even when there are no sheets" with scenarios {
-  with_tool(() => {
-    expect run_command("", input: "{tee}{red}chain Oak\nend elbow elbow end") == CommandResult {
-      exit_code: 1,
-      stderr: """
-        cubechains: {tee_message}
-        cubechains: Red has 12 cubes, and no solid has that many.
-        cubechains: Oak doesn't fold into Tee.
+// The guide's own chains
 
-        """,
-    }
+test "a bought chain is rated" with scenarios {
+  with_tool(() => {
+    result = run_command("--tries 0 -n 1", input: "{cube}\n{bought_snake}")
+    expect_sheets(result, "bought-chain.txt", "Cube, with Bought snake 137")
+  })
+}
+
+test "each chain is rated in each solid, and ties keep the file's order" with scenarios {
+  pasted_red = """
+    chain Red
+    // pasted from last year's sheet
+     1 end          2 straight     3 elbow        4 elbow        5 straight
+     6 elbow        7 straight     8 elbow        9 elbow       10 elbow
+    11 elbow       12 end
+
+
+    """
+
+  blue = "chain Blue\nend {"elbow ".repeat(7)} straight\nelbow elbow end\n"
+  with_tool(() => {
+    expect_sheets(
+      run_command("--tries 0 -n 1", input: pasted_red + brick + steps + blue + tray),
+      "own-in-each-solid.txt",
+      "Tray, with Red 52; Brick, with Blue 66; Steps, with Red 74; Steps, with Blue 74",
+    )
+  })
+}
+
+test "new chains lead up to the guide's own" with scenarios {
+  green = "chain Green\nend elbow straight {"elbow ".repeat(6)}\nstraight elbow end\n"
+  with_tool(() => {
+    result = run_command("-n 1", input: steps + green)
+    expect_sheets(result, "up-to-own.txt", "Steps 14; Steps 23; Steps, with Green 35")
+  })
+}
+
+test "the guide's own chains count toward -n, whatever --easiest says" with scenarios {
+  oak = "chain Oak\nend elbow straight {"elbow ".repeat(6)}\nelbow elbow end\n"
+  pine = "chain Pine\nend straight {"elbow ".repeat(7)}\nelbow straight end\n"
+  with_tool(() => {
+    result = run_command("-n 2 --easiest 20", input: steps + oak + pine)
+    expect_sheets(result, "own-only.txt", "Steps, with Pine 14; Steps, with Oak 23")
   })
 }
 
@@ -306,7 +427,52 @@ test "with no tries, only the guide's own chains are used, so there have to be s
   })
 }
 
-const red_too_hard = "Red folds into Steps, but its difficulty of 74 is above --hardest."
+test "chains with no puzzle are reported, and the rest goes ahead" with scenarios {
+  flat = "chain Flat\nend {"straight straight elbow elbow ".repeat(2)}\nstraight straight end\n"
+  short = "chain Short\nend straight elbow elbow elbow end\n"
+  with_tool(() => {
+    result = run_command("-n 1", input: steps + flat + short)
+    expect_sheets(result, "unused-chains.txt", "Steps 14", [
+      "Flat doesn't fold into Steps.",
+      "Short has 6 cubes, and no solid has that many.",
+    ])
+  })
+}
+
+test "a chain with no puzzle is reported, even when there are no sheets" with scenarios {
+  with_tool(() => {
+    expect run_command("", input: "{tee}{red}chain Oak\nend elbow elbow end") == CommandResult {
+      exit_code: 1,
+      stderr: """
+        cubechains: {tee_message}
+        cubechains: Red has 12 cubes, and no solid has that many.
+        cubechains: Oak doesn't fold into Tee.
+
+        """,
+    }
+  })
+}
+
+test "a chain that takes too much effort may still fold" with scenarios {
+  with_tool(() => {
+    expect run_command("--tries 0 -n 1 --effort 20", input: cube + bought_snake) == CommandResult {
+      exit_code: 1,
+      stderr: """
+        cubechains: Cube is left out: none of your chains gave a puzzle in it
+        cubechains: Bought snake wasn't rated in Cube, but may fold into it: try a larger --effort.
+
+        """,
+    }
+  })
+}
+
+test "the guide's own puzzle may be just as hard as --hardest" with scenarios {
+  all_elbows = "chain Red\nend {"elbow ".repeat(10)} end\n"
+  with_tool(() => {
+    result = run_command("-n 4 --hardest 39", input: steps + all_elbows)
+    expect_sheets(result, "own-at-hardest.txt", "Steps 14; Steps 23; Steps 35; Steps, with Red 39")
+  })
+}
 
 test "a chain of the guide's that's too hard gets a note in place of its sheet" with scenarios {
   with_tool(() => {
@@ -319,7 +485,8 @@ test "a chain of the guide's that's too hard gets a note in place of its sheet" 
   })
 }
 
-test "it keeps its sheet in a solid where it's easier, and the exit code is then 0" with scenarios {
+test "a chain that's too hard in one solid keeps its sheet in another, and the exit code is 0"
+    with scenarios {
   with_tool(() => {
     result = run_command("--hardest 52", input: steps + tray + red)
     expect result.exit_code == 0 and result.stderr == ""
@@ -328,21 +495,63 @@ test "it keeps its sheet in a solid where it's easier, and the exit code is then
   })
 }
 
-test "a solid's reason for being left out allows for the guide's chain that's too hard"
-    with scenarios {
-  (options, reason) = each(
-    ("--tries 0 --hardest 73", "none of your chains gave a puzzle in it that --hardest allows"),
-    ("--hardest 13", "every chain that was rated is harder than --hardest"),
-    (
-      "--tries 1 --seed 2 --easiest 60 --hardest 73",  // The one new chain has a difficulty of 53.
-      "every chain that was rated is easier than --easiest or harder than --hardest",
-    ),
-  )
+// Rules that hold in any file
 
+table Sample | drawing: Str               | can_be_filled: Bool {
+  pair       | "##"                       | true
+  brick      | "### ###\n### ###"         | true
+  steps      | "### ##. #..\n### ##. #.." | true
+  halves     | "##.##"                    | false
+  tee        | "###\n.#."                 | false
+  pinwheel   | ".#..\n####\n..#."         | false
+}
+
+type Samples = List<Sample> where 1 <= it.size <= 5
+
+fn file_of(samples: [Sample]) -> Text {
+  List.filled_by(samples.size, i => "solid S{i}\n{samples[i].drawing}\n").join("")
+}
+
+fn option_for(hardest: Int?) -> Text {
+  if hardest is some(most) { " --hardest {most}" } else { "" }
+}
+
+test "in any file, each solid gets a sheet or is named, and each big step is noted" (
+  samples: Samples,
+  effort: u8,
+  step: u8,
+  skips_easy: Bool,
+  span: u8?,
+) with scenarios {
+  different = Set.of(samples).keys()
+  max_step = Int(step) + 1
+  easiest = 15 * Int(skips_easy)
+  hardest = span.map(width => easiest + width % 40)
+  options =
+    "--effort {4 * Int(effort) + 1} --step {max_step} --easiest {easiest}" + option_for(hardest)
   with_tool(() => {
-    expect run_command(options, input: steps + red) == CommandResult {
-      exit_code: 1,
-      stderr: "cubechains: Steps is left out: {reason}\ncubechains: {red_too_hard}\n",
+    if different != samples {
+      refused = run_command(options, input: file_of(samples))
+      expect refused.exit_code == 2
+        and refused.stdout == ""
+        and refused.stderr.contains("same shape")
+    }
+
+    result = run_command("--tries 12 {options}", input: file_of(different))
+    printed = if result.stdout.is_empty() { List<(Text, Int)>() } else { series_in(result.stdout) }
+    expect result.exit_code == u8(not result.stderr.is_empty())
+    expect hardest is not some(most) or printed.all(puzzle => puzzle.1 <= most)
+
+    for i, sample in different {
+      has_sheet = printed.any(puzzle => puzzle.0 == "S{i}")
+      expect result.stderr.contains("S{i} is left out") == not has_sheet
+      expect result.stdout.contains("- S{i} is left out") == not (has_sheet or printed.is_empty())
+      expect not (sample.can_be_filled and result.stderr.contains("S{i} is left out: no chain can"))
+    }
+
+    for i in 1..printed.size {
+      is_big = 100 * printed[i].1 > (100 + max_step) * max(printed[i - 1].1, 1)
+      expect result.stdout.contains("- Puzzle {i + 1} is a big step") == is_big
     }
   })
 }
@@ -408,200 +617,5 @@ test "in any file, each chain gets just one sheet or note for each solid of its 
         }
       }
     }
-  })
-}
-
-test "the largest options don't overflow" with scenarios {
-  most = Size.largest()
-  with_tool(() => {
-    result = run_command(
-      "shelf --tries 20 -n {most} --step {most} --effort {most} --hardest {most} --seed {Int.min_value()}"
-    )
-    expect result.exit_code == 0
-  })
-}
-
-test "a reader that goes away ends the tool with 141" with scenarios {
-  with_tool(() => {
-    process = start_command("shelf --tries 5")
-    process.close_output()
-    expect process.wait_for_exit(1m) == 141
-  })
-}
-
-test "comments around a solid's rows, and white space that they share, are fine" with scenarios {
-  input = "// A first puzzle\r\nsolid Steps\r\n\r\n  // bottom, middle, top\r\n  ###\t##.  #..  \r\n  ###\t##.  #..\r\n// the end\r\n"
-  with_tool(() => expect_sheets(run_command("-n 1", input: input), "one-puzzle.txt", "Steps 14"))
-}
-
-test "two shapes can have the same box and the same number of cubes, and different indents"
-    with scenarios {
-  input = "solid Ell\n###\n#..\n// the same number of cubes, in the same box\nsolid Zigzag\n    ##.\n    .##\n"
-  with_tool(() => {
-    expect_sheets(run_command("-n 2", input: input), "two-shapes.txt", "Zigzag 1; Ell 7")
-  })
-}
-
-test "new chains lead up to the guide's own" with scenarios {
-  green = "chain Green\nend elbow straight {"elbow ".repeat(6)}\nstraight elbow end\n"
-  with_tool(() => {
-    result = run_command("-n 1", input: steps + green)
-    expect_sheets(result, "up-to-own.txt", "Steps 14; Steps 23; Steps, with Green 35")
-  })
-}
-
-test "the guide's own chains count toward -n, whatever --easiest says" with scenarios {
-  oak = "chain Oak\nend elbow straight {"elbow ".repeat(6)}\nelbow elbow end\n"
-  pine = "chain Pine\nend straight {"elbow ".repeat(7)}\nelbow straight end\n"
-  with_tool(() => {
-    result = run_command("-n 2 --easiest 20", input: steps + oak + pine)
-    expect_sheets(result, "own-only.txt", "Steps, with Pine 14; Steps, with Oak 23")
-  })
-}
-
-test "chains with no puzzle are reported, and the rest goes ahead" with scenarios {
-  flat = "chain Flat\nend {"straight straight elbow elbow ".repeat(2)}\nstraight straight end\n"
-  short = "chain Short\nend straight elbow elbow elbow end\n"
-  with_tool(() => {
-    result = run_command("-n 1", input: steps + flat + short)
-    expect_sheets(result, "unused-chains.txt", "Steps 14", [
-      "Flat doesn't fold into Steps.",
-      "Short has 6 cubes, and no solid has that many.",
-    ])
-  })
-}
-
-test "a bought chain is rated" with scenarios {
-  with_tool(() => {
-    result = run_command("--tries 0 -n 1", input: "{cube}\n{bought_snake}")
-    expect_sheets(result, "bought-chain.txt", "Cube, with Bought snake 137")
-  })
-}
-
-test "each chain is tried in each solid, and ties keep the file's order" with scenarios {
-  pasted_red = """
-    chain Red
-    // pasted from last year's sheet
-     1 end          2 straight     3 elbow        4 elbow        5 straight
-     6 elbow        7 straight     8 elbow        9 elbow       10 elbow
-    11 elbow       12 end
-
-
-    """
-
-  blue = "chain Blue\nend {"elbow ".repeat(7)} straight\nelbow elbow end\n"
-  with_tool(() => {
-    expect_sheets(
-      run_command("--tries 0 -n 1", input: pasted_red + brick + steps + blue + tray),
-      "own-in-each-solid.txt",
-      "Tray, with Red 52; Brick, with Blue 66; Steps, with Red 74; Steps, with Blue 74",
-    )
-  })
-}
-
-test "a chain that takes too much effort may still fold" with scenarios {
-  with_tool(() => {
-    expect run_command("--tries 0 -n 1 --effort 20", input: cube + bought_snake) == CommandResult {
-      exit_code: 1,
-      stderr: """
-        cubechains: Cube is left out: none of your chains gave a puzzle in it
-        cubechains: Bought snake wasn't rated in Cube, but may fold into it: try a larger --effort.
-
-        """,
-    }
-  })
-}
-
-test "the series takes smaller steps to stay within --hardest" with scenarios {
-  with_tool(() => {
-    expect_sheets(
-      run_command("-n 6 --easiest 5 --hardest 26", input: brick + steps),
-      "smaller-steps.txt",
-      "Brick 6; Brick 9; Steps 14; Brick 19; Brick 24; Brick 26",
-    )
-  })
-}
-
-test "the note on a short series names --hardest if it was given" with scenarios {
-  with_tool(() => {
-    result = run_command("-n 3 --easiest 5 --hardest 14", input: brick)
-    expect result.stdout.contains("were found that --easiest and --hardest allow.\n")
-    expect_sheets(result, "short-within-limits.txt", "Brick 6; Brick 9")
-  })
-}
-
-test "--hardest works without --easiest" with scenarios {
-  with_tool(() => {
-    result = run_command("-n 4 --hardest 50", input: steps)
-    expect_sheets(result, "hardest-alone.txt", "Steps 14; Steps 23; Steps 35; Steps 50")
-  })
-}
-
-test "--hardest may be the same as --easiest" with scenarios {
-  with_tool(() => {
-    result = run_command("-n 1 --easiest 35 --hardest 35", input: steps)
-    expect_sheets(result, "equal-limits.txt", "Steps 35")
-  })
-}
-
-test "--hardest may be 0" with scenarios {
-  with_tool(() => {
-    result = run_command("-n 1 --hardest 0", input: "solid Square\n##\n##\n")
-    expect_sheets(result, "hardest-zero.txt", "Square 0")
-  })
-}
-
-test "the guide's own puzzle may be just as hard as --hardest" with scenarios {
-  all_elbows = "chain Red\nend {"elbow ".repeat(10)} end\n"
-  with_tool(() => {
-    result = run_command("-n 4 --hardest 39", input: steps + all_elbows)
-    expect_sheets(result, "own-at-hardest.txt", "Steps 14; Steps 23; Steps 35; Steps, with Red 39")
-  })
-}
-
-test "a short series keeps its easiest puzzle, though a tie could take its place" with scenarios {
-  block = "solid Block\n#### ####\n#### ####\n#### ####\n"
-  with_tool(() => {
-    result = run_command("-n 5 --hardest 15", input: brick + block)
-    expect_sheets(result, "short-with-tie.txt", "Brick 1; Block 6; Brick 9; Block 15")
-  })
-}
-
-test "so does one that's far short of the usual length" with scenarios {
-  with_tool(() => {
-    result = run_command("--hardest 15", input: "solid Tray\n{"####\n".repeat(4)}{cube}")
-    expect_sheets(result, "far-short.txt", "Tray 3; Cube 9; Cube 12; Tray 15")
-  })
-}
-
-test "asking for more puzzles doesn't lose the easy ones" with scenarios {
-  difficulties = [15, 17, 20, 26, 31, 44, 53, 64, 80, 100, 124, 155]
-  with_tool(() => {
-    expect_sheets(
-      run_command("--step 25 -n 12", input: "solid Slab\n{"### ###\n".repeat(3)}"),
-      "easy-end-of-slab.txt",
-      difficulties.map(difficulty => "Slab {difficulty}").join("; "),
-    )
-  })
-}
-
-test "the difficulties that are passed over are counted over all solids" with scenarios {
-  armchair = "solid Armchair\n### ### ###\n### #.# ...\n### #.# ...\n"
-  with_tool(() => {
-    expect_sheets(
-      run_command("--step 25 -n 12", input: brick + steps + armchair + cube),
-      "easy-end-of-shelf.txt",
-      "Cube 12; Steps 14; Brick 15; Brick 19; Steps 23; Brick 26; Cube 31; Armchair 37; Cube 46; "
-        + "Cube 57; Armchair 71; Cube 88",
-    )
-  })
-}
-
-test "narrow layers may be evenly spaced, and wider ones unevenly" with scenarios {
-  plate = "solid Plate\r\n  # # #\r\n  # # #\r\n\r\n"
-  uneven_steps = "solid Steps\r\n###\t##.   #..\r\n###\t##.   #..\r\n"
-  with_tool(() => {
-    result = run_command("-n 2", input: plate + uneven_steps)
-    expect_sheets(result, "spaced-layers.txt", "Plate 7; Steps 14")
   })
 }

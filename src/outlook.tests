@@ -31,7 +31,7 @@ test "a path is hopeless just when the model can't finish it" (seed: u64, size: 
   expect_verdicts_as_in_model(grown(seed, size, 3), seed)
 }
 
-test "the same holds well into the paths through larger solids" {
+test "well into a larger solid, a path is hopeless just when the model can't finish it" {
   set_time_limit(120s)
   expect_verdicts_as_in_model(each(block(3, 3, 3), block(1, 5, 6)), u64(each(0..20)), skipped: 12)
 }
@@ -61,7 +61,7 @@ test "two lobes are hopeless, though the board sees nothing wrong" {
   expect is_hopeless(board, 0, board.all & ~only(0), edit patience)
 }
 
-test "it doesn't call a full word hopeless" {
+test "a solid that fills the word isn't called hopeless" {
   board = Board.new(each(block(4, 4, 4), block(1, 8, 8), block(1, 1, 64)))
   var patience = 100_000
   expect not is_hopeless(board, 63, board.all & ~only(63), edit patience) and patience > 0

@@ -12,7 +12,7 @@ test "a puzzle gives back the folding that it was made from" {
   }
 }
 
-test "so does one of 64 cubes, or one that was drawn more than a byte from the margin" {
+test "a puzzle gives back a folding of 64 cubes, or one that's more than a byte from the margin" {
   solid = each(block(4, 4, 4), block(1, 8, 8), drawn("{".".repeat(300)}###\n".repeat(3)))
   (outcome, _) = plain_search.find(Board.new(solid), random.new(each(1, 2, 3)), 1_000_000)
   :found(folding) = outcome else panic("no chain was found")

@@ -17,7 +17,7 @@ fn rating_of(solid: Solid, letters: Str, max_turns: Size = plenty) -> Rating? {
   Rater.new(explorer).rate(edit space, spelled(letters), max_turns)
 }
 
-test "small cases that were counted by hand" {
+test "the ratings of small chains are as they were counted by hand" {
   expect rating_of(block(1, 1, 2), "") == Rating { foldings: 1, wrong_turns: 0 }
 
   // The only wrong turn is to start in the middle.
@@ -293,7 +293,7 @@ test "any chain gets its earliest folding in an irregular solid, if it has one" 
   expect_folded_as_in_model(grown(seed, size, 3))
 }
 
-test "so it does in a symmetric solid, or in one that can't be filled" {
+test "any chain gets its earliest folding in a symmetric solid, and none in an unfillable one" {
   expect_folded_as_in_model(
     each(
       block(1, 1, 2),
@@ -311,7 +311,7 @@ test "so it does in a symmetric solid, or in one that can't be filled" {
   )
 }
 
-test "so it does in a large solid, from either end or with one joint changed" (
+test "a long chain gets its earliest folding, from either end or with one joint changed" (
   seed: u64,
   size: LargeCount,
   likeness: Likeness?,

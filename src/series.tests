@@ -31,7 +31,7 @@ test "a step is rounded up, so a big one never looks small" {
   expect step_between(puzzle_of("a", 0), puzzle_of("a", 2)) == 100
 }
 
-test "it climbs as far as small steps allow" {
+test "a series climbs as far as small steps allow" {
   expect arranged(all_up_to(100), 5) == "a1 a2 a4 a8 a16"
   expect arranged(all_up_to(100), 4, max_step: 200) == "a1 a3 a9 a27"
 }
@@ -40,7 +40,7 @@ test "steps shrink evenly when the hardest chain is near" {
   expect arranged("a100 a101 a102 a110 a120 a121 a132 a133", 4) == "a100 a110 a121 a133"
 }
 
-test "they shrink just the same under a very large limit" {
+test "steps shrink evenly even under a very large limit" {
   expect arranged("a100 a101 a102 a110 a120 a121 a132 a133", 4, max_step: 10_000)
     == "a100 a110 a121 a133"
 }
@@ -55,16 +55,16 @@ test "the series grows to reach a harder solid in small steps" {
   expect arranged(all_up_to(40) + " b60 b70", 2) == "a1 a2 a4 a8 a16 a32 b60"
 }
 
-test "it doesn't grow if small steps can reach every solid without that" {
+test "the series doesn't grow if small steps can reach every solid without that" {
   expect arranged("a100 a120 a150 a180 b225", 4) == "a100 a120 a150 b225"
   expect arranged(all_up_to(40) + " b41", 8, max_step: 100_000).words().count() == 8
 }
 
-test "its steps stay even where that doesn't add a puzzle" {
+test "a series' steps stay even where that doesn't add a puzzle" {
   expect arranged("a10 a20 a21 a22 a25 a31 b39", 5) == "a10 a20 a25 a31 b39"
 }
 
-test "ties, a short pool and an empty one" {
+test "a pool that's all ties, short or empty gives a short series" {
   expect arranged("a5 b5 c5 a5", 9) == "a5 b5 c5"
   expect arranged("a9 a0 a3", 9) == "a0 a3 a9"
   expect arranged("", 9) == ""
@@ -75,7 +75,7 @@ test "the guide's own puzzles are all there, and count toward the length" {
   expect arranged(all_up_to(100) + " a3/Red", 5) == "a1 a2 a3/Red a6 a12"
 }
 
-test "the series grows to reach the hardest of them in small steps" {
+test "the series grows to reach the guide's hardest puzzle in small steps" {
   expect arranged(all_up_to(100) + " a30/Red", 2) == "a1 a2 a4 a8 a16 a30/Red"
 }
 

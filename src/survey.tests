@@ -184,7 +184,7 @@ test "a solid whose prospect is unclear still gets the long search" {
   expect run(solid, Settings { ..usual, tries: 2 }) fails :none_found
 }
 
-test "it keeps its chains, if it has any" {
+test "a solid whose prospect is unclear keeps its chains, if it has any" {
   solid = drawn("""
     .#..  .#..  ....  ....  ....
     .###  .#..  ##..  ##..  ##..
