@@ -1,6 +1,6 @@
 import random
 import ./model
-import ./samples { block, drawn, grown }
+import ./samples { block, drawn, grown, grown_snugly }
 
 type CubeCount = Int where 2 <= it <= 64
 
@@ -59,7 +59,7 @@ fn expect_pruning_as_in_model(solid: Solid, seed: u64) {
 }
 
 test "pruning agrees with the model on irregular solids" (seed: u64, size: CubeCount) {
-  expect_pruning_as_in_model(grown(seed, size, if size <= 27 { 3 } else { 4 }), seed)
+  expect_pruning_as_in_model(grown_snugly(seed, size), seed)
 }
 
 test "pruning agrees with the model on a full word" {

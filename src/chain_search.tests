@@ -2,7 +2,7 @@ import ./board { Board }
 import ./explorer { Sizes }
 import ./model
 import ./plain_search
-import ./samples { block, drawn, grown }
+import ./samples { block, drawn, grown, grown_snugly }
 import ./solid { Solid }
 
 type SmallCount = Int where 2 <= it <= 13
@@ -87,7 +87,7 @@ test "the search agrees with the plain one on irregular solids" (
   size: CubeCount,
   choice: Choice,
 ) {
-  solid = grown(seed, size, if size <= 27 { 3 } else { 4 })
+  solid = grown_snugly(seed, size)
   expect_outcome_as_plain(solid, seed, all_habits[choice], 3000)
 }
 

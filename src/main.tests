@@ -1,8 +1,9 @@
 // These tests run the real main on a simulated machine. After the samples and helpers, they're
 // grouped by what they're about.
 import server/scenarios { CommandResult, run_command, start_command }
-import ./chain { Chain, Joint }
+import ./chain { Chain }
 import ./model
+import ./samples { mostly_elbows }
 
 const brick = "solid Brick\n### ###\n### ###\n"
 const steps = "solid Steps\n### ##. #..\n### ##. #..\n"
@@ -558,15 +559,12 @@ test "in any file, each solid gets a sheet or is named, and each big step is not
 
 type Straights = List<[u8; 3]> where 1 <= it.size <= 5
 
-// Returns different chains, mostly of 12 cubes, with so few straights that many of them fold.
+// Returns different chains, mostly of 12 cubes.
 fn chains_with(straights: Straights) -> List<Chain> {
   var chains = List<Chain>()
   for places in straights {
-    joints = List.filled_by([10, 10, 10, 10, 4, 2, 0][places[0] % 7], i => {
-      if places.any(at => at % 16 == i) { Joint.straight } else { :elbow }
-    })
-
-    if not chains.has(Chain { joints: joints.reversed() }) { chains.push_unique(Chain { joints }) }
+    chain = mostly_elbows([10, 10, 10, 10, 4, 2, 0][places[0] % 7], places)
+    if not chains.has(Chain { joints: chain.joints.reversed() }) { chains.push_unique(chain) }
   }
 
   chains

@@ -4,7 +4,9 @@ import ./explorer { Sizes }
 import ./model
 import ./plain_rating
 import ./plain_search
-import ./samples { Likeness, block, doubled, drawn, filled_by, grown, spelled, winding }
+import ./samples {
+  Likeness, block, doubled, drawn, filled_by, grown, grown_snugly, spelled, winding,
+}
 import ./solid { Place, Solid }
 
 const plenty = 1_000_000_000
@@ -187,7 +189,7 @@ test "ratings agree with the plain rater's on irregular solids" (
   size: CubeCount,
   choice: Choice,
 ) {
-  solid = grown(seed, size, if size <= 27 { 3 } else { 4 })
+  solid = grown_snugly(seed, size)
   expect_found_chain_rated_as_plain(solid, seed, all_sizes[choice], 3000)
 }
 

@@ -23,6 +23,16 @@ pub fn spelled(letters: Str) -> Chain {
   Chain { joints: letters.bytes.map(letter => if letter == 'S' { Joint.straight } else { :elbow }) }
 }
 
+// Returns a chain with so few straights that it often folds. Each of `straights` picks one of 16
+// joints, so it makes no straight if the chain is too short to have that one.
+pub fn mostly_elbows(joint_count: Size, straights: [u8]) -> Chain {
+  joints = List.filled_by(joint_count, i => {
+    if straights.any(at => at % 16 == i) { Joint.straight } else { :elbow }
+  })
+
+  Chain { joints }
+}
+
 // Takes three digits for each place: its layer, row and column.
 pub fn places(digits: Str) -> List<Place> {
   digits.words().map(word => {
@@ -39,6 +49,12 @@ pub fn grown(seed: u64, size: Int, side: Int) -> Solid {
   }
 
   Solid { name: "Grown", places: cubes }
+}
+
+// Grows a solid in a box with a side of 3 if its cubes fit in one, and otherwise 4. In a roomier
+// box it would be straggly, and would seldom have a chain to test with.
+pub fn grown_snugly(seed: u64, size: Int) -> Solid {
+  grown(seed, size, if size <= 3 * 3 * 3 { 3 } else { 4 })
 }
 
 // Returns a random path of this many cubes, in a box with the given side, from a place in column 0.

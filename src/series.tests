@@ -91,9 +91,48 @@ test "the guide's own puzzles win ties, and a new one only ties to bring in its 
   expect arranged("a4 a5/Red", 1) == "a4 a5/Red"
 }
 
-type Level = Int where 0 <= it <= 40
+fn expect_rules_kept(pool: [Puzzle], goal: Goal) {
+  series = arrange(pool, goal)
+  expect series.size >= min(goal.length, difficulties(pool).size)
+  expect pool.all(item => series.any(puzzle => puzzle.solid_name() == item.solid_name()))
+  expect series.filter_map(puzzle => puzzle.chain_name)
+    == pool.sorted_by(puzzle => puzzle.difficulty()).filter_map(puzzle => puzzle.chain_name)
 
-test "every series round the guide's own puzzles keeps the rules" (
+  for i in 1..series.size {
+    (low, high, solid) =
+      (series[i - 1].difficulty(), series[i].difficulty(), series[i].solid_name())
+    is_new_solid = series[..i].all(earlier => earlier.solid_name() != solid)
+
+    // A new puzzle only ties to bring in its solid, and the guide's own come first in a tie.
+    may_tie = if series[i].is_own() { series[i - 1].is_own() } else { is_new_solid }
+    expect low < high or (low == high and may_tie)
+
+    // A solid comes in with its easiest puzzle that wasn't passed over.
+    if is_new_solid {
+      expect not pool.any(item => {
+        item.solid_name() == solid and series[0].difficulty() <= item.difficulty() < high
+      })
+    }
+
+    // A step is only big if there was no chain to put in between.
+    if 100 * high > (100 + goal.max_step) * max(low, 1) {
+      expect not pool.any(item => low < item.difficulty() < high)
+    }
+  }
+}
+
+test "a series of new puzzles keeps the rules" (
+  pool: List<(SolidName, u8)>,
+  length: Length,
+  max_step: Step,
+) {
+  puzzles = pool.map(((solid, difficulty)) => puzzle_of(solid.name, difficulty))
+  expect_rules_kept(puzzles, Goal { length, max_step })
+}
+
+type Level = Int where 0 <= it <= 40  // With so few, the guide's puzzles often tie with others.
+
+test "a series with some of the guide's own puzzles keeps the rules" (
   pool: List<(SolidName, Level, Bool)>,
   length: Length,
   max_step: Step,
@@ -103,49 +142,7 @@ test "every series round the guide's own puzzles keeps the rules" (
     if is_own { own_puzzle_of(solid.name, level, "{i}") } else { puzzle_of(solid.name, level) }
   })
 
-  series = arrange(puzzles, Goal { length, max_step })
-  expect series.filter_map(puzzle => puzzle.chain_name)
-    == puzzles.sorted_by(puzzle => puzzle.difficulty()).filter_map(puzzle => puzzle.chain_name)
-  expect pool.all(item => series.any(puzzle => puzzle.solid_name() == item.0.name))
-
-  for i in 1..series.size {
-    (low, high, solid) =
-      (series[i - 1].difficulty(), series[i].difficulty(), series[i].solid_name())
-    is_new_solid = series[..i].all(earlier => earlier.solid_name() != solid)
-    may_tie = if series[i].is_own() { series[i - 1].is_own() } else { is_new_solid }
-    expect low < high or (low == high and may_tie)
-    if is_new_solid {
-      expect not pool.any(item => item.0.name == solid and series[0].difficulty() <= item.1 < high)
-    }
-
-    if 100 * high > (100 + max_step) * max(low, 1) {
-      expect not pool.any(item => low < item.1 < high)
-    }
-  }
-}
-
-test "every series keeps the guide's rules" (
-  pool: List<(SolidName, u8)>,
-  length: Length,
-  max_step: Step,
-) {
-  puzzles = pool.map(((solid, difficulty)) => puzzle_of(solid.name, difficulty))
-  series = arrange(puzzles, Goal { length, max_step })
-  expect series.size >= min(length, Set.of(pool.map(item => item.1)).size)
-  expect pool.all(item => series.any(puzzle => puzzle.solid_name() == item.0.name))
-
-  for i in 1..series.size {
-    (low, high) = (series[i - 1].difficulty(), series[i].difficulty())
-
-    // Only a new solid may be no harder than the puzzle before it.
-    is_new_solid = series[..i].all(earlier => earlier.solid_name() != series[i].solid_name())
-    expect low < high or (low == high and is_new_solid)
-
-    // A step is only big if there was no chain to put in between.
-    if 100 * high > (100 + max_step) * max(low, 1) {
-      expect not pool.any(item => low < item.1 < high)
-    }
-  }
+  expect_rules_kept(puzzles, Goal { length, max_step })
 }
 
 // Makes a pool like a real one: each solid's difficulties spread upward from an easiest of its own,

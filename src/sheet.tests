@@ -5,7 +5,7 @@ import ./explorer { Explorer, Workspace }
 import ./folding { Folding }
 import ./model
 import ./rating { Rating }
-import ./samples { block, grown, own_puzzle_of, places, puzzle_of, puzzle_with }
+import ./samples { block, grown, grown_snugly, own_puzzle_of, places, puzzle_of, puzzle_with }
 import ./solid { Place, Solid }
 
 type CubeCount = Int where 2 <= it <= 40
@@ -138,7 +138,7 @@ fn expect_sheet_makes(solid: Solid, seed: u64) {
 }
 
 test "the printed lists and drawings make an irregular solid" (seed: u64, size: CubeCount) {
-  expect_sheet_makes(grown(seed, size, if size <= 27 { 3 } else { 4 }), seed)
+  expect_sheet_makes(grown_snugly(seed, size), seed)
 }
 
 test "a drawing can have two rows with no cord between them" {

@@ -1,7 +1,6 @@
-import ./chain { Chain, Joint }
 import ./model
 import ./plain_rating
-import ./samples { block, drawn, grown, spelled }
+import ./samples { block, drawn, grown, mostly_elbows, spelled }
 
 fn named(name: Str, solid: Solid) -> Solid { Solid { ..solid, name } }
 
@@ -32,11 +31,7 @@ test "whatever the effort, a chain is only said not to fold if the model finds n
 ) {
   solid =
     named("Brick", each(block(2, 2, 3), drawn("### ##. #..\n### ##. #.."), grown(seed, 12, 3)))
-  joints = List.filled_by(10, i => {
-    if straights.any(at => at % 16 == i) { Joint.straight } else { :elbow }
-  })
-
-  chain = Chain { joints }
+  chain = mostly_elbows(10, straights)
   paths = model.foldings_of(solid, chain, 1_000_000) else panic("the model gave up")
   outcome = fold_into(OwnChain { name: "Red", chain }, solid, effort, none)
 
