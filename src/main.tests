@@ -1,6 +1,6 @@
 // These tests run the real main on a simulated machine. After the samples and helpers, they're
 // grouped by what they're about.
-import server/scenarios { CommandResult, run_command, start_command }
+import server/scenarios { CommandResult, run_command, start_command, write_file }
 import ./chain { Chain }
 import ./model
 import ./samples { mostly_elbows }
@@ -149,6 +149,13 @@ test "narrow layers may be evenly spaced, and wider ones unevenly" with scenario
   })
 }
 
+test "a solid can have just one row, and be read from a file" with scenarios {
+  with_tool(() => {
+    write_file("shelf.txt", "solid Snake\n####  ...#  ####  #...\n")
+    expect_sheets(run_command("shelf.txt --puzzles 1"), "one-row.txt", "Snake 19")
+  })
+}
+
 test "two shapes can have the same box and the same number of cubes, and different indents"
     with scenarios {
   input = "solid Ell\n###\n#..\n// the same number of cubes, in the same box\nsolid Zigzag\n    ##.\n    .##\n"
@@ -214,6 +221,13 @@ test "a mistake in a chain is refused" with scenarios {
       == refusal("line 7: this chain is the same as Red, one way round or the other")
     expect run_command("", input: "{steps}chain Red\n1 end  2 straight  3 elbow\n5 elbow  6 end\n")
       == refusal("line 6: a number in a chain has to be that of the next cube, counting from 1")
+  })
+}
+
+test "a mistake in a solid is reported before one in the heading after it" with scenarios {
+  with_tool(() => {
+    expect run_command("", input: "solid Rod\n###\nsolid Dot\n#\nchain\nend end\n")
+      == refusal("line 3: a solid needs at least 2 cubes")
   })
 }
 
@@ -306,6 +320,35 @@ test "a solid that can't be filled is named, and the others go ahead" with scena
     result = run_command("--tries 50", input: tee + brick)
     expect result.exit_code == 1 and result.stderr == "cubechains: {tee_message}\n"
     expect result.stdout.contains("- Tee is left out") and result.stdout.contains(": Brick\n")
+  })
+}
+
+test "each solid that can't be filled gets its own reason" with scenarios {
+  input = "solid Halves\n##.##\n{tee}solid Rod\n###\nsolid Pinwheel\n.#..\n####\n..#.\n"
+  with_tool(() => {
+    expect_sheets(run_command("-n 2", input: input), "unfillable-solids.txt", "Rod 1", [
+      "Halves is left out: no chain can fill it, since its cubes aren't all joined face to face",
+      tee_message,
+      "Pinwheel is left out: no chain can fill it, since every path through it gets stuck",
+    ])
+  })
+}
+
+test "with too little effort to settle a solid, a chain may still exist" with scenarios {
+  lobe = "###  ###  ###\n".repeat(3)
+  dumbbell = "solid Dumbbell\n{lobe}{".#.  ...  ...\n".repeat(2)}{lobe}"
+  reason = "no chain was found, but one may exist: try a larger --effort"
+  with_tool(() => {
+    expect run_command("--effort 1000", input: dumbbell)
+      == CommandResult { exit_code: 1, stderr: "cubechains: Dumbbell is left out: {reason}\n" }
+  })
+}
+
+test "a solid with no chain between --easiest and --hardest is told of both" with scenarios {
+  reason = "every chain that was rated is easier than --easiest or harder than --hardest"
+  with_tool(() => {
+    expect run_command("--easiest 15 --hardest 22", input: steps)
+      == CommandResult { exit_code: 1, stderr: "cubechains: Steps is left out: {reason}\n" }
   })
 }
 
@@ -422,7 +465,7 @@ test "with no tries, only the guide's own chains are used, so there have to be s
     expect result.stdout.contains("PUZZLE 1 OF 1: Steps, with Red")
     expect not result.stdout.contains("- Steps:")
 
-    expect run_command("shelf --tries 0")
+    expect run_command(each("shelf --tries 0", "--tries 0"), input: brick)
       == refusal("--tries: has to be at least 1, and at most 2^56 (see --help)")
     expect run_command("--tries -1", input: steps + red).exit_code == 2
   })
@@ -478,7 +521,7 @@ test "the guide's own puzzle may be just as hard as --hardest" with scenarios {
 test "a chain of the guide's that's too hard gets a note in place of its sheet" with scenarios {
   with_tool(() => {
     result = run_command("-n 2 --hardest 73", input: steps + red)
-    expect result.exit_code == 1 and result.stderr == "cubechains: {red_too_hard}\n"
+    expect_sheets(result, "own-too-hard.txt", "Steps 14; Steps 23", [red_too_hard])
     expect result.stdout == run_command("-n 2 --hardest 73", input: steps).stdout
       .replace("rated.\n", "rated.\n- {red_too_hard}\n")
     expect run_command("-n 2 --hardest 74", input: steps + red)

@@ -188,6 +188,25 @@ test "a file from a Windows editor reads the same" {
   expect parse("\u{feff}solid A\r\n##\t#.\r\n") == parse("solid A\n## #.")
 }
 
+test "a lone carriage return doesn't end a heading or a comment, so the row after it is lost" {
+  expect parse("solid A\r###\n##.").solids
+    == [Solid { name: "A\r###", places: [place(0, 0, 0), place(0, 0, 1)] }]
+  expect parse("solid A\n// top\r###\n##.") == parse("solid A\n##.")
+}
+
+test "a row with several mistakes is refused for the first kind that's looked for" {
+  full = "solid A\n{"#".repeat(63)}\n"
+  expect parse("{full}\n#\r#x") fails Mistake { line_number: 4, problem: :unknown_symbol }
+  expect parse("{full}\n#\r#") fails Mistake { line_number: 4, problem: :odd_separator }
+  expect parse("{full}\n ##") fails Mistake { line_number: 4, problem: :split_drawing }
+  expect parse("{full} ##") fails Mistake { line_number: 3, problem: :uneven_rows }
+  expect parse("{full} {"#".repeat(63)}") fails Mistake { line_number: 3, problem: :shifted_row }
+  expect parse("solid A\n#  {"# ".repeat(64)}") fails Mistake {
+    line_number: 2,
+    problem: :spaced_cubes,
+  }
+}
+
 test "a solid has from 2 to 64 cubes" {
   expect parse("solid A\n##").solids[0].size() == 2
   expect parse("solid A\n" + "########\n".repeat(8)).solids[0].size() == 64
