@@ -12,7 +12,7 @@ import ./walk { Terrain, Walk }
 // How many guesses to make for each pair of ends. More would leave hardly fewer solids unclear.
 const patience_for_ends = 1000
 
-pub type Outcome = found(Folding) | impossible | gave_up
+pub type SearchResult = found(Folding) | impossible | gave_up
 
 // These only change the speed.
 pub data Habits {
@@ -39,7 +39,12 @@ pub spec fn Finder.solid(self) -> Solid { @explorer.board.solid }
 
 // The generator only changes the order in which paths are tried. So a search that tries them all
 // within `max_steps`, and finds none, shows that no chain at all fills the solid.
-pub fn Finder.find(self, edit space: Workspace, take rng: random.Rng, max_steps: Size) -> Outcome {
+pub fn Finder.find(
+  self,
+  edit space: Workspace,
+  take rng: random.Rng,
+  max_steps: Size,
+) -> SearchResult {
   claim if result is :found(folding) { folding.solid == @solid() }
   claim if result is :impossible { not can_be_filled(@solid()) }
 

@@ -7,7 +7,7 @@ import ./solid { Solid }
 
 type SmallCount = Int where 2 <= it <= 13
 
-fn outcome_for(solid: Solid, seed: u64, max_steps: Size = 1_000_000) -> Outcome {
+fn outcome_for(solid: Solid, seed: u64, max_steps: Size = 1_000_000) -> SearchResult {
   explorer = Explorer.new(Board.new(solid))
   var space = Workspace.new()
   Finder.new(explorer).find(edit space, random.new(seed), max_steps)

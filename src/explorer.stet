@@ -5,7 +5,7 @@
 // would be too large is made in parts, and each is searched to its end before the next is made.
 import ./board { Board, Cell, Cells }
 import ./laying { Job, Laid }
-import ./planes { batch_size, lanes }
+import ./planes { paths_per_batch, lanes }
 import ./runs { Runs, Stance, axis_count, head_of, most_moves_to_a_cell, stance_count }
 import ./sieve { Sieve, Span, are_rising, has_future }
 import ./solid { max_cubes }
@@ -103,7 +103,7 @@ fn Search.lay_run(edit self, edit space: Workspace, run: Size, free_count: Int) 
 
   start = (space.levels[run].bounds[stance_count] + lanes).round_up(lanes)
   most = laying.most_kept(space.jobs[first_job..], explorer.sizes.part)
-  space.make_room(start + most + batch_size, explorer.sizes)
+  space.make_room(start + most + paths_per_batch, explorer.sizes)
 
   var next_job = first_job
   loop {
@@ -197,7 +197,7 @@ fn Explorer.prune(self, edit boards: [Cells], size: Size, spans: [Span], free_co
   }
 
   if size >= @sizes.sifted {
-    @sieve.sift(edit boards[..size.round_up(batch_size)], spans, free_count)
+    @sieve.sift(edit boards[..size.round_up(paths_per_batch)], spans, free_count)
     return
   }
 

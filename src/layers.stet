@@ -1,8 +1,8 @@
 // Draws a folding a layer at a time, as seen from above.
 import ./folding { Folding }
+import ./page { page_width }
 import ./solid { Place }
 
-const page_width = 80
 const gutter = "    "
 
 // A cube takes two characters for its number, one for an arrow and two more for the cord.

@@ -5,6 +5,7 @@ import cli
 import io
 import parallel
 import system
+import ./appraisal { Appraisal, Miss }
 import ./folding { can_be_filled }
 import ./overview { LeftOut }
 import ./puzzle { Puzzle, none_harder }
@@ -13,7 +14,6 @@ import ./sheet
 import ./solid { Solid }
 import ./solid_file { Contents }
 import ./survey { Settings, Stock, Survey }
-import ./trial { Miss, Trial }
 
 // Designs chains of wooden cubes that fold into the solids drawn in FILE, or on standard input.
 data Options {
@@ -39,7 +39,7 @@ const bad_input: u8 = 2
 const lost_output: u8 = 3
 
 // Puzzles are only made where it's proved that each gets its own chain's rating.
-claim never uses Puzzle.new except [survey.rate_few, trial.fold_into]
+claim never uses Puzzle.new except [survey.rate_few, appraisal.fold_into]
 
 type BadInput { message: Text }
 
@@ -55,9 +55,9 @@ fn read_contents(file: cli.File?) -> Contents {
   }
 }
 
-type Outcome = surveyed(Survey) | left_out(LeftOut)
+type SurveyResult = surveyed(Survey) | left_out(LeftOut)
 
-fn outcome_for(solid: Solid, settings: Settings, stock: Stock) -> Outcome {
+fn outcome_for(solid: Solid, settings: Settings, stock: Stock) -> SurveyResult {
   claim match result {
     :surveyed(found) => found.is_of(solid, stock) and none_harder(found.puzzles, settings.hardest)
     :left_out(named) => is_fair_to(solid, named) and not stock.has_puzzle_in(solid)
@@ -220,12 +220,12 @@ spec fn is_named_as_left_out(name: Str) -> Bool {
 }
 
 // Reports the notes of each chain that gave no puzzle, and tells whether there was such a chain.
-fn name_unused_chains(trials: [Trial]) -> Bool {
-  claim result == any tried in trials { not tried.has_puzzle() }
-  claim every tried in trials { tried.has_puzzle() or has_reported(tried.misses()) }
+fn name_unused_chains(appraisals: [Appraisal]) -> Bool {
+  claim result == any appraised in appraisals { not appraised.has_puzzle() }
+  claim every appraised in appraisals { appraised.has_puzzle() or has_reported(appraised.misses()) }
 
-  unused = trials.filter(tried => not tried.has_puzzle())
-  misses = trial.misses_of(unused)
+  unused = appraisals.filter(appraised => not appraised.has_puzzle())
+  misses = appraisal.misses_of(unused)
   for at, miss in misses {
     invariant has_reported(misses[..at])
 
@@ -276,30 +276,30 @@ fn main() -> u8 {
     }
   }
 
-  // Each chain in the file is tried in the file's solids, and the surveys are told what came of it.
-  claim before trial.run_all(chains, solids, _, _) {
+  // Each chain in the file is rated in the file's solids, and the surveys are told what came of it.
+  claim before appraisal.run_all(chains, solids, _, _) {
     any read_contents returned file { file.chains == chains and file.solids == solids }
   }
 
   claim before survey_all(_, _, stock) {
-    any trial.run_all(chains, _, _, _) returned trials {
-      stock.chains == chains and stock.puzzles == trial.puzzles_of(trials)
+    any appraisal.run_all(chains, _, _, _) returned appraisals {
+      stock.chains == chains and stock.puzzles == appraisal.puzzles_of(appraisals)
     }
   }
 
   // Each puzzle that they gave gets just one sheet, and each miss gets just one note.
   claim before print_sheets(puzzles, _, _, _, misses) {
-    any trial.run_all returned trials {
-      is_permutation(series.own_among(puzzles), series.own_among(trial.puzzles_of(trials)))
-        and misses == trial.misses_of(trials)
+    any appraisal.run_all returned appraisals {
+      is_permutation(series.own_among(puzzles), series.own_among(appraisal.puzzles_of(appraisals)))
+        and misses == appraisal.misses_of(appraisals)
     }
   }
 
-  claim after trial.run_all returned trials {
-    print_sheets called or trial.puzzles_of(trials).is_empty()
+  claim after appraisal.run_all returned appraisals {
+    print_sheets called or appraisal.puzzles_of(appraisals).is_empty()
   }
 
-  claim after trial.run_all returned trials { name_unused_chains(trials) returned _ }
+  claim after appraisal.run_all returned appraisals { name_unused_chains(appraisals) returned _ }
 
   // The solids that are surveyed are the ones in the file, and the reasons that are given for
   // leaving any out are the surveys' own.
@@ -343,7 +343,7 @@ fn main() -> u8 {
     }
   }
 
-  claim before trial.run_all(_, _, effort, hardest) {
+  claim before appraisal.run_all(_, _, effort, hardest) {
     any cli.read<Options> returned given { effort == given.effort and hardest == given.hardest }
   }
 
@@ -369,17 +369,17 @@ fn main() -> u8 {
     seed: options.seed,
   }
 
-  trials = trial.run_all(contents.chains, contents.solids, options.effort, options.hardest)
-  misses = trial.misses_of(trials)
+  appraisals = appraisal.run_all(contents.chains, contents.solids, options.effort, options.hardest)
+  misses = appraisal.misses_of(appraisals)
   stock = Stock {
     chains: contents.chains,
-    puzzles: trial.puzzles_of(trials),
-    too_hard_in: trial.solids_too_hard(misses),
+    puzzles: appraisal.puzzles_of(appraisals),
+    too_hard_in: appraisal.solids_too_hard(misses),
   }
 
   (surveys, left_out) = survey_all(contents.solids, settings, stock)
   var exit_code = name_left_out(left_out)
-  if name_unused_chains(trials) { exit_code = something_left_out }
+  if name_unused_chains(appraisals) { exit_code = something_left_out }
 
   // Any puzzle of the guide's keeps its solid in, so this can't lose a sheet.
   prove stock.puzzles.is_empty() or stock.has_puzzle_in(stock.puzzles[0].solid.value)

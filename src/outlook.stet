@@ -1,5 +1,7 @@
-// Shows that a partial path can't be finished, with tests that are far stronger than the board's.
-// They're only used to save time, since it's the board's tests that define a step or a wrong turn.
+// Judges whether a partial path can be finished, or whether a whole solid has any path through it,
+// with tests that are far stronger than the board's. They only decide which searches are worth
+// making. It's the board's tests that define a step or a wrong turn, and that can show that no
+// chain fills a solid.
 //
 // A finished path *links* each cell to the one before it and the one after. This doesn't look for
 // those links in the path's order. It starts wherever there's least choice, and so soon comes upon

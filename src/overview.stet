@@ -2,13 +2,12 @@
 import printf
 import unicode
 import unicode/wrapping
+import ./appraisal { Miss }
+import ./page { page_width }
 import ./puzzle { Puzzle }
 import ./series { Goal, is_big_step, step_between }
 import ./sheet { clearance_warning, counted }
 import ./survey { Obstacle, Survey }
-import ./trial { Miss }
-
-const page_width = 80.0
 
 pub data LeftOut { solid_name: Text, obstacle: Obstacle }
 
@@ -139,7 +138,7 @@ fn coverage(survey: Survey) -> Text {
 fn bullet(note: Str) -> Text {
   lines = wrapping.at_spaces(
     printf.replace_control_chars(note),
-    page_width - 2.0,
+    F64(page_width - 2),
     word => F64(word.char_count()),
   )
   "- {lines.join("\n  ")}\n"

@@ -2,11 +2,11 @@
 // about each one.
 import random
 import ./board { Board, Cell, Cells, direction_count, has, only }
-import ./chain_search { Outcome }
+import ./chain_search { SearchResult }
 import ./folding { Folding }
 
 // Returns the outcome, and how many steps it took.
-pub fn find(board: Board, take rng: random.Rng, max_steps: Size) -> (Outcome, Int) {
+pub fn find(board: Board, take rng: random.Rng, max_steps: Size) -> (SearchResult, Int) {
   // Chains with long straight runs tend to be easy, so vary that from one search to the next.
   straightness = rng.float()
   var starts = List.filled_by(board.solid.size(), cell => Cell(cell))

@@ -2,15 +2,15 @@
 import ./board { Cell, Cells }
 
 pub const lanes = 8
-pub const batch_size = 64 * lanes
+pub const paths_per_batch = 64 * lanes
 
 // One vector. In a plane, bit i of lane k stands for path `lanes * i + k`.
 pub type Row = [u64; lanes]
 
 // The last plane stands for every place outside the solid, and stays empty.
-pub type Planes = [u64; batch_size + lanes]
-pub type PlaneStart = Int where 0 <= it <= batch_size and it % lanes == 0
-pub const outside = batch_size
+pub type Planes = [u64; paths_per_batch + lanes]
+pub type PlaneStart = Int where 0 <= it <= paths_per_batch and it % lanes == 0
+pub const outside = paths_per_batch
 
 pub type Lane = Int where 0 <= it < lanes
 
@@ -18,7 +18,7 @@ pub type Lane = Int where 0 <= it < lanes
 pub spec data Slot { lane: Lane, bit: Cell }
 
 pub spec fn slot_at(index: Int) -> Slot {
-  require 0 <= index < batch_size
+  require 0 <= index < paths_per_batch
 
   Slot { lane: index % lanes, bit: index / lanes }
 }
@@ -52,14 +52,14 @@ pub spec fn Slot.cells_in(self, planes: Planes) -> Cells {
 // Transposes a square of 64 by 64 bits in each lane. It takes two passes, each over eight rows at a
 // time, so that they stay in registers.
 pub inline fn transpose(boards: [Cells], edit planes: Planes, edit second_copy: Planes) {
-  require boards.size == batch_size
+  require boards.size == paths_per_batch
   claim every path: Slot {
     every cell in 0..64 {
       path.is_at(planes, lanes * cell) == has_bit(boards[path.index()], cell)
     }
   }
 
-  claim every at in 0..batch_size { second_copy[at] == planes[at] }
+  claim every at in 0..paths_per_batch { second_copy[at] == planes[at] }
 
   transpose_bytes(boards, edit planes)
   transpose_bits(edit planes, edit second_copy)
@@ -67,8 +67,8 @@ pub inline fn transpose(boards: [Cells], edit planes: Planes, edit second_copy: 
 
 // Swaps the high three bits of each bit's row number with those of its column number.
 inline fn transpose_bytes(boards: [Cells], edit planes: Planes) {
-  require boards.size == batch_size
-  claim every at in 0..batch_size { has_swapped_bytes(planes[at], at, boards) }
+  require boards.size == paths_per_batch
+  claim every at in 0..paths_per_batch { has_swapped_bytes(planes[at], at, boards) }
 
   var rows = [[u64(0); lanes]; 8]
   for group in 0..8 {
@@ -89,7 +89,7 @@ inline fn transpose_bytes(boards: [Cells], edit planes: Planes) {
 }
 
 spec fn has_swapped_bytes(word: u64, at: Int, from: [u64]) -> Bool {
-  require 0 <= at < batch_size <= from.size
+  require 0 <= at < paths_per_batch <= from.size
 
   every bit in 0..64 {
     has_bit(word, bit) == has_bit(from[64 * (bit / 8) + at % 64], 8 * (at / 64) + bit % 8)
@@ -98,13 +98,13 @@ spec fn has_swapped_bytes(word: u64, at: Int, from: [u64]) -> Bool {
 
 // Does the same for the low three bits.
 inline fn transpose_bits(edit planes: Planes, edit second_copy: Planes) {
-  claim every at in 0..batch_size {
+  claim every at in 0..paths_per_batch {
     has_swapped_bits(planes[at], at, old planes) and second_copy[at] == planes[at]
   }
 
   var rows = [[u64(0); lanes]; 8]
   for group in 0..8 {
-    invariant every at in 64 * group..batch_size { planes[at] == (old planes)[at] }
+    invariant every at in 64 * group..paths_per_batch { planes[at] == (old planes)[at] }
 
     for i in 0..8 {
       invariant every j in 0..i {
@@ -129,7 +129,7 @@ inline fn transpose_bits(edit planes: Planes, edit second_copy: Planes) {
 }
 
 spec fn has_swapped_bits(word: u64, at: Int, from: [u64]) -> Bool {
-  require 0 <= at < batch_size <= from.size
+  require 0 <= at < paths_per_batch <= from.size
 
   every bit in 0..64 {
     has_bit(word, bit) == has_bit(

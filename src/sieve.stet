@@ -6,11 +6,13 @@
 import ./board { Board, Cell, Cells, has, is_further }
 import ./cell_sets { is_subset }
 import ./paths { are_beside, can_finish, is_chequered }
-import ./planes { PlaneStart, Planes, Row, Slot, batch_size, lanes, outside, slot_at, transpose }
+import ./planes {
+  PlaneStart, Planes, Row, Slot, paths_per_batch, lanes, outside, slot_at, transpose,
+}
 import ./sites { Site, are_in_order, dead_ends, in_pieces, is_among }
 import ./solid { Solid }
 
-type Position = Int where 0 <= it <= batch_size
+type BatchOffset = Int where 0 <= it <= paths_per_batch
 
 // The paths from the span before this one up to `end` have all reached `head`.
 pub data Span { head: Cell, end: Size }
@@ -147,7 +149,7 @@ pub spec fn has_future(solid: Solid, spans: [Span], at: Int, free: Cells, free_c
 // Empties the board of each path that can't be finished. A board has its path's free cells, of
 // which there are `free_count`. After the last span, the boards are padded to a whole batch.
 pub simd fn Sieve.sift(self, edit boards: [Cells], spans: [Span], free_count: Int) {
-  require boards.size % batch_size == 0
+  require boards.size % paths_per_batch == 0
   proved require are_rising(spans)
 
   // A path that can be finished is never lost.
@@ -155,15 +157,15 @@ pub simd fn Sieve.sift(self, edit boards: [Cells], spans: [Span], free_count: In
     if has_future(@solid, spans, at, free, free_count) { boards[at] == free }
   }
 
-  var free: Planes = [0; batch_size + lanes], scratch: Planes = [0; batch_size + lanes]
+  var free: Planes = [0; paths_per_batch + lanes], scratch: Planes = [0; paths_per_batch + lanes]
   var next_span: Size = 0
-  for first in 0..boards.size by batch_size {
+  for first in 0..boards.size by paths_per_batch {
     // Later batches are as they were, and earlier ones have only lost paths with no future.
     invariant every at, board in old boards {
       if at >= first or has_future(@solid, spans, at, board, free_count) { boards[at] == board }
     }
 
-    edit batch = boards[first..first + batch_size]
+    edit batch = boards[first..first + paths_per_batch]
     transpose(batch, edit free, edit scratch)
 
     // A cell can be entered from the head too, so that's added to the second copy.
@@ -183,7 +185,7 @@ pub simd fn Sieve.sift(self, edit boards: [Cells], spans: [Span], free_count: In
       cell_sets.same_cells(path.cells_in(free), batch[path.index()])
     }
 
-    prove every at in 0..batch_size {
+    prove every at in 0..paths_per_batch {
       if has_future(@solid, spans, first + at, batch[at], free_count) { slot_at(at).is_in(open) }
     }
 
@@ -217,7 +219,7 @@ inline fn Sieve.add_heads(
   edit ways_in: Planes,
 ) -> Heads {
   proved require are_rising(spans) and are_over(spans, next_span, first)
-  claim are_over(spans, next_span, first + batch_size) and has_only_grown(ways_in, old ways_in)
+  claim are_over(spans, next_span, first + paths_per_batch) and has_only_grown(ways_in, old ways_in)
   claim every path: Slot {
     every index, span in spans {
       if is_in_span(spans, index, first + path.index()) {
@@ -242,9 +244,9 @@ inline fn Sieve.add_heads(
       }
     }
 
-    so_far = paths_before(min(span.end - first, batch_size))
+    so_far = paths_before(min(span.end - first, paths_per_batch))
     heads.add(so_far, span.head, has(@dark, span.head) == (free_count % 2 == 0), edit ways_in)
-    if span.end >= first + batch_size { break }
+    if span.end >= first + paths_per_batch { break }
     next_span += 1
   }
 
@@ -411,8 +413,8 @@ proof fn dam_is_a_wall(solid: Solid, list: [Site], path: Slot, free: Planes, rea
 }
 
 inline fn keep_only(wanted: Row, edit batch: [Cells]) {
-  require batch.size == batch_size
-  claim every at in 0..batch_size {
+  require batch.size == paths_per_batch
+  claim every at in 0..paths_per_batch {
     batch[at] == if slot_at(at).is_in(wanted) { (old batch)[at] } else { 0 }
   }
 
@@ -422,7 +424,7 @@ inline fn keep_only(wanted: Row, edit batch: [Cells]) {
       every bit in 0..64 { has_bit(left[k], bit) == has_bit(wanted[k], bit + i) }
     }
 
-    invariant every at in 0..batch_size {
+    invariant every at in 0..paths_per_batch {
       batch[at] == if at >= lanes * i or slot_at(at).is_in(wanted) { (old batch)[at] } else { 0 }
     }
 
@@ -434,12 +436,12 @@ inline fn keep_only(wanted: Row, edit batch: [Cells]) {
   }
 }
 
-inline fn paths_before(end: Position) -> Row {
+inline fn paths_before(end: BatchOffset) -> Row {
   claim every path: Slot { path.is_in(result) == (path.index() < end) }
 
   lane_numbers: Row = [0, 1, 2, 3, 4, 5, 6, 7]
   var row = [u64(0); lanes]
-  whole_rows = if end == batch_size { u64.max_value() } else { (u64(1) << (end / lanes)) - 1 }
+  whole_rows = if end == paths_per_batch { u64.max_value() } else { (u64(1) << (end / lanes)) - 1 }
   with_last_row = (whole_rows <<% 1) | 1
   for k in 0..lanes {
     row[k] = if lane_numbers[k] < u64(end % lanes) { with_last_row } else { whole_rows }

@@ -44,7 +44,7 @@ fn expect_verdicts_as_on_board(solid: Solid, seed: u64, length: Size, count: Siz
     if paths.get(i + 1)?.head != path.head { spans.push(Span { head: path.head, end: i + 1 }) }
   }
 
-  boards.grow_to(boards.size.round_up(batch_size), board.all)
+  boards.grow_to(boards.size.round_up(paths_per_batch), board.all)
   Sieve.new(board).sift(edit boards, spans, solid.size() - 1 - length)
   expect boards[..paths.size] == paths.map(path => if path.is_open { path.free } else { 0 })
 }
@@ -59,6 +59,6 @@ test "the sieve agrees with the board on a full word, wherever a batch ends" {
     each(block(4, 4, 4), block(1, 8, 8), block(2, 2, 16), block(1, 1, 64)),
     1,
     each(5, 20, 35),
-    each(1, batch_size - 1, batch_size, 2 * batch_size + 1),
+    each(1, paths_per_batch - 1, paths_per_batch, 2 * paths_per_batch + 1),
   )
 }

@@ -13,7 +13,7 @@ import ./route { Route }
 import ./solid { Solid }
 
 // Working in batches keeps a long survey from holding all of its foldings at once.
-const batch_size = 4096
+const tries_per_batch = 4096
 
 // More chains would save little in setting up, and share the work less evenly among the cores.
 const chains_per_workspace = 8
@@ -38,7 +38,7 @@ fn Settings.allows(self, puzzle: Puzzle) -> Bool {
 pub data Stock {
   chains: List<OwnChain> = [],
   puzzles: List<Puzzle> = [],
-  too_hard_in: Set<Text> = Set(),  // the solids in which a puzzle was passed over, by name
+  too_hard_in: Set<Text> = Set(),  // the solids in which --hardest barred a puzzle, by name
 }
 
 pub fn Stock.has_puzzle_in(self, solid: Solid) -> Bool {
@@ -175,7 +175,7 @@ fn collect(
 
   var seen_chains = Set<u64>(), rated: Size = 0, kept = Selection {}
   var has_too_easy = false, has_too_hard = stock.too_hard_in.has(solid.name)
-  for first in 0..settings.tries by batch_size {
+  for first in 0..settings.tries by tries_per_batch {
     invariant none_harder(kept.puzzles, settings.hardest)
     invariant every puzzle in kept.puzzles {
       puzzle.solid.value == solid.value and is_new(puzzle, stock)
@@ -283,7 +283,7 @@ fn find_batch(finder: Finder, settings: Settings, first: Size) -> List<Found?> {
     }
   }
 
-  parallel.filled_by(min(batch_size, settings.tries - first), i => {
+  parallel.filled_by(min(tries_per_batch, settings.tries - first), i => {
     find_one(finder, random.stream(settings.seed, first + i), settings.effort)
   })
 }

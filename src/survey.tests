@@ -32,7 +32,7 @@ test "over several batches, a small solid's chains are each found once and rated
     expected.add(model.count_wrong_turns(solid, chain).ceil_div(model.count_different(paths)))
   }
 
-  survey = run(solid, Settings { ..usual, tries: batch_size + 10 })
+  survey = run(solid, Settings { ..usual, tries: tries_per_batch + 10 })
   expect survey.found == chain_count and survey.rated == chain_count
   expect difficulties(survey) == expected.keys().sorted()
 }

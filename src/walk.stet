@@ -285,7 +285,7 @@ pub fn Walk.go_on(edit self, max_steps: Size) -> Size {
   proved require @trail().size < @solid().places.size
   claim @solid() == old @solid()
 
-  // It never passes over a whole path.
+  // It never misses a whole path.
   claim if old @has_hope() { @has_hope() and not @trail().is_empty() }
 
   terrain = @terrain

@@ -1,4 +1,4 @@
-// Tries each of the guide's own chains in every solid that has as many cubes.
+// Appraises each of the guide's own chains, by rating it in every solid that has as many cubes.
 import parallel
 import ./board { Board }
 import ./chain { OwnChain }
@@ -26,35 +26,36 @@ pub fn Miss.message(self) -> Text {
   }
 }
 
-pub type Outcome = puzzle(Puzzle) | miss(Miss)
+// What came of one chain in one solid.
+pub type Verdict = puzzle(Puzzle) | miss(Miss)
 
-// What came of one chain.
-pub data Trial { outcomes: List<Outcome> }
+// What came of one chain in all the solids.
+pub data Appraisal { verdicts: List<Verdict> }
 
-// There's one outcome for each solid of the chain's size, in order, or else one that says there's
+// There's one verdict for each solid of the chain's size, in order, or else one that says there's
 // no such solid.
-pub spec fn Trial.is_of(self, own: OwnChain, solids: [Solid]) -> Bool {
+pub spec fn Appraisal.is_of(self, own: OwnChain, solids: [Solid]) -> Bool {
   opaque
   same_size = solids.filter(solid => solid.size() == own.chain.cube_count())
   if same_size.is_empty() {
-    return @outcomes is [:miss(miss)]
+    return @verdicts is [:miss(miss)]
       and miss.chain_name == own.name
       and miss.reason == :no_solid(own.chain.cube_count())
   }
 
-  @outcomes.size == same_size.size
-    and every i, solid in same_size { @outcomes[i].is_of(own, solid) }
+  @verdicts.size == same_size.size
+    and every i, solid in same_size { @verdicts[i].is_of(own, solid) }
 }
 
-spec fn Trial.keeps_to(self, solids: [Solid], hardest: Size?) -> Bool {
-  every outcome in @outcomes {
-    if outcome is :puzzle(puzzle) {
+spec fn Appraisal.keeps_to(self, solids: [Solid], hardest: Size?) -> Bool {
+  every verdict in @verdicts {
+    if verdict is :puzzle(puzzle) {
       solids.has(puzzle.solid.value) and not puzzle.is_harder_than(hardest)
     }
   }
 }
 
-spec fn Outcome.is_of(self, own: OwnChain, solid: Solid) -> Bool {
+spec fn Verdict.is_of(self, own: OwnChain, solid: Solid) -> Bool {
   match self {
     :puzzle(puzzle) => puzzle.chain_name == own.name
       and puzzle.route.folding.chain == own.chain
@@ -65,29 +66,34 @@ spec fn Outcome.is_of(self, own: OwnChain, solid: Solid) -> Bool {
   }
 }
 
-pub fn run_all(chains: [OwnChain], solids: [Solid], effort: Size, hardest: Size?) -> List<Trial> {
+pub fn run_all(
+  chains: [OwnChain],
+  solids: [Solid],
+  effort: Size,
+  hardest: Size?,
+) -> List<Appraisal> {
   claim result.size == chains.size and every i, own in chains { result[i].is_of(own, solids) }
-  claim every trial in result { trial.keeps_to(solids, hardest) }
+  claim every appraisal in result { appraisal.keeps_to(solids, hardest) }
 
   parallel.map(chains, own => run(own, solids, effort, hardest))
 }
 
-fn run(own: OwnChain, solids: [Solid], effort: Size, hardest: Size?) -> Trial {
+fn run(own: OwnChain, solids: [Solid], effort: Size, hardest: Size?) -> Appraisal {
   claim result.is_of(own, solids) and result.keeps_to(solids, hardest)
 
   same_size = solids.filter(solid => solid.size() == own.chain.cube_count())
   if same_size.is_empty() {
-    return Trial { outcomes: [miss_of(own, :no_solid(own.chain.cube_count()))] }
+    return Appraisal { verdicts: [miss_of(own, :no_solid(own.chain.cube_count()))] }
   }
 
-  Trial { outcomes: parallel.map(same_size, solid => fold_into(own, solid, effort, hardest)) }
+  Appraisal { verdicts: parallel.map(same_size, solid => fold_into(own, solid, effort, hardest)) }
 }
 
-fn fold_into(own: OwnChain, solid: Solid, effort: Size, hardest: Size?) -> Outcome {
+fn fold_into(own: OwnChain, solid: Solid, effort: Size, hardest: Size?) -> Verdict {
   claim result.is_of(own, solid)
   claim if result is :puzzle(puzzle) { not puzzle.is_harder_than(hardest) }
 
-  // The outcome is the rater's, for this chain in this solid. A chain is only said not to fold if
+  // The verdict is the rater's, for this chain in this solid. A chain is only said not to fold if
   // the rater finished, and counted no folding. It's only called too hard if it is.
   claim last Rater.rate_and_fold(rater, _, rated, max_turns) returned answer
     and rater.solid() == solid
@@ -122,26 +128,28 @@ fn fold_into(own: OwnChain, solid: Solid, effort: Size, hardest: Size?) -> Outco
   }
 }
 
-fn miss_of(own: OwnChain, take reason: Reason) -> Outcome {
+fn miss_of(own: OwnChain, take reason: Reason) -> Verdict {
   :miss(Miss { chain_name: own.name, reason })
 }
 
-pub fn puzzles_of(trials: [Trial]) -> List<Puzzle> {
-  claim result.size == trials.sum(trial => trial.outcomes.count(outcome => outcome is :puzzle(_)))
+pub fn puzzles_of(appraisals: [Appraisal]) -> List<Puzzle> {
+  claim result.size
+    == appraisals.sum(appraisal => appraisal.verdicts.count(verdict => verdict is :puzzle(_)))
   claim every puzzle: Puzzle {
-    result.has(puzzle) == any trial in trials { trial.outcomes.has(:puzzle(puzzle)) }
+    result.has(puzzle) == any appraisal in appraisals { appraisal.verdicts.has(:puzzle(puzzle)) }
   }
 
-  trials.flat_map(trial => trial.puzzles())
+  appraisals.flat_map(appraisal => appraisal.puzzles())
 }
 
-pub fn misses_of(trials: [Trial]) -> List<Miss> {
-  claim result.size == trials.sum(trial => trial.outcomes.count(outcome => outcome is :miss(_)))
+pub fn misses_of(appraisals: [Appraisal]) -> List<Miss> {
+  claim result.size
+    == appraisals.sum(appraisal => appraisal.verdicts.count(verdict => verdict is :miss(_)))
   claim every miss: Miss {
-    result.has(miss) == any trial in trials { trial.outcomes.has(:miss(miss)) }
+    result.has(miss) == any appraisal in appraisals { appraisal.verdicts.has(:miss(miss)) }
   }
 
-  trials.flat_map(trial => trial.misses())
+  appraisals.flat_map(appraisal => appraisal.misses())
 }
 
 // Returns the names of the solids in which a chain was too hard.
@@ -154,16 +162,16 @@ pub fn solids_too_hard(misses: [Miss]) -> Set<Text> {
   names
 }
 
-pub fn Trial.has_puzzle(self) -> Bool { @outcomes.any(outcome => outcome is :puzzle(_)) }
+pub fn Appraisal.has_puzzle(self) -> Bool { @verdicts.any(verdict => verdict is :puzzle(_)) }
 
-fn Trial.puzzles(self) -> List<Puzzle> {
-  @outcomes.filter_map(outcome => if outcome is :puzzle(puzzle) { some(copy puzzle) } else { none })
+fn Appraisal.puzzles(self) -> List<Puzzle> {
+  @verdicts.filter_map(verdict => if verdict is :puzzle(puzzle) { some(copy puzzle) } else { none })
 }
 
-pub fn Trial.misses(self) -> List<Miss> {
-  claim every outcome in @outcomes {
-    if outcome is :miss(miss) { result.has(miss) }
+pub fn Appraisal.misses(self) -> List<Miss> {
+  claim every verdict in @verdicts {
+    if verdict is :miss(miss) { result.has(miss) }
   }
 
-  @outcomes.filter_map(outcome => if outcome is :miss(miss) { some(copy miss) } else { none })
+  @verdicts.filter_map(verdict => if verdict is :miss(miss) { some(copy miss) } else { none })
 }
