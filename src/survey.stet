@@ -105,6 +105,23 @@ pub spec fn is_new(puzzle: Puzzle, stock: Stock) -> Bool {
   not puzzle.is_own() and not stock.has_chain(puzzle.route.folding.chain)
 }
 
+// It's too easy, too hard, or has one of the guide's chains.
+spec fn is_unwanted(puzzle: Puzzle, settings: Settings, stock: Stock) -> Bool {
+  puzzle.difficulty() < settings.easiest
+    or puzzle.is_harder_than(settings.hardest)
+    or stock.has_chain(puzzle.route.folding.chain)
+}
+
+// Each puzzle that's been rated is unwanted, or is as hard as one of these.
+spec fn covers_all_rated(kept: [Puzzle], settings: Settings, stock: Stock) -> Bool {
+  every rate_batch returned batch {
+    every puzzle in batch {
+      is_unwanted(puzzle, settings, stock) or has_difficulty(kept, puzzle.difficulty())
+    }
+  }
+}
+
+// Fails with an Obstacle if the solid has no puzzle, either new or of the guide's.
 pub fn run(solid: Solid, settings: Settings, stock: Stock = Stock {}) -> Survey {
   claim if succeeds { result.is_of(solid, stock) }
   claim if succeeds { none_harder(result.puzzles, settings.hardest) }
@@ -113,147 +130,196 @@ pub fn run(solid: Solid, settings: Settings, stock: Stock = Stock {}) -> Survey 
   // Nobody is told that a solid can't be filled when it can.
   claim if fails obstacle and can_be_filled(solid) { obstacle.leaves_hope() }
 
-  if settings.tries == 0 {
-    if stock.has_puzzle_in(solid) {
-      return Survey { solid_name: solid.name, has_searched: false }
-    }
+  // Of the new chains that are rated and are within both limits, one of each difficulty is kept. A
+  // solid is never left out if there's such a chain.
+  claim if succeeds { covers_all_rated(result.puzzles, settings, stock) }
+  claim if fails obstacle and obstacle.leaves_hope() { covers_all_rated([], settings, stock) }
 
-    if stock.too_hard_in.has(solid.name) { fail Obstacle.own_too_hard }
-    fail Obstacle.no_own_puzzle
+  has_own_puzzle = stock.has_puzzle_in(solid)
+  ending = search(solid, settings, stock)
+  match ending {
+    :no_tries if has_own_puzzle => Survey { solid_name: solid.name, has_searched: false }
+    :tried(tally) if has_own_puzzle or not tally.kept.puzzles.is_empty() => Survey {
+      solid_name: solid.name,
+      found: tally.found,
+      rated: tally.rated,
+      puzzles: tally.kept.from_easiest(),
+    }
+    else => fail obstacle_for(ending, is_own_too_hard: stock.too_hard_in.has(solid.name))
   }
+}
+
+// How the search of a solid ended.
+type Ending =
+  | no_tries  // None were asked for.
+  | in_pieces
+  | unbalanced
+  | stuck         // One search went down every path, and none filled the solid.
+  | hopeless      // Every try would give up, though it isn't proved that there's no path.
+  | tried(Tally)  // Every try was made.
+
+// What came of a solid's tries.
+type Tally {
+  found: Size = 0,
+  rated: Size = 0,
+  has_too_easy: Bool = false,
+  has_too_hard: Bool = false,
+  kept: Selection = Selection {},
+}
+
+// Chooses the reason for leaving out a solid that has no puzzle. The first arm that fits gives it.
+fn obstacle_for(ending: Ending, is_own_too_hard: Bool) -> Obstacle {
+  claim result.leaves_hope() == not ending.rules_out_chains()
+
+  match ending {
+    :no_tries if is_own_too_hard => :own_too_hard
+    :no_tries => :no_own_puzzle
+    :in_pieces => :in_pieces
+    :unbalanced => :unbalanced
+    :stuck => :no_path
+    :hopeless => :none_found
+    :tried(tally) if tally.found == 0 => :none_found
+    :tried(tally) if tally.rated == 0 => :none_rated
+    :tried(tally) if not (tally.has_too_hard or is_own_too_hard) => :all_too_easy
+    :tried(tally) if not tally.has_too_easy => :all_too_hard
+    :tried(_) => :none_in_range
+  }
+}
+
+spec fn Ending.rules_out_chains(self) -> Bool { self is :in_pieces | :unbalanced | :stuck }
+
+// Makes the solid's tries, unless something cheaper shows that they'd find nothing.
+fn search(solid: Solid, settings: Settings, stock: Stock) -> Ending {
+  claim if result.rules_out_chains() { not can_be_filled(solid) }
+  claim if result is :hopeless { not stock.has_puzzle_in(solid) }
+  claim if result is :no_tries | :hopeless { rate_batch never called }
+  claim if result is :tried(tally) { tally.kept.is_of(solid, settings, stock) }
+  claim if result is :tried(tally) { covers_all_rated(tally.kept.puzzles, settings, stock) }
+
+  if settings.tries == 0 { return :no_tries }
 
   proof paths.folding_has_a_start(solid)
   board = Board.new(solid)
-  if not board.is_one_piece() { fail Obstacle.in_pieces }
-  if board.starts_by_parity() == 0 { fail Obstacle.unbalanced }
+  if not board.is_one_piece() { return :in_pieces }
+  if board.starts_by_parity() == 0 { return :unbalanced }
 
+  // If one try shows that there's no path, they all do, and a batch doesn't stop at the first to
+  // show it. So make one try by itself first.
   explorer = Explorer.new(board)
-  collect(Frozen.of(copy solid), Finder.new(explorer), Rater.new(explorer), settings, stock)
+  finder = Finder.new(explorer)
+  first_try = make_try(finder, random.stream(settings.seed, 0), settings.effort)
+  if first_try is :impossible { return :stuck }
+  if first_try is :gave_up and not stock.has_puzzle_in(solid) {
+    if settle(finder, settings) is some(ending) { return ending }
+  }
+
+  collect(Frozen.of(copy solid), finder, Rater.new(explorer), settings, stock)
 }
 
+// Returns how the search ends if no try could succeed, or none if the tries are worth making. Tries
+// that give up all cover much the same ground, so this puts their effort into one long search,
+// which may get to the end.
+fn settle(finder: Finder, settings: Settings) -> Ending? {
+  claim result is none | some(:stuck | :hopeless)
+  claim if result is some(:stuck) { not can_be_filled(finder.solid()) }
+
+  prospect = finder.prospect()
+  if prospect is :fillable { return none }
+
+  long_effort = Size(min(i128(settings.tries) * settings.effort, settling_effort))
+  if long_effort > settings.effort {
+    if prospect is :unclear and few_tries_get_anywhere(finder, settings, long_effort) {
+      return none
+    }
+
+    // If it finds a chain, that isn't used, since a solid only has those that its own tries find.
+    long_try = make_try(finder, random.stream(settings.seed, 0), long_effort)
+    if long_try is :impossible { return some(:stuck) }
+  }
+
+  if prospect is :hopeless { some(:hopeless) } else { none }
+}
+
+// The long search has just one core, and is wasted on a solid that has a chain. So the first few
+// tries go before it, on all cores. Together they get half of its effort, so even on one core they
+// add no more than half to the wait if they all give up.
+fn few_tries_get_anywhere(finder: Finder, settings: Settings, long_effort: Size) -> Bool {
+  few = Settings { ..settings, tries: long_effort / settings.effort / 2 }
+  try_batch(finder, few, 0).any(each_try => each_try is not :gave_up)
+}
+
+// Makes every try, and rates each different chain that they find.
 fn collect(
   solid: Frozen<Solid>,
   finder: Finder,
   rater: Rater,
   settings: Settings,
   stock: Stock,
-) -> Survey {
+) -> Ending {
   proved require finder.solid() == solid.value and rater.solid() == solid.value
-  claim if succeeds { result.is_of(solid.value, stock) }
-  claim if succeeds { none_harder(result.puzzles, settings.hardest) }
-  claim if stock.has_puzzle_in(solid.value) { succeeds }
-  claim if fails obstacle and can_be_filled(solid.value) { obstacle.leaves_hope() }
+  claim result is :tried(_) or (result is :stuck and not can_be_filled(solid.value))
+  claim if result is :tried(tally) { tally.kept.is_of(solid.value, settings, stock) }
+  claim if result is :tried(tally) { covers_all_rated(tally.kept.puzzles, settings, stock) }
 
-  // Of the new chains that are rated and aren't too easy or too hard, one of each difficulty is
-  // kept.
-  claim if succeeds {
-    every rate_batch returned batch {
-      every puzzle in batch {
-        puzzle.difficulty() < settings.easiest
-          or puzzle.is_harder_than(settings.hardest)
-          or stock.has_chain(puzzle.route.folding.chain)
-          or has_difficulty(result.puzzles, puzzle.difficulty())
-      }
-    }
-  }
-
-  // A solid is never left out if one of its new chains was rated, and is within both limits.
-  claim if fails obstacle and obstacle.leaves_hope() {
-    every rate_batch returned batch {
-      every puzzle in batch {
-        puzzle.difficulty() < settings.easiest
-          or puzzle.is_harder_than(settings.hardest)
-          or stock.has_chain(puzzle.route.folding.chain)
-      }
-    }
-  }
-
-  // If one try shows that there's no path, they all do, and a batch doesn't stop at its first
-  // failure. So make one try by itself first.
-  first_try = find_one(finder, random.stream(settings.seed, 0), settings.effort)
-  if first_try is none and not stock.has_puzzle_in(solid.value) { settle(finder, settings) }
-
-  var seen_chains = Set<u64>(), rated: Size = 0, kept = Selection {}
-  var has_too_easy = false, has_too_hard = stock.too_hard_in.has(solid.name)
+  var tally = Tally {}, seen_chains = Set<u64>()
   for first in 0..settings.tries by tries_per_batch {
-    invariant none_harder(kept.puzzles, settings.hardest)
-    invariant every puzzle in kept.puzzles {
-      puzzle.solid.value == solid.value and is_new(puzzle, stock)
-    }
+    invariant tally.kept.is_of(solid.value, settings, stock)
+    invariant every rate_batch returned batch { tally.kept.covers(batch, settings, stock) }
 
-    invariant every rate_batch returned batch {
-      every puzzle in batch {
-        puzzle.difficulty() < settings.easiest
-          or puzzle.is_harder_than(settings.hardest)
-          or stock.has_chain(puzzle.route.folding.chain)
-          or kept.difficulties.has(puzzle.difficulty())
-      }
-    }
+    tries = try_batch(finder, settings, first)
+    if tries.any(each_try => each_try is :impossible) { return :stuck }
 
-    var fresh = List<Found>()
-    for outcome in take find_batch(finder, settings, first) {
-      if outcome is some(found) and seen_chains.add(found.chain.key()) { fresh.push(found) }
-    }
-
-    puzzles = rate_batch(rater, solid, fresh, settings.effort)
-    rated += puzzles.size
-    kept.add(puzzles, settings, stock)
-    if puzzles.any(puzzle => puzzle.difficulty() < settings.easiest) { has_too_easy = true }
-    if puzzles.any(puzzle => puzzle.is_harder_than(settings.hardest)) { has_too_hard = true }
+    fresh = drop_repeats(tries, edit seen_chains)
+    tally.add(fresh.size, rate_batch(rater, solid, fresh, settings.effort), settings, stock)
   }
 
-  if kept.puzzles.is_empty() and not stock.has_puzzle_in(solid.value) {
-    if seen_chains.is_empty() { fail Obstacle.none_found }
-    if rated == 0 { fail Obstacle.none_rated }
-    if not has_too_hard { fail Obstacle.all_too_easy }
-    if not has_too_easy { fail Obstacle.all_too_hard }
-    fail Obstacle.none_in_range
-  }
-
-  Survey { solid_name: solid.name, found: seen_chains.size, rated, puzzles: kept.from_easiest() }
+  :tried(tally)
 }
 
-// Fails if it finds that no try could succeed. Tries that give up all cover much the same ground,
-// so this puts their effort into one search, which may get to the end.
-fn settle(finder: Finder, settings: Settings) {
-  claim if fails obstacle and can_be_filled(finder.solid()) { obstacle.leaves_hope() }
+// Returns the chains that haven't been seen before, either way round.
+fn drop_repeats(take tries: List<Try>, edit seen_chains: Set<u64>) -> List<Found> {
+  claim every found in result { (old tries).has(:found(found)) }
 
-  prospect = finder.prospect()
-  if prospect is :fillable { return }
-
-  effort = Size(min(i128(settings.tries) * settings.effort, settling_effort))
-  if effort > settings.effort {
-    // The long search has just one core, so first see whether a few tries can find a chain.
-    few = Settings { ..settings, tries: effort / settings.effort / 2 }
-    if prospect is :unclear and find_batch(finder, few, 0).any(found => found is not none) {
-      return
-    }
-
-    _ = find_one(finder, random.stream(settings.seed, 0), effort)
+  var fresh = List<Found>()
+  for each_try in take tries {
+    if each_try is :found(found) and seen_chains.add(found.chain.key()) { fresh.push(found) }
   }
 
-  if prospect is :hopeless { fail Obstacle.none_found }
+  fresh
+}
+
+fn Tally.add(edit self, found: Size, rated: [Puzzle], settings: Settings, stock: Stock) {
+  @found += found
+  @rated += rated.size
+  if rated.any(puzzle => puzzle.difficulty() < settings.easiest) { @has_too_easy = true }
+  if rated.any(puzzle => puzzle.is_harder_than(settings.hardest)) { @has_too_hard = true }
+  @kept.add(rated, settings, stock)
 }
 
 // The first new puzzle of each difficulty.
 type Selection { puzzles: List<Puzzle> = [], difficulties: Set<Int> = Set() }
   claim every difficulty in @difficulties { has_difficulty(@puzzles, difficulty) }
 
+// They all fold into this solid, have new chains and aren't too hard.
+spec fn Selection.is_of(self, solid: Solid, settings: Settings, stock: Stock) -> Bool {
+  none_harder(@puzzles, settings.hardest)
+    and every puzzle in @puzzles { puzzle.solid.value == solid and is_new(puzzle, stock) }
+}
+
+// It has the difficulty of each puzzle in the batch that's wanted.
+spec fn Selection.covers(self, batch: [Puzzle], settings: Settings, stock: Stock) -> Bool {
+  every puzzle in batch {
+    is_unwanted(puzzle, settings, stock) or @difficulties.has(puzzle.difficulty())
+  }
+}
+
 fn Selection.add(edit self, batch: [Puzzle], settings: Settings, stock: Stock) {
   claim every puzzle in @puzzles {
-    (old @puzzles).has(puzzle)
-      or (batch.has(puzzle)
-        and settings.allows(puzzle)
-        and not stock.has_chain(puzzle.route.folding.chain))
+    (old @puzzles).has(puzzle) or (batch.has(puzzle) and not is_unwanted(puzzle, settings, stock))
   }
 
   claim every difficulty in old @difficulties { @difficulties.has(difficulty) }
-  claim every puzzle in batch {
-    puzzle.difficulty() < settings.easiest
-      or puzzle.is_harder_than(settings.hardest)
-      or stock.has_chain(puzzle.route.folding.chain)
-      or @difficulties.has(puzzle.difficulty())
-  }
+  claim @covers(batch, settings, stock)
 
   for puzzle in batch {
     if not settings.allows(puzzle) or @difficulties.has(puzzle.difficulty()) { continue }
@@ -271,32 +337,37 @@ fn Selection.from_easiest(self) -> List<Puzzle> {
   @puzzles.sorted_by(puzzle => puzzle.difficulty())
 }
 
+// What came of one search for a chain. Its folding is packed, since a batch holds thousands.
+type Try = found(Found) | gave_up | impossible
+
 type Found { chain: Chain, route: Route }
   claim @chain == @route.folding.chain
 
-// Each try has a generator of its own, so the result doesn't depend on the number of cores.
-fn find_batch(finder: Finder, settings: Settings, first: Size) -> List<Found?> {
-  claim if fails obstacle { obstacle is :no_path and not can_be_filled(finder.solid()) }
-  claim if succeeds {
-    every outcome in result {
-      if outcome is some(found) { found.route.folding.solid == finder.solid() }
-    }
+spec fn Try.is_true_of(self, solid: Solid) -> Bool {
+  match self {
+    :found(found) => found.route.folding.solid == solid
+    :gave_up => true
+    :impossible => not can_be_filled(solid)
   }
+}
+
+// Each try has a generator of its own, so the result doesn't depend on the number of cores.
+fn try_batch(finder: Finder, settings: Settings, first: Size) -> List<Try> {
+  claim every each_try in result { each_try.is_true_of(finder.solid()) }
 
   parallel.filled_by(min(tries_per_batch, settings.tries - first), i => {
-    find_one(finder, random.stream(settings.seed, first + i), settings.effort)
+    make_try(finder, random.stream(settings.seed, first + i), settings.effort)
   })
 }
 
-fn find_one(finder: Finder, take rng: random.Rng, effort: Size) -> Found? {
-  claim if fails obstacle { obstacle is :no_path and not can_be_filled(finder.solid()) }
-  claim if succeeds and result is some(found) { found.route.folding.solid == finder.solid() }
+fn make_try(finder: Finder, take rng: random.Rng, effort: Size) -> Try {
+  claim result.is_true_of(finder.solid())
 
   var space = Workspace.new()
   match finder.find(edit space, rng, effort) {
-    :found(folding) => Found { chain: folding.chain, route: Route.new(folding) }
-    :gave_up => none
-    :impossible => fail Obstacle.no_path
+    :found(folding) => :found(Found { chain: folding.chain, route: Route.new(folding) })
+    :gave_up => :gave_up
+    :impossible => :impossible
   }
 }
 
