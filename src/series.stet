@@ -46,30 +46,74 @@ pub fn arrange(puzzles: [Puzzle], goal: Goal) -> List<Puzzle> {
   // The guide's own puzzles win ties, and stay in the order in which they were given.
   sorted = puzzles.sorted_by(puzzle => (puzzle.difficulty(), not puzzle.is_own()))
   proof permutation_filter(sorted, puzzles, puzzle => puzzle.is_own())
+  best = best_series(sorted, goal)
+
+  // If there aren't enough puzzles, none is passed over, even if that leaves a big step.
+  if best.size >= goal.length { best } else { with_every_difficulty(sorted, goal) }
+}
+
+// Returns the series with the fewest faults. The earliest wins a tie.
+fn best_series(sorted: [Puzzle], goal: Goal) -> List<Puzzle> {
+  proved require is_rising(sorted)
+  claim is_sound(result, sorted, goal.max_step)
+
   var best = climb(sorted, goal)
+  for start in possible_starts(sorted, goal) {
+    invariant is_sound(best, sorted, goal.max_step)
 
-  // A few chains are often far easier than all the rest, so it may be better to start above them.
-  for start in 0..min(goal.length, sorted.size) {
-    invariant keeps_easy_end(best, sorted)
-
-    if start > 0 and step_between(sorted[start - 1], sorted[start]) <= goal.max_step { continue }
-    rest = sorted[start..]
-    if not keeps_every_solid(rest, sorted) { break }
-    if sorted[..start].any(puzzle => puzzle.is_own()) { break }
-    if count_difficulties(sorted[..start]) > max_passed_over { break }
-    proof own_carry_over(sorted, start)
-
-    // The longest steps take the fewest puzzles to reach every solid.
-    length = max(goal.length, climb(rest, goal).size)
-    series = climb_gently(rest, Goal { ..goal, length }, best_step(rest, goal))
-    proof leaps_carry_over(series, sorted, start, goal.max_step)
-    proof easy_end_carries_over(series, sorted, start)
+    series = series_from(sorted, start, goal)
     if faults(series, goal) < faults(best, goal) { best = series }
   }
 
-  if best.size >= goal.length { return best }
+  best
+}
 
-  // There aren't enough puzzles, so none is passed over, even if that leaves a big step.
+// A series may start at the easiest puzzle, or just above a big step, since a few chains are often
+// far easier than all the rest.
+fn possible_starts(sorted: [Puzzle], goal: Goal) -> List<Size> {
+  claim every start in result { start < sorted.size and may_start_at(sorted, start) }
+
+  var starts = List<Size>()
+  for start in 0..min(goal.length, sorted.size) {
+    if start > 0 and step_between(sorted[start - 1], sorted[start]) <= goal.max_step { continue }
+    if not may_start_at(sorted, start) { break }  // A later start would pass over even more.
+    starts.push(start)
+  }
+
+  starts
+}
+
+// Starting there mustn't lose a solid, a puzzle of the guide's or more than a few difficulties.
+fn may_start_at(sorted: [Puzzle], start: Size) -> Bool {
+  require start <= sorted.size
+
+  passed_over = sorted[..start]
+  keeps_every_solid(sorted[start..], sorted)
+    and not passed_over.any(puzzle => puzzle.is_own())
+    and count_difficulties(passed_over) <= max_passed_over
+}
+
+// Climbs from that start, by steps that are as even as they can be.
+fn series_from(sorted: [Puzzle], start: Size, goal: Goal) -> List<Puzzle> {
+  proved require is_rising(sorted) and start < sorted.size and may_start_at(sorted, start)
+  claim is_sound(result, sorted, goal.max_step)
+
+  // The longest steps take the fewest puzzles to reach every solid.
+  rest = sorted[start..]
+  length = max(goal.length, climb(rest, goal).size)
+  series = climb_gently(rest, Goal { ..goal, length }, best_step(rest, goal))
+  proof own_carry_over(sorted, start)
+  proof leaps_carry_over(series, sorted, start, goal.max_step)
+  proof easy_end_carries_over(series, sorted, start)
+  series
+}
+
+// A limit of 0 on every step makes the climb stop at each difficulty, until it has enough puzzles.
+fn with_every_difficulty(sorted: [Puzzle], goal: Goal) -> List<Puzzle> {
+  proved require is_rising(sorted)
+  claim is_sound(result, sorted, goal.max_step)
+  claim if result.size < goal.length { has_every_difficulty(result, sorted) }
+
   climb(sorted, goal, GentlePart { step: 0, length: sorted.size })
 }
 
@@ -133,7 +177,7 @@ fn climb(sorted: [Puzzle], goal: Goal, gentle: GentlePart = GentlePart {}) -> Li
   claim identical(own_among(result), own_among(sorted))
   claim if is_rising(sorted) { has_no_needless_leap(result, sorted, goal.max_step) }
 
-  // The shortest steps miss no difficulty, until the series is long enough.
+  // This is for with_every_difficulty, whose steps are the shortest there are.
   spec is_creeping = is_rising(sorted) and gentle.step == 0 and gentle.length >= sorted.size
   claim if is_creeping and result.size < goal.length { has_every_difficulty(result, sorted) }
 
@@ -225,6 +269,16 @@ data Faults {
 }
 
 Faults is Ordered
+
+// It keeps the rules that hold for a series of any length.
+spec fn is_sound(series: [Puzzle], sorted: [Puzzle], max_step: Int) -> Bool {
+  is_rising(series)
+    and (every puzzle in series { sorted.has(puzzle) })
+    and has_every_solid(series, sorted)
+    and identical(own_among(series), own_among(sorted))
+    and has_no_needless_leap(series, sorted, max_step)
+    and keeps_easy_end(series, sorted)
+}
 
 pub spec fn is_rising(series: [Puzzle]) -> Bool {
   every i in 0..series.size {
