@@ -7,7 +7,7 @@ import parallel
 import system
 import ./appraisal { Appraisal, Miss }
 import ./folding { can_be_filled }
-import ./overview { LeftOut }
+import ./overview { LeftOut, Plan }
 import ./puzzle { Puzzle, none_harder }
 import ./series { Goal }
 import ./sheet
@@ -150,35 +150,23 @@ fn pick_series(surveys: [Survey], stock: Stock, goal: Goal) -> List<Puzzle> {
   series.arrange(puzzles, goal)
 }
 
-fn print_sheets(
-  puzzles: [Puzzle],
-  goal: Goal,
-  surveys: [Survey],
-  left_out: [LeftOut],
-  misses: [Miss],
-) {
-  claim if succeeds {
-    io.printed() == write_sheets(puzzles, goal, surveys, left_out, misses)
-  }
+fn print_sheets(plan: Plan) {
+  claim if succeeds { io.printed() == write_sheets(plan) }
 
-  sheets = write_sheets(puzzles, goal, surveys, left_out, misses)
+  sheets = write_sheets(plan)
   io.with_stdout(add => add(sheets))
 }
 
 // A form feed starts each sheet on a new page.
-fn write_sheets(
-  puzzles: [Puzzle],
-  goal: Goal,
-  surveys: [Survey],
-  left_out: [LeftOut],
-  misses: [Miss],
-) -> Text {
-  claim result.starts_with(overview.write(puzzles, goal, surveys, left_out, misses))
-  claim every at, puzzle in puzzles { result.contains(sheet.write(puzzle, at + 1, puzzles.size)) }
+fn write_sheets(plan: Plan) -> Text {
+  claim result.starts_with(overview.write(plan))
+  claim every at, puzzle in plan.puzzles {
+    result.contains(sheet.write(puzzle, at + 1, plan.puzzles.size))
+  }
 
-  var text = overview.write(puzzles, goal, surveys, left_out, misses)
-  for at, puzzle in puzzles {
-    add_page(edit text, sheet.write(puzzle, at + 1, puzzles.size))
+  var text = overview.write(plan)
+  for at, puzzle in plan.puzzles {
+    add_page(edit text, sheet.write(puzzle, at + 1, plan.puzzles.size))
   }
 
   text
@@ -242,7 +230,7 @@ spec fn has_reported(misses: [Miss]) -> Bool {
 }
 
 spec fn has_printed_sheet(name: Str) -> Bool {
-  any print_sheets(puzzles, _, _, _, _) returned _ { series.has_solid(puzzles, name) }
+  any print_sheets(plan) returned _ { series.has_solid(plan.puzzles, name) }
 }
 
 fn main() -> u8 {
@@ -259,19 +247,19 @@ fn main() -> u8 {
   }
 
   // The series that's printed is the one that was picked, from all of the surveys.
-  claim before print_sheets(puzzles, goal, surveys, left_out, _) {
+  claim before print_sheets(plan) {
     any survey_all(_, _, stock) returned outcomes {
-      outcomes.0 == surveys
-        and outcomes.1 == left_out
-        and puzzles == pick_series(surveys, stock, goal)
+      outcomes.0 == plan.surveys
+        and outcomes.1 == plan.left_out
+        and plan.puzzles == pick_series(plan.surveys, stock, plan.goal)
     }
   }
 
   // No puzzle that's printed has more wrong turns for each folding than --hardest.
-  claim before print_sheets(puzzles, _, _, _, _) {
+  claim before print_sheets(plan) {
     any cli.read<Options> returned given {
       if given.hardest is some(most) {
-        every puzzle in puzzles { puzzle.rating.wrong_turns <= most * puzzle.rating.foldings }
+        every puzzle in plan.puzzles { puzzle.rating.wrong_turns <= most * puzzle.rating.foldings }
       }
     }
   }
@@ -288,10 +276,12 @@ fn main() -> u8 {
   }
 
   // Each puzzle that they gave gets just one sheet, and each miss gets just one note.
-  claim before print_sheets(puzzles, _, _, _, misses) {
+  claim before print_sheets(plan) {
     any appraisal.run_all returned appraisals {
-      is_permutation(series.own_among(puzzles), series.own_among(appraisal.puzzles_of(appraisals)))
-        and misses == appraisal.misses_of(appraisals)
+      is_permutation(
+        series.own_among(plan.puzzles),
+        series.own_among(appraisal.puzzles_of(appraisals)),
+      ) and plan.misses == appraisal.misses_of(appraisals)
     }
   }
 
@@ -347,11 +337,11 @@ fn main() -> u8 {
     any cli.read<Options> returned given { effort == given.effort and hardest == given.hardest }
   }
 
-  claim before print_sheets(_, goal, _, _, _) {
+  claim before print_sheets(plan) {
     any cli.read<Options> returned given {
-      goal.length == given.puzzles
-        and goal.max_step == given.step
-        and goal.has_hardest == (given.hardest is not none)
+      plan.goal.length == given.puzzles
+        and plan.goal.max_step == given.step
+        and plan.has_hardest == (given.hardest is not none)
     }
   }
 
@@ -385,14 +375,10 @@ fn main() -> u8 {
   prove stock.puzzles.is_empty() or stock.has_puzzle_in(stock.puzzles[0].solid.value)
   if surveys.is_empty() { return exit_code }
 
-  goal = Goal {
-    length: options.puzzles,
-    max_step: options.step,
-    has_hardest: options.hardest is not none,
-  }
-
+  goal = Goal { length: options.puzzles, max_step: options.step }
   puzzles = pick_series(surveys, stock, goal)
-  print_sheets(puzzles, goal, surveys, left_out, misses) catch e {
+  has_hardest = options.hardest is not none
+  print_sheets(Plan { puzzles, goal, has_hardest, surveys, left_out, misses }) catch e {
     return report(lost_output, "the output is incomplete: {e.text()}")
   }
 

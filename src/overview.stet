@@ -17,30 +17,34 @@ pub fn LeftOut.message(self) -> Text {
   "{@solid_name} is left out: {@obstacle.message}"
 }
 
-pub fn write(
-  puzzles: [Puzzle],
+// All that the sheets are written from.
+pub data Plan {
+  puzzles: List<Puzzle>,  // the series, in order
   goal: Goal,
-  surveys: [Survey],
-  left_out: [LeftOut],
-  misses: [Miss],
-) -> Text {
+  has_hardest: Bool = false,  // The puzzles to pick from were limited by --hardest.
+  surveys: List<Survey> = [],
+  left_out: List<LeftOut> = [],
+  misses: List<Miss> = [],
+}
+
+pub fn write(plan: Plan) -> Text {
   claim result.ends_with("{clearance_warning}\n")
 
   // It names each solid that's left out, and each step that isn't small.
-  claim every solid in left_out { result.contains(left_out_note(solid)) }
-  claim every at in 1..puzzles.size {
-    if is_big_step(puzzles[at - 1], puzzles[at], goal.max_step) {
-      result.contains(big_step_note(at + 1, goal))
+  claim every solid in plan.left_out { result.contains(left_out_note(solid)) }
+  claim every at in 1..plan.puzzles.size {
+    if is_big_step(plan.puzzles[at - 1], plan.puzzles[at], plan.goal.max_step) {
+      result.contains(big_step_note(at + 1, plan.goal))
     }
   }
 
-  claim every miss in misses { result.contains(miss_note(miss)) }
+  claim every miss in plan.misses { result.contains(miss_note(miss)) }
 
-  notes = left_out.map(solid => left_out_note(solid))
-    + shortcomings(puzzles, goal)
-    + surveys.filter(survey => survey.has_searched).map(survey => bullet(coverage(survey)))
-    + misses.map(miss => miss_note(miss))
-  page_of(lists(puzzles), notes)
+  notes = plan.left_out.map(solid => left_out_note(solid))
+    + shortcomings(plan.puzzles, plan.goal, plan.has_hardest)
+    + plan.surveys.filter(survey => survey.has_searched).map(survey => bullet(coverage(survey)))
+    + plan.misses.map(miss => miss_note(miss))
+  page_of(lists(plan.puzzles), notes)
 }
 
 fn page_of(top: Str, notes: [Text]) -> Text {
@@ -88,7 +92,7 @@ fn order_table(puzzles: [Puzzle]) -> Text {
 }
 
 // Says where the series isn't what was asked for.
-fn shortcomings(puzzles: [Puzzle], goal: Goal) -> List<Text> {
+fn shortcomings(puzzles: [Puzzle], goal: Goal, has_hardest: Bool) -> List<Text> {
   claim every at in 1..puzzles.size {
     if is_big_step(puzzles[at - 1], puzzles[at], goal.max_step) {
       result.has(big_step_note(at + 1, goal))
@@ -97,12 +101,7 @@ fn shortcomings(puzzles: [Puzzle], goal: Goal) -> List<Text> {
 
   var notes = List<Text>()
   if puzzles.size < goal.length {
-    limits_allow = if goal.has_hardest {
-      "--easiest and --hardest allow"
-    } else {
-      "--easiest allows"
-    }
-
+    limits_allow = if has_hardest { "--easiest and --hardest allow" } else { "--easiest allows" }
     notes.push(
       bullet(
         "The series has only {counted(puzzles.size, "puzzle")} of the {goal.length} asked for, since no more difficulties were found that {limits_allow}."

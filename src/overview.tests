@@ -9,7 +9,7 @@ test "the overview gives the order, and owns up to a big step, a short series an
     Survey { solid_name: "Tall tower", found: 1500, rated: 9 },
   ]
   left_out = [LeftOut { solid_name: "Pair\u{7}", obstacle: :in_pieces }]
-  expect write(puzzles, Goal { length: 4, max_step: 100 }, surveys, left_out, []) == """
+  expect write(Plan { puzzles, goal: Goal { length: 4, max_step: 100 }, surveys, left_out }) == """
     FOLDING CHAINS OF CUBES, FROM EASY TO HARD
 
     No.  Solid       Cubes  Wrong turns  Foldings  Difficulty     Step
@@ -43,8 +43,8 @@ test "the overview gives the order, and owns up to a big step, a short series an
 
 test "a step is noted just when it's over the limit" {
   goal = Goal { length: 2, max_step: 50 }
-  expect shortcomings([puzzle_of("a", 1000), puzzle_of("a", 1500)], goal).is_empty()
-  expect shortcomings([puzzle_of("a", 1000), puzzle_of("a", 1501)], goal).size == 1
+  expect shortcomings([puzzle_of("a", 1000), puzzle_of("a", 1500)], goal, false).is_empty()
+  expect shortcomings([puzzle_of("a", 1000), puzzle_of("a", 1501)], goal, false).size == 1
 }
 
 test "the series' drilling list adds up its different chains" {
@@ -54,7 +54,7 @@ test "the series' drilling list adds up its different chains" {
     puzzle_with(folding, Rating { foldings: 1, wrong_turns: 1 })
   })
 
-  text = write(puzzles, Goal { length: 3, max_step: 100 }, [], [], [])
+  text = write(Plan { puzzles, goal: Goal { length: 3, max_step: 100 } })
   expect ["End       6 ", "Straight  4 ", "Elbow     2 "].all(row => text.contains(row))
 }
 

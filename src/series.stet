@@ -9,7 +9,6 @@ pub data Goal {
   // puzzle of the guide's own.
   length: Size,
   max_step: Size,  // A small step makes the difficulty at most this many percent greater.
-  has_hardest: Bool = false,  // The puzzles to pick from were limited by --hardest.
 }
 
 // Returns how many percent harder `to` is, rounded up. A difficulty of 0 counts as 1 here, since
