@@ -34,6 +34,11 @@ Options is cli.Cli {
 
 type Count = Int where 1 <= it <= Size.largest(), "has to be at least 1, and at most 2^56"
 
+// With no chain of the guide's to rate, --tries has to be a Count too.
+data NeededTries { tries: Count }
+
+NeededTries is cli.Cli
+
 const something_left_out: u8 = 1
 const bad_input: u8 = 2
 const lost_output: u8 = 3
@@ -186,41 +191,38 @@ fn report(exit_code: u8, message: Str) -> u8 {
   io.report(exit_code, "cubechains: {system.unquoted_line(message)}")
 }
 
-fn name_left_out(left_out: [LeftOut]) -> u8 {
-  claim result == if left_out.is_empty() { 0 } else { something_left_out }
+// Count's message can't be put in a constant, so this has cli refuse the 0 in those words.
+fn refuse_no_tries() {
+  _ = cli.parse<NeededTries>("cubechains", ["--tries", "0"]) catch e { _ = cli.report(e) }
+}
+
+fn name_left_out(left_out: [LeftOut]) {
   claim every solid in left_out { is_named_as_left_out(solid.solid_name) }
   claim before report(_, message) {
     any solid in left_out { message == solid.message() }
   }
 
-  var exit_code: u8 = 0
   for at, solid in left_out {
     invariant every i in 0..at { is_named_as_left_out(left_out[i].solid_name) }
 
-    exit_code = report(something_left_out, solid.message())
+    _ = report(something_left_out, solid.message())
   }
-
-  exit_code
 }
 
 spec fn is_named_as_left_out(name: Str) -> Bool {
   any report(_, message) returned _ { message.starts_with("{name} is left out") }
 }
 
-// Reports the notes of each chain that gave no puzzle, and tells whether there was such a chain.
-fn name_unused_chains(appraisals: [Appraisal]) -> Bool {
-  claim result == any appraised in appraisals { not appraised.has_puzzle() }
+// Reports the notes of each chain that gave no puzzle.
+fn name_unused_chains(appraisals: [Appraisal]) {
   claim every appraised in appraisals { appraised.has_puzzle() or has_reported(appraised.misses()) }
 
-  unused = appraisals.filter(appraised => not appraised.has_puzzle())
-  misses = appraisal.misses_of(unused)
+  misses = appraisal.misses_of(appraisals.filter(appraised => not appraised.has_puzzle()))
   for at, miss in misses {
     invariant has_reported(misses[..at])
 
     _ = report(something_left_out, miss.message())
   }
-
-  not unused.is_empty()
 }
 
 spec fn has_reported(misses: [Miss]) -> Bool {
@@ -231,6 +233,12 @@ spec fn has_reported(misses: [Miss]) -> Bool {
 
 spec fn has_printed_sheet(name: Str) -> Bool {
   any print_sheets(plan) returned _ { series.has_solid(plan.puzzles, name) }
+}
+
+spec fn has_used_every_chain() -> Bool {
+  any appraisal.run_all returned appraisals {
+    every appraised in appraisals { appraised.has_puzzle() }
+  }
 }
 
 fn main() -> u8 {
@@ -306,7 +314,7 @@ fn main() -> u8 {
     result
       == if print_sheets failed _ {
         lost_output
-      } else if outcomes.1.is_empty() and name_unused_chains returned false {
+      } else if outcomes.1.is_empty() and has_used_every_chain() {
         0
       } else {
         something_left_out
@@ -348,7 +356,8 @@ fn main() -> u8 {
   options = cli.read<Options>("cubechains") catch e { return cli.report(e) }
   contents = read_contents(options.file) catch e { return report(bad_input, e.message) }
   if options.tries == 0 and contents.chains.is_empty() {
-    return cli.report(cli.invalid("cubechains", "--tries: has to be at least 1, and at most 2^56"))
+    refuse_no_tries()
+    return bad_input
   }
 
   settings = Settings {
@@ -368,8 +377,10 @@ fn main() -> u8 {
   }
 
   (surveys, left_out) = survey_all(contents.solids, settings, stock)
-  var exit_code = name_left_out(left_out)
-  if name_unused_chains(appraisals) { exit_code = something_left_out }
+  name_left_out(left_out)
+  name_unused_chains(appraisals)
+  is_complete = left_out.is_empty() and appraisals.all(appraised => appraised.has_puzzle())
+  exit_code = if is_complete { 0 } else { something_left_out }
 
   // Any puzzle of the guide's keeps its solid in, so this can't lose a sheet.
   prove stock.puzzles.is_empty() or stock.has_puzzle_in(stock.puzzles[0].solid.value)
