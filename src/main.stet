@@ -1,11 +1,14 @@
 // cubechains [OPTIONS] [FILE]
 //
 // Reads drawings of solids, and prints the sheets for a series of chains that fold into them.
+part main_spec
+
 import cli
 import io
 import parallel
 import system
 import ./appraisal { Appraisal, Miss }
+import ./chain { OwnChain }
 import ./folding { can_be_filled }
 import ./overview { LeftOut, Plan }
 import ./puzzle { Puzzle, none_harder }
@@ -231,127 +234,42 @@ spec fn has_reported(misses: [Miss]) -> Bool {
   }
 }
 
-spec fn has_printed_sheet(name: Str) -> Bool {
-  any print_sheets(plan) returned _ { series.has_solid(plan.puzzles, name) }
-}
-
-spec fn has_used_every_chain() -> Bool {
-  any appraisal.run_all returned appraisals {
-    every appraised in appraisals { appraised.has_puzzle() }
-  }
-}
-
+// The terms in these claims are in main_spec.stet, in the same order.
 fn main() -> u8 {
-  // Each solid in the file gets a sheet, or else it's named and the exit code isn't 0.
+  // A file that's been read is only refused if there's no chain to rate, and none to look for.
   claim cli.read<Options> called
   claim after cli.read<Options> returned _ { read_contents called }
-  claim if result != lost_output and result != bad_input {
-    after read_contents returned file {
-      every solid in file.solids {
-        has_printed_sheet(solid.name)
-          or (is_named_as_left_out(solid.name) and result == something_left_out)
-      }
-    }
-  }
-
-  // The series that's printed is the one that was picked, from all of the surveys.
-  claim before print_sheets(plan) {
-    any survey_all(_, _, stock) returned outcomes {
-      outcomes.0 == plan.surveys
-        and outcomes.1 == plan.left_out
-        and plan.puzzles == pick_series(plan.surveys, stock, plan.goal)
-    }
-  }
-
-  // No puzzle that's printed has more wrong turns for each folding than --hardest.
-  claim before print_sheets(plan) {
-    any cli.read<Options> returned given {
-      if given.hardest is some(most) {
-        every puzzle in plan.puzzles { puzzle.rating.wrong_turns <= most * puzzle.rating.foldings }
-      }
-    }
-  }
-
-  // Each chain in the file is rated in the file's solids, and the surveys are told what came of it.
-  claim before appraisal.run_all(chains, solids, _, _) {
-    any read_contents returned file { file.chains == chains and file.solids == solids }
-  }
-
-  claim before survey_all(_, _, stock) {
-    any appraisal.run_all(chains, _, _, _) returned appraisals {
-      stock.chains == chains and stock.puzzles == appraisal.puzzles_of(appraisals)
-    }
-  }
-
-  // Each puzzle that they gave gets just one sheet, and each miss gets just one note.
-  claim before print_sheets(plan) {
-    any appraisal.run_all returned appraisals {
-      is_permutation(
-        series.own_among(plan.puzzles),
-        series.own_among(appraisal.puzzles_of(appraisals)),
-      ) and plan.misses == appraisal.misses_of(appraisals)
-    }
-  }
-
-  claim after appraisal.run_all returned appraisals {
-    print_sheets called or appraisal.puzzles_of(appraisals).is_empty()
-  }
-
-  claim after appraisal.run_all returned appraisals { name_unused_chains(appraisals) returned _ }
-
-  // The solids that are surveyed are the ones in the file, and the reasons that are given for
-  // leaving any out are the surveys' own.
-  claim before survey_all(solids, _, _) {
-    any read_contents returned file { file.solids == solids }
-  }
-
-  claim before name_left_out(left_out) {
-    any survey_all returned outcomes { outcomes.1 == left_out }
-  }
-
-  // Once the file has been read, the exit code only tells of trouble that there really was.
-  claim every survey_all returned outcomes {
-    result
-      == if print_sheets failed _ {
-        lost_output
-      } else if outcomes.1.is_empty() and has_used_every_chain() {
-        0
-      } else {
-        something_left_out
-      }
-  }
-
-  // A file that's been read is only refused if there's no chain to try, and none to look for.
   claim after read_contents returned file {
     survey_all returned _ or (result == bad_input and file.chains.is_empty())
   }
 
-  claim not (read_contents returned _)
-    or survey_all returned _
-    or any cli.read<Options> returned given { given.tries == 0 }
+  claim not (read_contents returned _) or survey_all returned _ or has_no_tries()
 
-  // Each option sets what it says.
-  claim before survey_all(_, settings, _) {
-    any cli.read<Options> returned given {
-      settings.tries == given.tries
-        and settings.effort == given.effort
-        and settings.easiest == given.easiest
-        and settings.hardest == given.hardest
-        and settings.seed == given.seed
-    }
+  // Each stage is given just what the options, the file and the earlier stages say.
+  claim before appraisal.run_all(chains, solids, effort, hardest) {
+    is_in_file(chains, solids) and are_limits_as_given(effort, hardest)
   }
 
-  claim before appraisal.run_all(_, _, effort, hardest) {
-    any cli.read<Options> returned given { effort == given.effort and hardest == given.hardest }
+  claim before survey_all(solids, settings, stock) {
+    are_solids_in_file(solids) and are_settings_as_given(settings) and is_as_appraised(stock)
   }
 
-  claim before print_sheets(plan) {
-    any cli.read<Options> returned given {
-      plan.goal.length == given.puzzles
-        and plan.goal.max_step == given.step
-        and plan.has_hardest == (given.hardest is not none)
-    }
+  claim before name_left_out(left_out) { were_left_out(left_out) }
+  claim before print_sheets(plan) { is_goal_as_given(plan) and is_picked_from_surveys(plan) }
+
+  // No puzzle is too hard, and no chain or solid is dropped in silence.
+  claim before print_sheets(plan) { keeps_to_hardest(plan) and has_each_verdict_once(plan) }
+  claim after appraisal.run_all returned appraisals {
+    name_unused_chains(appraisals) returned _
+      and (print_sheets called or appraisal.puzzles_of(appraisals).is_empty())
   }
+
+  claim if result != lost_output and result != bad_input {
+    after read_contents returned file { accounts_for(file.solids, result) }
+  }
+
+  // Once the file has been read, the exit code only tells of trouble that there really was.
+  claim every survey_all returned outcomes { result == fair_exit_code(outcomes.1) }
 
   options = cli.read<Options>("cubechains") catch e { return cli.report(e) }
   contents = read_contents(options.file) catch e { return report(bad_input, e.message) }
