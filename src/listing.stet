@@ -4,9 +4,9 @@
 //     end straight elbow
 //     4 elbow  5 end
 import ./chain { Chain, Joint, OwnChain }
-import ./sheet { Drilling }
+import ./drilling { Drilling }
+import ./mistake { Mistake }
 import ./solid { max_cubes, min_cubes }
-import ./solid_file { Mistake }
 
 // A chain whose cubes are still being read.
 pub data Listing {

@@ -17,7 +17,7 @@ test "chains can come before, between and after the solids" {
 test "spacing, line breaks, comments and numbers don't change a chain" (chain: Chain, seed: u64) {
   gaps = [" ", " \t ", "\n", "\r\n\r\n", "\n // 7 elbow\n"]
   var rng = random.new(seed), text = "chain Red\n"
-  for at, cube in sheet.drillings(chain) {
+  for at, cube in drilling.drillings(chain) {
     if rng.chance(0.5) { text.add("{at + 1}{gaps[rng.below(gaps.size)]}") }
     text.add("{cube.name}{gaps[rng.below(gaps.size)]}")
   }

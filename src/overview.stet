@@ -3,6 +3,7 @@ import printf
 import unicode
 import unicode/wrapping
 import ./appraisal { Miss }
+import ./drilling { drillings }
 import ./page { page_width }
 import ./puzzle { Puzzle }
 import ./series { Goal, is_big_step, step_between }
@@ -64,7 +65,7 @@ fn lists(puzzles: [Puzzle]) -> Text {
     turns for each folding. Rotated, mirrored and end-for-end copies count once.
 
     DRILLING LIST FOR THE WHOLE SERIES
-    {sheet.drilling_list(to_make.flat_map(puzzle => sheet.drillings(puzzle.folding().chain)))}
+    {sheet.drilling_list(to_make.flat_map(puzzle => drillings(puzzle.folding().chain)))}
     """
 }
 

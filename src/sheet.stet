@@ -1,7 +1,7 @@
 // The sheet that a guide makes one puzzle from.
 import printf
 import unicode
-import ./chain { Chain }
+import ./drilling { Drilling, drillings }
 import ./layers
 import ./puzzle { Puzzle }
 
@@ -11,27 +11,6 @@ pub const clearance_warning = """
   """
 
 const cubes_per_line = 5
-
-pub table Drilling | title: Str | instructions: Str {
-  end              | "End"      | "Drill right through, and widen one opening to hide a knot."
-  straight         | "Straight" | "Drill right through, from one face to the opposite one."
-  elbow            | "Elbow"    | "Drill to the center from two faces that share an edge."
-}
-
-// Returns how to drill each cube, in the order in which they're threaded.
-pub fn drillings(chain: Chain) -> List<Drilling> {
-  claim result.size == chain.cube_count() and result[0] is :end and result[result.size - 1] is :end
-  claim every i in 0..chain.joints.size {
-    result[i + 1] == if chain.joints[i] is :straight { Drilling.straight } else { :elbow }
-  }
-
-  inner = chain.joints.map(joint => match joint {
-    :straight => Drilling.straight
-    :elbow => :elbow
-  })
-
-  [Drilling.end] + inner + [Drilling.end]
-}
 
 pub fn write(puzzle: Puzzle, number: Int, out_of: Int) -> Text {
   claim result.ends_with("{clearance_warning}\n")
