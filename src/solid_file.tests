@@ -1,5 +1,6 @@
 import random
 import ./model
+import ./solid { Place }
 
 fn place(layer: Size, row: Size, column: Size) -> Place { Place { layer, row, column } }
 
