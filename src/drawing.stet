@@ -70,30 +70,12 @@ pub fn Drawing.add_line(edit self, line: Str) {
   }
 
   layers = line.words().list()
-  if layers.any(layer => layer.bytes.any(symbol => symbol is not '#' | '.')) {
-    fail Problem.unknown_symbol
-  }
-
-  // A lone carriage return or a form feed may look like the end of the row.
-  if line.trim().bytes.any(symbol => symbol is not '#' | '.' | ' ' | '\t') {
-    fail Problem.odd_separator
-  }
-
-  if @ended is some(problem) { fail problem }
-
   spacing = spacing_of(line.trim_end())
   if @row_count == 0 {
     (@layer_count, @width, @spacing) = (layers.size, layers[0].size, spacing)
   }
 
-  if layers.size != @layer_count or layers.any(layer => layer.size != @width) {
-    fail Problem.uneven_rows
-  }
-
-  if spacing != @spacing { fail Problem.shifted_row }
-
-  // Spaces between cubes make each look like a layer, and only the real layers' gaps give it away.
-  if @width == 1 and not is_evenly_spaced(line) { fail Problem.spaced_cubes }
+  if @problem_with(line, layers, spacing) is some(problem) { fail problem }
 
   for layer, symbols in layers {
     for column, symbol in symbols.bytes {
@@ -105,13 +87,35 @@ pub fn Drawing.add_line(edit self, line: Str) {
               and has_cube(line, place)))
       }
 
-      if symbol != '#' { continue }
-      if @places.size == max_cubes { fail Problem.too_many_cubes }
-      @places.push(Place { layer, row: @row_count, column })
+      if symbol == '#' { @places.push(Place { layer, row: @row_count, column }) }
     }
   }
 
   @row_count += 1
+}
+
+// Returns the first reason to refuse a row, given its layers and its spacing.
+fn Drawing.problem_with(self, row: Str, layers: [Str], spacing: [u8]) -> Problem? {
+  claim result is not some(:repeated_shape(_))
+  claim if result is none { is_plain(row) and @ended is none and spacing == @spacing }
+
+  if layers.any(layer => layer.bytes.any(symbol => symbol is not '#' | '.')) {
+    return :unknown_symbol
+  }
+
+  // A lone carriage return or a form feed may look like the end of the row.
+  if row.trim().bytes.any(symbol => symbol is not '#' | '.' | ' ' | '\t') { return :odd_separator }
+  if @ended is some(problem) { return problem }
+  if layers.size != @layer_count or layers.any(layer => layer.size != @width) {
+    return :uneven_rows
+  }
+
+  if spacing != @spacing { return :shifted_row }
+
+  // Spaces between cubes make each look like a layer, and only the real layers' gaps give it away.
+  if @width == 1 and not is_evenly_spaced(row) { return :spaced_cubes }
+  if @places.size + row.bytes.count(symbol => symbol == '#') > max_cubes { return :too_many_cubes }
+  none
 }
 
 fn is_evenly_spaced(row: Str) -> Bool {
