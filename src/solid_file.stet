@@ -9,7 +9,7 @@
 import ./chain { OwnChain }
 import ./drawing { Drawing }
 import ./file_spec {
-  are_as_listed, are_different_chains, drawings_in, ends_in_chain, ends_with_repeat,
+  Listed, are_as_listed, are_different_chains, drawings_in, ends_in_chain, ends_with_repeat,
   has_aligned_rows, has_consecutive_rows, has_plain_rows, have_different_names,
   have_different_shapes, is_body, is_chain_heading, is_heading, listings_in, names_in, names_of,
   repeats_an_earlier, shows,
@@ -20,19 +20,6 @@ import ./shape { Shape, are_alike, is_shape_of }
 import ./solid { Solid }
 
 pub data Contents { solids: List<Solid>, chains: List<OwnChain> }
-
-// What the latest heading began.
-type Section = nothing | drawing(Drawing) | listing(Listing)
-
-// The solids that have been read.
-type Shelf { solids: List<Solid> = [], names: Map<Shape, Text> = Map() }
-  claim have_different_shapes(@solids)
-  claim every solid in @solids {
-    any key, _ in @names { is_shape_of(key, solid) }
-  }
-  claim every key, name in @names {
-    any solid in @solids { is_shape_of(key, solid) and solid.name == name }
-  }
 
 pub fn parse(text: Str) -> Contents {
   spec lines = text.trim_prefix("\u{feff}").lines()
@@ -64,98 +51,117 @@ pub fn parse(text: Str) -> Contents {
   claim if succeeds { result.chains.size == listings_in(lines, lines.size).size }
   claim if succeeds { are_different_chains(result.chains) }
 
-  var shelf = Shelf {}, chains = List<OwnChain>(), current = Section.nothing
-  for index, whole_line in text.trim_prefix("\u{feff}").lines() {
-    spec names = names_of(shelf.solids)
-      + if current is :drawing(drawing) { [drawing.name] } else { [] }
-
-    invariant names == names_in(lines[..index])
-    invariant if current is :drawing(drawing) {
-      every earlier in shelf.solids { earlier.name != drawing.name }
-    }
-
+  var reader = Reader {}
+  for index, line in text.trim_prefix("\u{feff}").lines() {
     invariant has_consecutive_rows(lines, index)
     invariant has_aligned_rows(lines, index)
     invariant has_plain_rows(lines, index)
-    invariant if current is :drawing(drawing) { drawing.follows(lines, index) }
+    invariant reader.follows(lines, index)
+    invariant reader.has_names(names_in(lines[..index]))
+    invariant reader.has_drawings(drawings_in(lines, index))
+    invariant reader.has_listings(listings_in(lines, index))
 
-    spec drawings = drawings_in(lines, index)
-
-    invariant drawings.size == shelf.solids.size + Int(current is :drawing(_))
-    invariant every i, solid in shelf.solids { shows(drawings[i], solid.places) }
-    invariant if current is :drawing(drawing) {
-      drawing.row_count == drawings[drawings.size - 1].size
-        and shows(drawings[drawings.size - 1], drawing.places)
+    if heading_on(line) is some(heading) {
+      reader.finish_section()
+      reader.begin_section(heading, line, index + 1)
+    } else {
+      reader.add_line(line, index + 1)
     }
+  }
 
-    spec listings = listings_in(lines, index)
+  reader.finish_section()
+  if reader.shelf.solids.is_empty() { fail Mistake { line_number: 1, problem: :no_solids } }
+  Contents { solids: reader.shelf.solids, chains: reader.chains }
+}
 
-    invariant (current is :listing(_)) == ends_in_chain(lines, index)
-    invariant listings.size == chains.size + Int(current is :listing(_))
-    invariant are_as_listed(chains, listings) and are_different_chains(chains)
-    invariant if current is :listing(listed) {
-      listed.name == listings[chains.size].name
-        and listed.cubes == listings[chains.size].cubes
-        and every earlier in chains { earlier.name != listed.name }
-    }
+// The word that begins a section, and what to say of a name after it that's missing or taken.
+table Heading | no_name: Problem | repeated_name: Problem {
+  solid       | :no_name         | :repeated_name
+  chain       | :no_chain_name   | :repeated_chain_name
+}
 
-    line_number = index + 1
-    line = whole_line.trim()
-    word = line.words().first()
-    prove is_heading(lines[index]) == (word == "solid")
-    prove is_chain_heading(lines[index]) == (word == "chain")
-    prove is_body(lines[index])
-      == not (line.is_empty() or line.starts_with("//") or word == "solid" or word == "chain")
-    if line.starts_with("//") {
-      if edit current is :drawing(drawing) { drawing.end_rows(:split_by_comment) }
-      continue
-    }
+fn heading_on(line: Str) -> Heading? {
+  claim (result is some(:solid)) == is_heading(line)
+  claim (result is some(:chain)) == is_chain_heading(line)
 
-    if word == "solid" or word == "chain" {
-      if current is :drawing(drawing) {
-        solid = drawing.finish()
-        proof repeats_an_earlier(drawings, shelf.solids, solid)
-        shelf.add(solid, drawing.heading_line)
-      }
+  Heading.from_name(try line.trim().words().first())
+}
 
-      if current is :listing(listed) { chains.push(listed.finish(chains)) }
-    }
+// The sections that are finished, and the one that's being read.
+type Reader { shelf: Shelf = Shelf {}, chains: List<OwnChain> = [], current: Section = :nothing }
 
-    if word == "solid" {
-      name = line.trim_prefix("solid").trim()
-      if name.is_empty() { fail Mistake { line_number, problem: :no_name } }
-      if shelf.solids.any(earlier => earlier.name == name) {
-        fail Mistake { line_number, problem: :repeated_name }
-      }
+type Section = nothing | drawing(Drawing) | listing(Listing)
 
-      current = :drawing(Drawing.new(name, line_number))
-    } else if word == "chain" {
-      name = line.trim_prefix("chain").trim()
-      if name.is_empty() { fail Mistake { line_number, problem: :no_chain_name } }
-      if chains.any(earlier => earlier.name == name) {
-        fail Mistake { line_number, problem: :repeated_chain_name }
-      }
+fn Reader.begin_section(edit self, heading: Heading, line: Str, line_number: Int) {
+  name = line.trim().trim_prefix(heading.name).trim()
+  if name.is_empty() { fail Mistake { line_number, problem: heading.no_name } }
+  if @has_used(heading, name) { fail Mistake { line_number, problem: heading.repeated_name } }
 
-      current = :listing(Listing { name, heading_line: line_number })
-    } else if edit current is :listing(listed) {
-      if not line.is_empty() { listed.add_line(whole_line, line_number) }
-    } else if edit current is :drawing(drawing) {
-      drawing.add_line(whole_line) catch problem { fail Mistake { line_number, problem } }
-    } else if not line.is_empty() {
+  @current = match heading {
+    :solid => :drawing(Drawing.new(name, line_number))
+    :chain => :listing(Listing { name, heading_line: line_number })
+  }
+}
+
+fn Reader.has_used(self, heading: Heading, name: Str) -> Bool {
+  match heading {
+    :solid => @shelf.solids.any(earlier => earlier.name == name)
+    :chain => @chains.any(earlier => earlier.name == name)
+  }
+}
+
+// Takes any line but a heading.
+fn Reader.add_line(edit self, line: Str, line_number: Int) {
+  if line.trim().starts_with("//") {
+    if edit @current is :drawing(drawing) { drawing.end_rows(:split_by_comment) }
+  } else if edit @current is :drawing(drawing) {
+    drawing.add_line(line) catch problem { fail Mistake { line_number, problem } }
+  } else if not line.trim().is_empty() {
+    if edit @current is :listing(listed) {
+      listed.add_line(line, line_number)
+    } else {
       fail Mistake { line_number, problem: :no_heading }
     }
   }
+}
 
-  if current is :drawing(last) {
-    solid = last.finish()
-    proof repeats_an_earlier(drawings_in(lines, lines.size), shelf.solids, solid)
-    shelf.add(solid, last.heading_line)
+fn Reader.finish_section(edit self) {
+  claim if fails mistake and mistake.problem is :repeated_shape(_) {
+    every drawings: List<List<Str>> {
+      if (old self).has_drawings(drawings) { ends_with_repeat(drawings) }
+    }
   }
 
-  if current is :listing(last) { chains.push(last.finish(chains)) }
-  if shelf.solids.is_empty() { fail Mistake { line_number: 1, problem: :no_solids } }
-  Contents { solids: shelf.solids, chains }
+  match @current {
+    :drawing(drawing) => {
+      solid = drawing.finish()
+      prove every drawings: List<List<Str>> {
+        if @has_drawings(drawings)
+            and any earlier in @shelf.solids { are_alike(earlier.places, solid.places) } {
+          ends_with_repeat(drawings)
+        }
+      } by {
+        repeats_an_earlier(drawings, @shelf.solids, solid)
+      }
+
+      @shelf.add(solid, drawing.heading_line)
+    }
+    :listing(listed) => @chains.push(listed.finish(@chains))
+    :nothing => {}
+  }
+
+  @current = :nothing
 }
+
+// The solids that have been read.
+type Shelf { solids: List<Solid> = [], names: Map<Shape, Text> = Map() }
+  claim have_different_shapes(@solids)
+  claim every solid in @solids {
+    any key, _ in @names { is_shape_of(key, solid) }
+  }
+  claim every key, name in @names {
+    any solid in @solids { is_shape_of(key, solid) and solid.name == name }
+  }
 
 fn Shelf.add(edit self, solid: Solid, line_number: Int) {
   claim if succeeds { @solids == old @solids + [solid] }
@@ -181,4 +187,41 @@ fn Shelf.add(edit self, solid: Solid, line_number: Int) {
   if @names.get(key) is some(name) { fail Mistake { line_number, problem: :repeated_shape(name) } }
   @names[key] = solid.name
   @solids.push(solid)
+}
+
+// It's in the section that the first `count` lines end in.
+spec fn Reader.follows(self, lines: [Str], count: Int) -> Bool {
+  (@current is :listing(_)) == ends_in_chain(lines, count)
+    and if @current is :drawing(drawing) { drawing.follows(lines, count) }
+}
+
+// Its solids have these names, and the one that's being read has a new one.
+spec fn Reader.has_names(self, names: [[u8]]) -> Bool {
+  have_different_names(@shelf.solids) and match @current {
+    :drawing(drawing) => names == names_of(@shelf.solids) + [drawing.name]
+      and every earlier in @shelf.solids { earlier.name != drawing.name }
+    else => names == names_of(@shelf.solids)
+  }
+}
+
+// Its solids, and any that's being read, are as these rows show them.
+spec fn Reader.has_drawings(self, drawings: [List<Str>]) -> Bool {
+  drawings.size == @shelf.solids.size + Int(@current is :drawing(_))
+    and (every i, solid in @shelf.solids { shows(drawings[i], solid.places) })
+    and if @current is :drawing(drawing) {
+      drawing.row_count == drawings[drawings.size - 1].size
+        and shows(drawings[drawings.size - 1], drawing.places)
+    }
+}
+
+// Its chains, and any that's being read, are as they're listed here, and are all different.
+spec fn Reader.has_listings(self, listings: [Listed]) -> Bool {
+  listings.size == @chains.size + Int(@current is :listing(_))
+    and are_as_listed(@chains, listings)
+    and are_different_chains(@chains)
+    and if @current is :listing(listed) {
+      listed.name == listings[@chains.size].name
+        and listed.cubes == listings[@chains.size].cubes
+        and every earlier in @chains { earlier.name != listed.name }
+    }
 }
