@@ -155,6 +155,18 @@ fn pick_series(surveys: [Survey], stock: Stock, goal: Goal) -> List<Puzzle> {
   }
 
   prove every found in surveys { found.puzzles.is_empty() or puzzles.has(found.puzzles[0]) }
+  spec new_puzzles = surveys.flat_map(found => found.puzzles)
+  prove identical(
+    series.own_among(puzzles),
+    series.own_among(stock.puzzles) + series.own_among(new_puzzles),
+  )
+  prove if every found in surveys {
+    every puzzle in found.puzzles { not puzzle.is_own() }
+  } {
+    series.own_among(new_puzzles).is_empty()
+      and identical(series.own_among(puzzles), series.own_among(stock.puzzles))
+  }
+
   series.arrange(puzzles, goal)
 }
 
@@ -191,6 +203,8 @@ fn add_page(edit text: Text, page: Str) {
 
 // Prints the message on standard error, with any control characters escaped, and returns the code.
 fn report(exit_code: u8, message: Str) -> u8 {
+  claim result == exit_code
+
   io.report(exit_code, "cubechains: {system.unquoted_line(message)}")
 }
 

@@ -51,21 +51,17 @@ pub fn parse(text: Str) -> Contents {
   claim if succeeds { result.chains.size == listings_in(lines, lines.size).size }
   claim if succeeds { are_different_chains(result.chains) }
 
-  var reader = Reader {}
-  for index, line in text.trim_prefix("\u{feff}").lines() {
-    invariant has_consecutive_rows(lines, index)
-    invariant has_aligned_rows(lines, index)
-    invariant has_plain_rows(lines, index)
-    invariant reader.follows(lines, index)
-    invariant reader.has_names(names_in(lines[..index]))
-    invariant reader.has_drawings(drawings_in(lines, index))
-    invariant reader.has_listings(listings_in(lines, index))
+  all_lines = text.trim_prefix("\u{feff}").lines()
+  var reader = Reader { lines: all_lines }
+  for index, line in all_lines {
+    invariant identical(reader.lines, lines) and reader.line_count == index
+    invariant reader.has_contents() and reader.has_sound_rows()
 
     if heading_on(line) is some(heading) {
       reader.finish_section()
-      reader.begin_section(heading, line, index + 1)
+      reader.begin_section(heading)
     } else {
-      reader.add_line(line, index + 1)
+      reader.read_line()
     }
   }
 
@@ -88,11 +84,28 @@ fn heading_on(line: Str) -> Heading? {
 }
 
 // The sections that are finished, and the one that's being read.
-type Reader { shelf: Shelf = Shelf {}, chains: List<OwnChain> = [], current: Section = :nothing }
+type Reader {
+  lines: [Str],
+  line_count: Size = 0,  // how many of them have been read
+  shelf: Shelf = Shelf {},
+  chains: List<OwnChain> = [],
+  current: Section = :nothing,
+}
 
 type Section = nothing | drawing(Drawing) | listing(Listing)
 
-fn Reader.begin_section(edit self, heading: Heading, line: Str, line_number: Int) {
+// Reads the next line, which is this kind of heading.
+fn Reader.begin_section(edit self, heading: Heading) {
+  proved require @line_count < @lines.size and heading_on(@lines[@line_count]) == heading
+  proved require @current is :nothing and @has_contents() and are_sound_rows(@lines, @line_count)
+  claim if succeeds {
+    @line_count == old @line_count + 1 and @has_contents() and @has_sound_rows()
+  }
+
+  claim if fails mistake { mistake.problem is not :repeated_shape(_) }
+
+  @line_count += 1
+  (line_number, line) = (@line_count, @lines[@line_count - 1])
   name = line.trim().trim_prefix(heading.name).trim()
   if name.is_empty() { fail Mistake { line_number, problem: heading.no_name } }
   if @has_used(heading, name) { fail Mistake { line_number, problem: heading.repeated_name } }
@@ -110,8 +123,19 @@ fn Reader.has_used(self, heading: Heading, name: Str) -> Bool {
   }
 }
 
-// Takes any line but a heading.
-fn Reader.add_line(edit self, line: Str, line_number: Int) {
+// Reads the next line, which isn't a heading.
+fn Reader.read_line(edit self) {
+  proved require @line_count < @lines.size and heading_on(@lines[@line_count]) is none
+  proved require @has_contents() and @has_sound_rows()
+  claim if succeeds {
+    @line_count == old @line_count + 1 and @has_contents() and @has_sound_rows()
+  }
+
+  claim if fails mistake { mistake.problem is not :repeated_shape(_) }
+
+  @line_count += 1
+  (line_number, line) = (@line_count, @lines[@line_count - 1])
+  prove is_body(line) == not (line.trim().is_empty() or line.trim().starts_with("//"))
   if line.trim().starts_with("//") {
     if edit @current is :drawing(drawing) { drawing.end_rows(:split_by_comment) }
   } else if edit @current is :drawing(drawing) {
@@ -126,24 +150,16 @@ fn Reader.add_line(edit self, line: Str, line_number: Int) {
 }
 
 fn Reader.finish_section(edit self) {
+  proved require @has_contents()
+  claim if succeeds { @current is :nothing and @has_contents() }
   claim if fails mistake and mistake.problem is :repeated_shape(_) {
-    every drawings: List<List<Str>> {
-      if (old self).has_drawings(drawings) { ends_with_repeat(drawings) }
-    }
+    ends_with_repeat(drawings_in(@lines, @line_count))
   }
 
   match @current {
     :drawing(drawing) => {
       solid = drawing.finish()
-      prove every drawings: List<List<Str>> {
-        if @has_drawings(drawings)
-            and any earlier in @shelf.solids { are_alike(earlier.places, solid.places) } {
-          ends_with_repeat(drawings)
-        }
-      } by {
-        repeats_an_earlier(drawings, @shelf.solids, solid)
-      }
-
+      proof repeats_an_earlier(drawings_in(@lines, @line_count), @shelf.solids, solid)
       @shelf.add(solid, drawing.heading_line)
     }
     :listing(listed) => @chains.push(listed.finish(@chains))
@@ -189,10 +205,25 @@ fn Shelf.add(edit self, solid: Solid, line_number: Int) {
   @solids.push(solid)
 }
 
-// It's in the section that the first `count` lines end in.
-spec fn Reader.follows(self, lines: [Str], count: Int) -> Bool {
-  (@current is :listing(_)) == ends_in_chain(lines, count)
-    and if @current is :drawing(drawing) { drawing.follows(lines, count) }
+// The rows so far keep the rules, and it's in the section that they end in.
+spec fn Reader.has_sound_rows(self) -> Bool {
+  are_sound_rows(@lines, @line_count)
+    and (@current is :listing(_)) == ends_in_chain(@lines, @line_count)
+    and if @current is :drawing(drawing) { drawing.follows(@lines, @line_count) }
+}
+
+spec fn are_sound_rows(lines: [Str], count: Int) -> Bool {
+  has_consecutive_rows(lines, count)
+    and has_aligned_rows(lines, count)
+    and has_plain_rows(lines, count)
+}
+
+// It has just the solids and chains that are in the lines so far.
+spec fn Reader.has_contents(self) -> Bool {
+  @line_count <= @lines.size
+    and @has_names(names_in(@lines[..@line_count]))
+    and @has_drawings(drawings_in(@lines, @line_count))
+    and @has_listings(listings_in(@lines, @line_count))
 }
 
 // Its solids have these names, and the one that's being read has a new one.
