@@ -1,5 +1,5 @@
 // What a file's lines mean, for the claims of the code that reads them. None of this is built, and
-// it shares no helper with that code.
+// it has to stay apart from that code, or one slip could change both.
 import ./chain { OwnChain }
 import ./drilling { Drilling }
 import ./listing { cubes_on, is_threaded_as }

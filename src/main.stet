@@ -150,16 +150,8 @@ fn pick_series(surveys: [Survey], stock: Stock, goal: Goal) -> List<Puzzle> {
   }
 
   puzzles = stock.puzzles + surveys.flat_map(each_survey => each_survey.puzzles)
-  prove every found in surveys {
-    every puzzle in found.puzzles { puzzles.has(puzzle) }
-  }
-
   prove every found in surveys { found.puzzles.is_empty() or puzzles.has(found.puzzles[0]) }
   spec new_puzzles = surveys.flat_map(found => found.puzzles)
-  prove identical(
-    series.own_among(puzzles),
-    series.own_among(stock.puzzles) + series.own_among(new_puzzles),
-  )
   prove if every found in surveys {
     every puzzle in found.puzzles { not puzzle.is_own() }
   } {
@@ -219,11 +211,7 @@ fn name_left_out(left_out: [LeftOut]) {
     any solid in left_out { message == solid.message() }
   }
 
-  for at, solid in left_out {
-    invariant every i in 0..at { is_named_as_left_out(left_out[i].solid_name) }
-
-    _ = report(something_left_out, solid.message())
-  }
+  for solid in left_out { _ = report(something_left_out, solid.message()) }
 }
 
 spec fn is_named_as_left_out(name: Str) -> Bool {

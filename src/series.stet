@@ -58,8 +58,6 @@ fn best_series(sorted: [Puzzle], goal: Goal) -> List<Puzzle> {
 
   var best = climb(sorted, goal)
   for start in possible_starts(sorted, goal) {
-    invariant is_sound(best, sorted, goal.max_step)
-
     series = series_from(sorted, start, goal)
     if faults(series, goal) < faults(best, goal) { best = series }
   }

@@ -55,6 +55,8 @@ pub fn parse(text: Str) -> Contents {
   var reader = Reader { lines: all_lines }
   for index, line in all_lines {
     invariant identical(reader.lines, lines) and reader.line_count == index
+
+    // At the last line, this is what the claims above say.
     invariant reader.has_contents() and reader.has_sound_rows()
 
     if heading_on(line) is some(heading) {
