@@ -114,7 +114,10 @@ fn Drawing.problem_with(self, row: Str, layers: [Str], spacing: [u8]) -> Problem
 
   // Spaces between cubes make each look like a layer, and only the real layers' gaps give it away.
   if @width == 1 and not is_evenly_spaced(row) { return :spaced_cubes }
-  if @places.size + row.bytes.count(symbol => symbol == '#') > max_cubes { return :too_many_cubes }
+
+  // The cubes only need counting if the row is long enough to have too many.
+  room = max_cubes - @places.size
+  if row.size > room and row.count("#") > room { return :too_many_cubes }
   none
 }
 

@@ -82,7 +82,7 @@ fn heading_on(line: Str) -> Heading? {
   claim (result is some(:solid)) == is_heading(line)
   claim (result is some(:chain)) == is_chain_heading(line)
 
-  Heading.from_name(try line.trim().words().first())
+  Heading.from_name(try line.words().first())
 }
 
 // The sections that are finished, and the one that's being read.
